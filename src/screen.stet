@@ -1,0 +1,163 @@
+// A grid of characters with a cursor. It has no scrollback, and keeps nothing outside its edges, so
+// a snapshot of it can't give away text that has left the screen.
+import bytes { Bytes }
+
+pub const max_extent = 1000
+
+// A number of columns or rows.
+pub type Extent = Int where 1 <= it <= max_extent
+
+// A character that can be printed without controlling the reader's terminal.
+pub type Cell = Char where not it.is_unsafe_to_print() and it >= ' '
+
+// Both count from 0. After a character is written in the last column, `column` is one past it, and
+// the next character wraps.
+pub data Position { row: Int, column: Int } where 0 <= row < max_extent, 0 <= column <= max_extent
+
+pub const home = Position { row: 0, column: 0 }
+
+// Which part of the row or the screen to erase. Each includes the cell under the cursor.
+pub type Part = to_end | from_start | whole
+
+// `wraps` is true if text ran over the right edge, so that the next row continues this one.
+pub type Row { pub readonly cells: List<Cell> = [], pub readonly wraps: Bool = false }
+  // Trailing blanks aren't stored, since they'd show how long some erased text was.
+  claim @cells.last() != ' '
+
+pub type Screen {
+  pub readonly columns: Extent,
+  pub readonly rows: List<Row>,
+  pub readonly cursor: Position,
+}
+  claim 1 <= @rows.size <= max_extent
+  claim @cursor.row < @rows.size and @cursor.column <= @columns
+  // No text is kept beyond the right edge.
+  claim every row in @rows { row.cells.size <= @columns }
+
+pub Row is Bytes
+pub Screen is Bytes
+
+pub fn Row.cell(self, column: Size) -> Cell {
+  if column < @cells.size { @cells[column] } else { ' ' }
+}
+
+fn drop_trailing_blanks(edit cells: List<Cell>) {
+  while cells.last() == ' ' { _ = cells.pop() }
+}
+
+fn Row.put(edit self, column: Size, cell: Cell) {
+  if cell == ' ' { return @blank_out(column, column + 1) }
+  @cells.grow_to(column + 1, ' ')
+  @cells[column] = cell
+}
+
+fn Row.blank_out(edit self, from: Size, to: Size) {
+  require from <= to
+
+  if to < @cells.size {
+    @cells[from..to].fill(' ')
+  } else {
+    @cells.truncate(from)
+    drop_trailing_blanks(edit @cells)
+  }
+}
+
+// Erases from a column to the right edge, after which the row no longer runs on to the next.
+fn Row.erase_from(edit self, column: Size) {
+  @cells.truncate(column)
+  drop_trailing_blanks(edit @cells)
+  @wraps = false
+}
+
+pub fn Screen.new(columns: Extent, rows: Extent) -> Screen {
+  Screen { columns, rows: List.filled(rows, Row {}), cursor: home }
+}
+
+// The column that the cursor is drawn in, which is the last one while a wrap is pending.
+pub fn Screen.column(self) -> Int { min(@cursor.column, @columns - 1) }
+
+// Moves the cursor, which stops at the edges.
+pub fn Screen.move_to(edit self, row: Int, column: Int) {
+  @cursor = Position { row: row.clamp(0, @rows.size - 1), column: column.clamp(0, @columns - 1) }
+}
+
+// Moves the cursor down. In the last row, the screen scrolls, and its first row is gone for good.
+pub fn Screen.line_feed(edit self) {
+  if @cursor.row == @rows.size - 1 {
+    _ = @rows.remove(0)
+    @rows.push(Row {})
+  }
+
+  @move_to(@cursor.row + 1, @cursor.column)
+}
+
+// Writes a character at the cursor, and returns where it went.
+pub fn Screen.put(edit self, cell: Cell) -> Position {
+  if @cursor.column == @columns {
+    @rows[@cursor.row].wraps = true
+    @line_feed()
+    @cursor.column = 0
+  }
+
+  place = copy @cursor
+  @rows[place.row].put(place.column, cell)
+  @cursor.column += 1
+  place
+}
+
+// Erases a range of the cursor's row, and cancels a pending wrap.
+fn Screen.erase_columns(edit self, from: Size, to: Size) {
+  require from <= to
+
+  edit row = @rows[@cursor.row]
+  if to >= @columns { row.erase_from(from) } else { row.blank_out(from, to) }
+  @cursor.column = @column()
+}
+
+pub fn Screen.erase_cells(edit self, count: u16) { @erase_columns(@column(), @column() + count) }
+
+pub fn Screen.erase_in_row(edit self, part: Part) {
+  match part {
+    :to_end => @erase_columns(@column(), @columns)
+    :from_start => @erase_columns(0, @column() + 1)
+    :whole => @erase_columns(0, @columns)
+  }
+}
+
+pub fn Screen.erase(edit self, part: Part) {
+  @erase_in_row(part)
+  (from, to) = match part {
+    :to_end => (@cursor.row + 1, @rows.size)
+    :from_start => (0, @cursor.row)
+    :whole => (0, @rows.size)
+  }
+
+  for at in from..to { @rows[at] = Row {} }
+}
+
+// Drops whatever no longer fits, without reflowing it. Rows go from the bottom, and then from the
+// top if that's what keeps the cursor on the screen.
+pub fn Screen.resize(edit self, columns: Extent, rows: Extent) {
+  scrolled = max(@cursor.row + 1 - rows, 0)
+  @rows.remove_range(0, scrolled)
+  @rows.truncate(rows)
+  @rows[@rows.size - 1].wraps = false  // Any row that it ran on to has been dropped.
+  @rows.grow_to(rows, Row {})
+  if columns != @columns {
+    for edit row in @rows { row.erase_from(columns) }
+  }
+
+  @columns = columns
+  @cursor = Position { row: @cursor.row - scrolled, column: min(@cursor.column, columns) }
+}
+
+// Returns a line for each row.
+pub fn Screen.text(self) -> Text {
+  var text = ""
+  for row in @rows {
+    for cell in row.cells { text.push_char(cell) }
+    text.push('\n')
+  }
+
+  text
+}
