@@ -1,0 +1,184 @@
+// Console output for generated tests, and a slow, plain model of what it should display. The model
+// works on whole steps and a full grid, and shares no code with the program.
+
+pub type Small = Int where 0 <= it <= 5
+pub type Side = Int where 1 <= it <= 5
+pub type Mode = Int where 0 <= it <= 3
+
+pub table Word | text: Str {
+  a            | "a"
+  b            | "b"
+  blank        | " "
+  accented     | "é"
+  long         | "abab ab"
+}
+
+// Output that displays nothing.
+pub table Noise | text: Str {
+  color         | "\x1b[1;31;4;7m"
+  hide_cursor   | "\x1b[?25l"
+  charset       | "\x1b(B"
+  title         | "\x1b]0;a\nb\x07"
+  device        | "\x1bPab\x1b\\"
+  canceled      | "\x1b[2\x18"
+  padding       | "\x00\x7f"
+}
+
+pub type Step =
+  | print(Word)
+  | noise(Noise)
+  | carriage_return
+  | line_feed
+  | backspace
+  | tab
+  | up(Small)
+  | down(Small)
+  | right(Small)
+  | left(Small)
+  | go_to(row: Small, column: Small)
+  | save
+  | restore
+  | erase_row(Mode)
+  | erase_screen(Mode)
+  | erase_cells(Small)
+  | resize(columns: Side, rows: Side)
+  | reset
+
+pub fn Step.output(self) -> Text {
+  match self {
+    :print(word) => word.text
+    :noise(noise) => noise.text
+    :carriage_return => "\r"
+    :line_feed => "\n"
+    :backspace => "\x08"
+    :tab => "\t"
+    :up(n) => "\x1b[{n}A"
+    :down(n) => "\x1b[{n}B"
+    :right(n) => "\x1b[{n}C"
+    :left(n) => "\x1b[{n}D"
+    :go_to(row, column) => "\x1b[{row};{column}H"
+    :save => "\x1b7"
+    :restore => "\x1b8"
+    :erase_row(mode) => "\x1b[{mode}K"
+    :erase_screen(mode) => "\x1b[{mode}J"
+    :erase_cells(n) => "\x1b[{n}X"
+    :resize(columns, rows) => "\x1b[8;{rows};{columns}t"
+    :reset => "\x1bc"
+  }
+}
+
+// `grid` has the characters by (row, column), and `wrapped` has the rows that run on to the next.
+pub type Model {
+  columns: Int,
+  rows: Int,
+  grid: Map<(Int, Int), Char> = Map(),
+  wrapped: Set<Int> = Set(),
+  row: Int = 0,
+  column: Int = 0,
+  is_wrap_pending: Bool = false,
+  saved: (Int, Int) = (0, 0),
+}
+
+pub fn Model.new(columns: Int, rows: Int) -> Model { Model { columns, rows } }
+
+fn Model.go(edit self, row: Int, column: Int) {
+  @row = row.clamp(0, @rows - 1)
+  @column = column.clamp(0, @columns - 1)
+  @is_wrap_pending = false
+}
+
+fn Model.scroll(edit self) {
+  @grid = Map.of_pairs(@grid.map(((row, column), char) => ((row - 1, column), char)))
+  @wrapped = Set.of(@wrapped.map(row => row - 1))
+}
+
+fn Model.next_row(edit self, column: Int) {
+  if @row == @rows - 1 { @scroll() }
+  @go(@row + 1, column)
+}
+
+fn Model.print(edit self, char: Char) {
+  if @is_wrap_pending {
+    @wrapped.add(@row)
+    @next_row(0)
+  }
+
+  @grid[(@row, @column)] = char
+  if @column == @columns - 1 { @is_wrap_pending = true } else { @column += 1 }
+}
+
+// Erases from one cell to another, inclusive, in reading order.
+fn Model.erase(edit self, first: (Int, Int), last: (Int, Int)) {
+  right = @columns - 1
+  @grid.retain((place, _) => not (first <= place <= last))
+  @wrapped.retain(row => (row, right) < first or (row, right) > last)
+  @is_wrap_pending = false
+}
+
+fn Model.erase_within(edit self, mode: Mode, first: (Int, Int), last: (Int, Int)) {
+  if mode == 0 { @erase((@row, @column), last) }
+  if mode == 1 { @erase(first, (@row, @column)) }
+  if mode == 2 { @erase(first, last) }
+}
+
+fn Model.resize(edit self, columns: Int, rows: Int) {
+  while @row >= rows {
+    @scroll()
+    @row -= 1
+  }
+
+  @grid.retain(((row, column), _) => row < rows and column < columns)
+  is_same_width = columns == @columns
+  @wrapped.retain(row => is_same_width and row < rows - 1)
+  next_column = if @is_wrap_pending { @column + 1 } else { @column }
+  @columns = columns
+  @rows = rows
+  @go(@row, next_column)
+  @is_wrap_pending = next_column >= columns
+}
+
+pub fn Model.apply(edit self, step: Step) {
+  right = @columns - 1
+  match step {
+    :print(word) => for char in word.text.chars { @print(char) }
+    :noise(_) => {}
+    :carriage_return => @go(@row, 0)
+    :line_feed => @next_row(@column)
+    :backspace => @go(@row, @column - 1)
+    :tab => if not @is_wrap_pending { @go(@row, @column / 8 * 8 + 8) }
+    :up(n) => @go(@row - max(n, 1), @column)
+    :down(n) => @go(@row + max(n, 1), @column)
+    :right(n) => @go(@row, @column + max(n, 1))
+    :left(n) => @go(@row, @column - max(n, 1))
+    :go_to(row, column) => @go(row - 1, column - 1)
+    :save => @saved = (@row, if @is_wrap_pending { @column + 1 } else { @column })
+    :restore => @go(@saved.0, @saved.1)
+    :erase_row(mode) => @erase_within(mode, (@row, 0), (@row, right))
+    :erase_screen(mode) => @erase_within(mode, (0, 0), (@rows - 1, right))
+    :erase_cells(n) => @erase((@row, @column), (@row, @column + max(n, 1) - 1))
+    :resize(columns, rows) => @resize(columns, rows)
+    :reset => self = Model.new(@columns, @rows)
+  }
+}
+
+fn Model.full_row(self, row: Int) -> Text {
+  var text = ""
+  for column in 0..@columns { text.push_char(@grid.get((row, column)) else ' ') }
+  text
+}
+
+pub fn Model.text(self) -> Text {
+  var text = ""
+  for row in 0..@rows { text.add("{@full_row(row).trim_end()}\n") }
+  text
+}
+
+pub fn Model.shows(self, phrase: Str) -> Bool {
+  var text = ""
+  for row in 0..@rows {
+    text.add(@full_row(row))
+    if not @wrapped.has(row) { text.push('\n') }
+  }
+
+  text.contains(phrase)
+}

@@ -1,0 +1,165 @@
+// Interprets a console's output, one character at a time. A Terminal holds everything that later
+// output depends on, including a half-read control sequence, so a copy of it is a full snapshot.
+import bytes { Bytes }
+import ./screen { Cell, Extent, Part, Position, Screen }
+
+const tab_width = 8
+
+// The first three parameters of a CSI sequence, which are all that any supported one has. `at` is
+// the one being read. A missing parameter is 0.
+pub data Parameters { values: [u16; 3] = [0; 3], at: Int = 0 } where 0 <= at <= 3
+
+// How far into a control sequence the output is. No case holds text, so a snapshot can't carry
+// something that was never shown, such as a window title.
+pub type Parser =
+  | ground
+  | after_escape
+  | in_other_escape  // after ESC and an intermediate, as in ESC ( B
+  | in_csi(Parameters)
+  | in_other_csi  // a private or malformed sequence, as in ESC [ ? 25 l
+  | in_string     // an OSC, DCS, SOS, PM or APC string
+
+pub type Terminal {
+  pub readonly screen: Screen,
+  saved_cursor: Position = screen.home,
+  parser: Parser = :ground,
+}
+
+pub Terminal is Bytes
+
+// What a character did that could bring a phrase onto the screen. Moving the cursor and scrolling
+// can't, so they count as `nothing`.
+pub type Effect = nothing | wrote(Position) | reshaped
+
+pub fn Terminal.new(columns: Extent, rows: Extent) -> Terminal {
+  Terminal { screen: Screen.new(columns, rows) }
+}
+
+pub fn Terminal.resize(edit self, columns: Extent, rows: Extent) { @screen.resize(columns, rows) }
+
+pub fn Terminal.write(edit self, text: Str) {
+  for char in text.chars { _ = @feed(char) }
+}
+
+pub fn Terminal.feed(edit self, char: Char) -> Effect {
+  if char < ' ' or char == '\x7f' {
+    @run_control(char)
+    return :nothing
+  }
+
+  match @parser {
+    :ground => if Cell.of(char) is some(cell) { return :wrote(@screen.put(cell)) }
+    :after_escape => return @run_escape(char)
+    :in_other_escape => if char > '/' { @parser = :ground }
+    :in_csi(parameters) => return @continue_csi(parameters, char)
+    :in_other_csi => if char > '?' { @parser = :ground }
+    :in_string => {}
+  }
+
+  :nothing
+}
+
+// As on a VT100, a control character takes effect even in the middle of an ESC or CSI sequence.
+fn Terminal.run_control(edit self, char: Char) {
+  row = @screen.cursor.row
+  column = @screen.column()
+  match char {
+    '\x1b' => @parser = :after_escape
+    '\x18' | '\x1a' => @parser = :ground  // CAN and SUB abandon a sequence.
+    _ if @parser is :in_string => if char == '\x07' { @parser = :ground }  // BEL ends a string.
+    '\x08' => @screen.move_to(row, column - 1)  // backspace
+    '\t' => if @screen.cursor.column < @screen.columns {
+      @screen.move_to(row, (column + 1).round_up(tab_width))
+    }
+    '\n' | '\x0b' | '\x0c' => @screen.line_feed()
+    '\r' => @screen.move_to(row, 0)
+    else => {}
+  }
+}
+
+fn Terminal.run_escape(edit self, char: Char) -> Effect {
+  @parser = :ground
+  match char {
+    '[' => @parser = :in_csi(Parameters {})
+    ']' | 'P' | 'X' | '^' | '_' => @parser = :in_string
+    ' '..='/' => @parser = :in_other_escape
+    '7' => @saved_cursor = @screen.cursor
+    '8' => @restore_cursor()
+    'c' => {
+      self = Terminal.new(@screen.columns, @screen.rows.size)
+      return :reshaped
+    }
+    else => {}
+  }
+
+  :nothing
+}
+
+fn Terminal.restore_cursor(edit self) { @screen.move_to(@saved_cursor.row, @saved_cursor.column) }
+
+// A parameter stops growing at 65,535, as in xterm. That's past the edge of any screen.
+fn Parameters.add_digit(edit self, digit: Int) {
+  require 0 <= digit <= 9
+
+  if @at < @values.size {
+    @values[@at] = u16(min(Int(@values[@at]) * 10 + digit, 65_535))
+  }
+}
+
+fn Terminal.continue_csi(edit self, take parameters: Parameters, char: Char) -> Effect {
+  match char {
+    '0'..='9' => parameters.add_digit(Int(char) - Int('0'))
+    ';' => if parameters.at < parameters.values.size { parameters.at += 1 }
+    ' '..='?' => {
+      @parser = :in_other_csi
+      return :nothing
+    }
+    else => {
+      @parser = :ground
+      return @run_csi(parameters.values, char)
+    }
+  }
+
+  @parser = :in_csi(parameters)
+  :nothing
+}
+
+table erased_part(parameter: u16) -> Part? {
+  0    => :to_end
+  1    => :from_start
+  2    => :whole
+  else => none
+}
+
+fn Terminal.run_csi(edit self, values: [u16; 3], final: Char) -> Effect {
+  count = max(values[0], 1)
+  row = @screen.cursor.row
+  column = @screen.column()
+  match final {
+    'A' => @screen.move_to(row - count, column)
+    'B' => @screen.move_to(row + count, column)
+    'C' => @screen.move_to(row, column + count)
+    'D' => @screen.move_to(row, column - count)
+    'E' => @screen.move_to(row + count, 0)
+    'F' => @screen.move_to(row - count, 0)
+    'G' => @screen.move_to(row, count - 1)
+    'd' => @screen.move_to(count - 1, column)
+    'H' | 'f' => @screen.move_to(count - 1, max(values[1], 1) - 1)
+    's' => @saved_cursor = @screen.cursor
+    'u' => @restore_cursor()
+    'J' => if erased_part(values[0]) is some(part) { @screen.erase(part) }
+    'K' => if erased_part(values[0]) is some(part) { @screen.erase_in_row(part) }
+    'X' => @screen.erase_cells(count)
+    't' => if values[0] == 8 { @request_size(columns: values[2], rows: values[1]) }
+    else => {}
+  }
+
+  if final is 'J' | 'K' | 'X' | 't' { :reshaped } else { :nothing }
+}
+
+// A 0 keeps the current size. A terminal may refuse the request, and this one does if it's too big.
+fn Terminal.request_size(edit self, columns: u16, rows: u16) {
+  new_columns = Extent.of(if columns == 0 { @screen.columns } else { Int(columns) }) else return
+  new_rows = Extent.of(if rows == 0 { @screen.rows.size } else { Int(rows) }) else return
+  @resize(new_columns, new_rows)
+}

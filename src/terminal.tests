@@ -1,0 +1,65 @@
+import bytes
+import ./model { Model, Side, Step }
+
+// Returns a screen of 20 by 3 after this output.
+fn shown(output: Str) -> Text {
+  var terminal = Terminal.new(20, 3)
+  terminal.write(output)
+  terminal.screen.text()
+}
+
+test "a pager's prompt is erased as routers do it" {
+  expect shown(" --More-- " + "\x08".repeat(10) + " ".repeat(10) + "\x08".repeat(10) + "end")
+    == "end\n\n\n"
+  expect shown("---(more)---\r\x1b[Kend") == "end\n\n\n"
+}
+
+test "the cursor controls that the model leaves out" {
+  expect shown("a\tb\tc\td") == "a       b       c  d\n\n\n"
+  expect shown("ab\x1b[2Ec\x1b[Fd") == "ab\nd\nc\n"
+  expect shown("\x1b[3Ga\x1b[2db\x1b[3;2fc") == "  a\n   b\n c\n"
+  expect shown("a\x1b[s\r\nb\x1b[uc") == "ac\nb\n\n"
+  expect shown("a\x0bb\x0cc") == "a\n b\n  c\n"
+}
+
+test "missing, huge and surplus parameters" {
+  expect shown("ab\x1b[Hc\x1b[;4Hd") == "cb d\n\n\n"
+  expect shown("\x1b[99999999999999999999999Ba") == "\n\na\n"
+  expect shown("\x1b[2;2;7;7;7;7Ha") == "\n a\n\n"
+}
+
+test "a control character takes effect inside a sequence, and ESC starts another" {
+  expect shown("abc\x1b[\r1Cx") == "axc\n\n\n"
+  expect shown("abc\x1b[2\x1b[Dx") == "abx\n\n\n"
+}
+
+test "a resize keeps a size that's 0, and is ignored if it's too large" {
+  expect shown("abc\x1b[8;0;2t") == "ab\n\n\n"
+  expect shown("abc\x1b[8;1t") == "abc\n"
+  expect shown("abc\x1b[8;1;1001t") == "abc\n\n\n"
+}
+
+test "characters that could control the reader's terminal are dropped" {
+  expect shown("a\u{9b}2J\u{202e}b\x07") == "a2Jb\n\n\n"
+}
+
+test "the screen matches the model" (columns: Side, rows: Side, steps: List<Step>) {
+  var terminal = Terminal.new(columns, rows), expected = Model(columns, rows)
+  for step in steps {
+    terminal.write(step.output())
+    expected.apply(step)
+    expect terminal.screen.text() == expected.text()
+  }
+}
+
+test "saving and loading after every character changes nothing" (steps: List<Step>, junk: Text) {
+  output = junk + steps.map(step => step.output()).join("")
+  var direct = Terminal.new(4, 3), reloaded = Terminal.new(4, 3)
+  direct.write(output)
+  for char in output.chars {
+    _ = reloaded.feed(char)
+    reloaded = bytes.try_decode<Terminal>(bytes.encode(reloaded)) else panic("it was just saved")
+  }
+
+  expect reloaded == direct
+}
