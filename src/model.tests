@@ -97,7 +97,7 @@ fn Model.next_row(edit self, column: Int) {
   @go(@row + 1, column)
 }
 
-fn Model.print(edit self, char: Char) {
+pub fn Model.print(edit self, char: Char) {
   if @is_wrap_pending {
     @wrapped.add(@row)
     @next_row(0)

@@ -1,0 +1,79 @@
+// Generated sessions, whose output is cut into events at any character.
+import ./blocks { Block, Event, Recorder }
+import ./model { Model, Side, Small, Step }
+import ./terminal { Terminal }
+import ./times { Time }
+
+pub type Gap = Int where 0 <= it <= 2
+
+// A step's output is cut after `cut` characters. `before` and `inside` are the microseconds that
+// pass before each of the two pieces.
+pub data TimedStep { step: Step, cut: Small, before: Gap, inside: Gap }
+
+pub data Session { columns: Side, rows: Side, steps: List<TimedStep>, spacing: u8 }
+
+pub fn Session.initial(self) -> Terminal { Terminal.new(@columns, @rows) }
+pub fn Session.end(self) -> Time { @steps.sum(timed => timed.before + timed.inside) }
+
+pub fn Session.events(self) -> List<Event> {
+  var events = List<Event>(), time = 0
+  for timed in @steps {
+    time += timed.before
+    if timed.step is :resize(columns, rows) and timed.cut == 0 {
+      time += timed.inside
+      events.push(Event { time, change: :resize(columns, rows) })
+      continue
+    }
+
+    output = timed.step.output()
+    head = output.first_bytes(timed.cut)
+    events.push(Event { time, change: :output(head) })
+    time += timed.inside
+    events.push(Event { time, change: :output(output[head.size..]) })
+  }
+
+  events
+}
+
+pub fn Session.blocks(self) -> List<Block> {
+  var recorder = Recorder.new(@initial(), Size(@spacing)), closed = List<Block>()
+  for event in @events() {
+    if recorder.add(event) is some(block) { closed.push(block) }
+  }
+
+  closed + [recorder.finish(@end())]
+}
+
+// Calls `see` after each thing that the model does, with the time at which it's done. A character
+// is printed when it arrives, and a control sequence takes effect when its last piece does.
+pub fn Session.watch(self, see: fn(Int, Model)) {
+  var expected = Model(@columns, @rows), time = 0
+  see(0, expected)
+  for timed in @steps {
+    first_time = time + timed.before
+    time = first_time + timed.inside
+    output = timed.step.output()
+    if timed.step is :print(_) {
+      var arrived = 0
+      for char in output.chars {
+        arrived += char.utf8_size()
+        expected.print(char)
+        see(if arrived <= timed.cut { first_time } else { time }, expected)
+      }
+    } else {
+      expected.apply(timed.step)
+      see(if output.size <= timed.cut { first_time } else { time }, expected)
+    }
+  }
+}
+
+// What the model shows at each time from 0 to the end.
+pub fn Session.expected_screens(self) -> List<Text> {
+  var screens: List<Text> = List.filled(@end() + 1, "")
+  @watch((time, expected) => {
+    text = expected.text()
+    for later in time..screens.size { screens[later] = text }
+  })
+
+  screens
+}
