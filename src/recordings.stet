@@ -1,0 +1,122 @@
+// The recording file. It has these parts, in order:
+//
+//   signature      8 bytes, of which the last is the format's version
+//   header frame   when the session began
+//   block frames   one or more
+//   end frame      empty, and shows that no block is missing
+//   index frame    the span and the offset of each block
+//   footer         8 bytes: the offset of the index frame
+import bytes { Bytes }
+import io
+import ./blocks { Block }
+import ./frames
+import ./times { Time }
+
+const signature = "CONREC\x00\x01"
+const footer_size = 8
+
+// `began` is the time on the wall clock at time 0, if it's known.
+pub data Header { began: Moment? }
+
+data Entry { start: Time, end: Time, offset: Size } where start <= end
+
+type Index { entries: List<Entry> }
+  where not entries.is_empty(),
+    every i in 1..entries.size { entries[i].start == entries[i - 1].end + 1 }
+
+Header is Bytes { is_saved = true }
+Index is Bytes { is_saved = true }
+
+pub type Damage = not_a_recording | bad_header | bad_index | bad_block(start: Time, end: Time)
+
+pub type Recording { file: io.File, pub readonly header: Header, index: Index }
+
+// Returns the index frame and the footer, for an index that goes at `offset`.
+fn Index.encode(self, offset: Size) -> List<u8> {
+  var tail = frames.encode(:index, bytes.encode(self))
+  tail.put_le64(u64(offset))
+  tail
+}
+
+// Saves a recording, all or nothing. `fill` has to supply at least one block, in order and with no
+// gaps.
+pub fn save<E>(path: Path, header: Header, fill: fn(fn(Block) fails io.Error) fails E | io.Error) {
+  io.save_with(path, write => {
+    head = concat([signature, frames.encode(:header, bytes.encode(header))])
+    write(head)
+    var offset = head.size, entries = List<Entry>()
+    fill(block => {
+      frame = frames.encode(:block, bytes.encode(block))
+      write(frame)
+      entries.push(Entry { start: block.start, end: block.end, offset })
+      offset += frame.size
+    })
+
+    end = frames.encode(:end, [])
+    write(end)
+    write(Index { entries }.encode(offset + end.size))
+  })
+}
+
+// Returns the header, and the offset of the first block.
+fn read_header(file: io.File) -> (Header, Size) {
+  start = file.read_exact(0, signature.size) else fail Damage.not_a_recording
+  if start != signature.bytes { fail Damage.not_a_recording }
+  frame = frames.read(file, signature.size) else fail Damage.bad_header
+  if frame.kind != :header { fail Damage.bad_header }
+  (bytes.try_decode<Header>(frame.payload) else fail Damage.bad_header, frame.next)
+}
+
+fn read_index(file: io.File) -> Index? {
+  footer_offset = try Size.of(file.size() - footer_size)
+  footer = try file.read_exact(footer_offset, footer_size)
+  frame = try frames.read(file, try Size.of(try footer.le64(0)))
+  if frame.kind != :index or frame.next != footer_offset { return none }
+  bytes.try_decode<Index>(frame.payload)
+}
+
+fn decode_block(frame: frames.Frame) -> Block? {
+  if frame.kind != :block { return none }
+  bytes.try_decode<Block>(frame.payload)
+}
+
+// Reads only the header and the index.
+pub fn open(path: Path) -> Recording {
+  file = io.open(path)
+  (header, _) = read_header(file)
+  index = read_index(file) else fail Damage.bad_index
+  Recording { file, header, index }
+}
+
+pub fn Recording.start(self) -> Time { @index.entries[0].start }
+pub fn Recording.end(self) -> Time { @index.entries[@block_count() - 1].end }
+pub fn Recording.block_count(self) -> Size { @index.entries.size }
+
+fn Recording.read_block(self, entry: Entry) -> Block {
+  if frames.read(@file, entry.offset) is some(frame)
+      and decode_block(frame) is some(block)
+      and block.start == entry.start
+      and block.end == entry.end {
+    return block
+  }
+
+  fail Damage.bad_block(entry.start, entry.end)
+}
+
+// The position in the index of the block that covers `time`.
+fn Recording.locate(self, time: Time) -> Size {
+  @index.entries.partition_point(entry => entry.end < time)
+}
+
+pub fn Recording.block_at(self, time: Time) -> Block {
+  require @start() <= time <= @end()
+
+  @read_block(@index.entries[@locate(time)])
+}
+
+// Visits the blocks that overlap a span, in order, with one in memory at a time.
+pub fn Recording.each_block<E>(self, from: Time, to: Time, visit: fn(Block) fails E) {
+  require @start() <= from <= to <= @end()
+
+  for entry in @index.entries[@locate(from)..@locate(to) + 1] { visit(@read_block(entry)) }
+}

@@ -1,0 +1,66 @@
+import system { FakeDisk }
+import ./sessions { Session }
+
+with Fs, Disk, FileInfo, FileControl = FakeDisk.new()
+
+const header = Header { began: Moment.from_seconds(1_700_000_000) }
+
+fn save_session(session: Session) {
+  save("night", header, add => for block in session.blocks() { add(block) })
+}
+
+fn read_blocks() -> List<Block> {
+  recording = open("night")
+  var found = List<Block>()
+  recording.each_block(recording.start(), recording.end(), block => found.push(block))
+  found
+}
+
+// Three blocks, of which the second begins inside a control sequence.
+const sample = Session {
+  columns: 3,
+  rows: 2,
+  steps: [
+    sessions.TimedStep { step: :go_to(2, 2), cut: 3, before: 0, inside: 2 },
+    sessions.TimedStep { step: :print(:long), cut: 0, before: 0, inside: 2 },
+  ],
+  spacing: 1,
+}
+
+test "a recording reads back, and the index finds the block for each time" (session: Session) {
+  save_session(session)
+  expect read_blocks() == session.blocks()
+  recording = open("night")
+  expect recording.header == header
+  for time, expected in session.expected_screens() {
+    expect recording.block_at(time).state_at(time).screen.text() == expected
+  }
+}
+
+test "a change to any byte is reported, or else changes nothing that's read" {
+  save_session(sample)
+  whole = io.read("night")
+  expect sample.blocks().size == 3
+  flipped_bits: u8 = each(0x01, 0x80, 0xff)
+  var harmless = 0
+  for at in 0..whole.size {
+    var damaged = copy whole
+    damaged[at] ^= flipped_bits
+    io.save("night", damaged)
+    found = read_blocks() catch Damage(_) { continue }
+    expect found == sample.blocks()
+    harmless += 1
+  }
+
+  // Only rebuilding the index reads the end frame.
+  expect harmless == frames.encode(:end, []).size
+}
+
+test "a file that's cut short anywhere is refused" {
+  save_session(sample)
+  whole = io.read("night")
+  for size in 0..whole.size {
+    io.save("night", whole[..size])
+    expect open("night") fails Damage(_)
+  }
+}
