@@ -1,4 +1,5 @@
 // Generated sessions, whose output is cut into events at any character.
+import json
 import ./blocks { Block, Event, Recorder }
 import ./model { Model, Side, Small, Step }
 import ./terminal { Terminal }
@@ -76,4 +77,19 @@ pub fn Session.expected_screens(self) -> List<Text> {
   })
 
   screens
+}
+
+// The session as an asciicast.
+pub fn Session.cast(self) -> Text {
+  var text = "\{\"version\": 2, \"width\": {@columns}, \"height\": {@rows}}\n"
+  for event in @events() {
+    (code, content) = match event.change {
+      :output(output) => ("o", json.quote(output))
+      :resize(columns, rows) => ("r", "\"{columns}x{rows}\"")
+    }
+
+    text.add("[{event.time}e-6, \"{code}\", {content}]\n")
+  }
+
+  text
 }

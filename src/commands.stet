@@ -1,0 +1,79 @@
+// What each command does, once its arguments have been read.
+import io
+import time
+import ./blocks { Recorder }
+import ./cast
+import ./recordings { Header, Recording }
+import ./terminal { Terminal }
+import ./times { Time }
+
+pub type Refusal =
+  | bad_line(number: Int, problem: cast.Problem)
+  | output_is_input
+  | not_a_time(Text)
+  | no_clock
+  | outside(start: Time, end: Time)
+
+pub fn import_cast(take input: io.Reader, out: Path, spacing: Size?) {
+  first_line = input.read_line() else fail Refusal.bad_line(1, :bad_header)
+  var parser = cast.Parser(first_line) catch problem { fail Refusal.bad_line(1, problem) }
+  recordings.save(out, Header { began: parser.began }, add => {
+    var recorder = Recorder(Terminal(parser.columns, parser.rows), spacing), line_number = 1
+    while input.read_line() is some(line) {
+      line_number += 1
+      event = parser.read(line) catch problem { fail Refusal.bad_line(line_number, problem) }
+      if recorder.add(event else continue) is some(block) { add(block) }
+    }
+
+    add(recorder.finish(parser.now))
+  })
+}
+
+// Turns what the user wrote into a time that the recording covers.
+pub fn resolve(recording: Recording, text: Str) -> Time {
+  elapsed = match times.parse(text) else fail Refusal.not_a_time(text) {
+    :start => recording.start()
+    :end => recording.end()
+    :elapsed(elapsed) => elapsed
+    :clock(moment) => (moment - (recording.header.began else fail Refusal.no_clock)).micros()
+  }
+
+  if not (recording.start() <= elapsed <= recording.end()) {
+    fail Refusal.outside(recording.start(), recording.end())
+  }
+
+  elapsed
+}
+
+fn clock_text(began: Moment, elapsed: Time) -> Text { time.format(began + 1us * elapsed) }
+
+pub fn info(recording: Recording) -> Text {
+  var text = ""
+  for (label, elapsed) in [("start", recording.start()), ("end", recording.end())] {
+    text.add("{label}: {times.format(elapsed)}")
+    if recording.header.began is some(began) { text.add(" ({clock_text(began, elapsed)})") }
+    text.push('\n')
+  }
+
+  text + "snapshots: {recording.block_count()}\n"
+}
+
+// Uses no snapshot but the first.
+fn replay_from_start(recording: Recording, at: Time) -> Terminal {
+  var state = recording.block_at(recording.start()).snapshot
+  recording.each_block(recording.start(), at, block => {
+    state = blocks.replay(state, block.events, at)
+  })
+
+  state
+}
+
+pub fn show(recording: Recording, at: Time, replays: Bool) -> Text {
+  state = if replays {
+    replay_from_start(recording, at)
+  } else {
+    recording.block_at(at).state_at(at)
+  }
+
+  state.screen.text()
+}
