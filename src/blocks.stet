@@ -42,6 +42,19 @@ pub fn replay(take state: Terminal, events: [Event], time: Time) -> Terminal {
 
 pub fn Block.state_at(self, time: Time) -> Terminal { replay(@snapshot, @events, time) }
 
+// Returns the part of this block that belongs in an excerpt. Everything up to and including `from`
+// is folded into a new snapshot, so only what's on the screen at that time survives.
+pub fn Block.clipped(self, from: Time, to: Time) -> Block {
+  require from <= to, from <= @end, @start <= to
+
+  Block {
+    start: max(@start, from),
+    end: min(@end, to),
+    snapshot: @state_at(from),
+    events: @events.filter(event => from < event.time <= to),
+  }
+}
+
 // Groups a session's events into blocks. `spacing` is how many bytes of events come between
 // snapshots, or none to choose that from the screen's size.
 pub type Recorder { block: Block, state: Terminal, block_bytes: Size = 0, spacing: Size? }

@@ -33,3 +33,17 @@ test "blocks cover every time once, and show what the model does" (session: Sess
 
   expect screens == session.expected_screens()
 }
+
+test "an excerpt shows what the model does at every time" (session: Session, a: u16, b: u16) {
+  expected = session.expected_screens()
+  from = min(a % expected.size, b % expected.size)
+  to = max(a % expected.size, b % expected.size)
+  var screens = List<Text>()
+  for block in session.blocks() {
+    if block.end < from or block.start > to { continue }
+    part = block.clipped(from, to)
+    for time in part.start..=part.end { screens.push(part.state_at(time).screen.text()) }
+  }
+
+  expect screens == expected[from..to + 1]
+}

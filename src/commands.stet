@@ -12,6 +12,7 @@ pub type Refusal =
   | output_is_input
   | not_a_time(Text)
   | no_clock
+  | ends_before_start
   | outside(start: Time, end: Time)
 
 pub fn import_cast(take input: io.Reader, out: Path, spacing: Size?) {
@@ -76,4 +77,12 @@ pub fn show(recording: Recording, at: Time, replays: Bool) -> Text {
   }
 
   state.screen.text()
+}
+
+// The excerpt keeps the session's own times, so a time means the same moment in both files.
+pub fn cut(recording: Recording, from: Time, to: Time, out: Path) {
+  if from > to { fail Refusal.ends_before_start }
+  recordings.save(out, recording.header, add => {
+    recording.each_block(from, to, block => add(block.clipped(from, to)))
+  })
 }

@@ -9,9 +9,10 @@ import ./recordings { Damage }
 // Stores router console sessions, and shows their screen at any moment. A TIME is start, end,
 // [[H:]M:]S[.F] since the session began, or a date and time such as 2027-01-07T02:13:05Z.
 type Command =
-  | import_cast(cast: cli.FileOrDash, Import)    // turn an asciicast (or -) into a recording
-  | info(recording: cli.File)                    // print what times a recording covers
+  | import_cast(cast: cli.FileOrDash, Import)  // turn an asciicast (or -) into a recording
+  | info(recording: cli.File)  // print what times a recording covers
   | show(recording: cli.File, time: Text, Show)  // print the screen at a time
+  | cut(recording: cli.File, from: Text, to: Text, Cut)  // save a span as a recording of its own
 
 data Import {
   out: cli.File,          // the recording to write
@@ -22,11 +23,17 @@ data Show {
   replay: Bool,  // replay from the start, and don't jump to a snapshot
 }
 
+data Cut {
+  out: cli.File,  // the excerpt to write
+}
+
 Command is cli.Cli { import_cast as "import" }
 
 Import is cli.Cli {
   out as "-o --out FILE", snapshot_every as "--snapshot-every BYTES"
 }
+
+Cut is cli.Cli { out as "-o --out FILE" }
 
 const exit_refused = 2
 const exit_damaged = 3
@@ -47,6 +54,12 @@ fn run(command: Command) -> u8 {
       recording = recordings.open(file.path())
       io.write_stdout(commands.show(recording, commands.resolve(recording, when), options.replay))
     }
+    :cut(file, from, to, options) => {
+      check_separate(file.path(), options.out)
+      recording = recordings.open(file.path())
+      start = commands.resolve(recording, from)
+      commands.cut(recording, start, commands.resolve(recording, to), options.out.path())
+    }
   }
 
   0
@@ -58,6 +71,7 @@ fn describe_refusal(refusal: Refusal) -> Text {
     :output_is_input => "the output would overwrite the input"
     :not_a_time(text) => "\"{text}\" isn't a time. Write one such as 90, 1:02:03.5 or end"
     :no_clock => "the recording doesn't say at what date and time it began"
+    :ends_before_start => "the excerpt would end before it starts"
     :outside(start, end) => "the recording only covers {times.format(start)} to {times.format(end)}"
   }
 }

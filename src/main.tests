@@ -1,4 +1,5 @@
 // These tests run the real main on a simulated machine.
+import json
 import server/scenarios {
   CommandResult, check_all_or_nothing, read_file_bytes, run_command, write_file,
 }
@@ -116,4 +117,65 @@ test "jumping and replaying both show what the model does" (session: Session, pi
     expect run_command("show made {times.format(at)}") == printed(screens[at])
     expect run_command("show made {times.format(at)} --replay") == printed(screens[at])
   })
+}
+
+test "an excerpt stands alone, even if it begins inside a control sequence" with scenarios {
+  with_tool(() => {
+    expect run_command("cut night 3 5.5 -o part") == CommandResult {}
+    for at in ["3", "4", "2027-01-07T02:00:05Z", "5.5"] {
+      expect run_command("show part {at}") == run_command("show night {at}")
+    }
+
+    expect run_command("show part 2.9")
+      == failed(2, "the recording only covers 0:00:03.000 to 0:00:05.500")
+    expect run_command("cut part 4 4 -o moment") == CommandResult {}
+    expect run_command("show moment end") == run_command("show night 4")
+  })
+}
+
+// The output around a secret, for each way that it can leave the screen or never reach it.
+table Exit  | before: Str | after: Str {
+  scrolled  | ""          | "\r\n\n\n"
+  erased    | ""          | "\x1b[2J\x1b[H"
+  blanked   | ""          | "\r            "
+  narrowed  | "  "        | "\r\x1b[8;3;2t\x1b[8;3;20t"
+  shortened | "\n"        | "\x1b[H\x1b[8;1;20t\x1b[8;3;20t"
+  reset     | ""          | "\x1bc"
+  title     | "\x1b]0;"   | ""
+}
+
+test "an excerpt is the same, byte for byte, whatever was outside it" with scenarios {
+  exit = each(Exit.all)
+  spacing = each(0, 9999)
+  from = each(2, 3)  // The secret leaves at exactly 2.
+  with_tool(() => {
+    for number, secret in ["hunter2", "swordfish99"] {
+      lines: List<Text> = [
+        `{"version": 2, "width": 20, "height": 3}`,
+        "[1, \"o\", {json.quote(exit.before + secret)}]",
+        "[2, \"o\", {json.quote(exit.after)}]",
+        `[4, "o", "\u0007r1#"]`,
+        "[5.000001, \"o\", \"{secret}\"]",
+      ]
+      import_command = "import - -o whole --snapshot-every {spacing}"
+      expect run_command(import_command, input: lines.join("\n")) == CommandResult {}
+      expect run_command("cut whole {from} 5 -o part{number}") == CommandResult {}
+    }
+
+    expect contents("part0") == contents("part1")
+  })
+}
+
+test "a bad cut is refused" with scenarios {
+  with_tool(() => {
+    expect run_command("cut night 5 4 -o part")
+      == failed(2, "the excerpt would end before it starts")
+    expect run_command("cut night 1 2 -o night")
+      == failed(2, "the output would overwrite the input")
+    expect read_file_bytes("part") is none
+  })
+}
+
+test "a cut is all or nothing" with scenarios {
+  with_tool(() => check_all_or_nothing("cut night 2 5 -o part", reads: ["info part"]))
 }

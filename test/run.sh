@@ -13,3 +13,8 @@ printf 'Gi0/1 is down\nr1#\n' > expected
 cat night.cast | "$PROGRAM" import - -o night.rec --snapshot-every 0
 "$PROGRAM" show night.rec 3 > out
 diff expected out
+
+"$PROGRAM" cut night.rec 3 end -o part.rec
+"$PROGRAM" show part.rec start > out
+diff expected out
+if grep -q hunter2 part.rec; then exit 1; fi
