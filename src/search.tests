@@ -1,0 +1,66 @@
+import ./sessions { Session }
+
+fn find_in(initial: Terminal, events: [Event], text: Str) -> List<Sighting> {
+  var search = Search(Phrase.parse(text) else panic("the phrase is valid"), initial, 0)
+  for event in events { search.add(event) }
+  search.finish()
+}
+
+// The pieces arrive at times 0, 1 and so on, on a screen of 10 by 2.
+fn find(text: Str, pieces: [Str]) -> List<Sighting> {
+  events = List.filled_by(pieces.size, time => Event { time, change: :output(pieces[time]) })
+  find_in(Terminal(10, 2), events, text)
+}
+
+test "a phrase is found however it arrived" {
+  expect find("is down", ["is d", "o", "wn", "\n\n"]) == [:shown(2, 3)]
+  expect find("is down", ["is \x1b[3", "1mdown"]) == [:shown(1, none)]
+  expect find("is down", ["is dwo", "\x08\x08own"]) == [:shown(1, none)]
+  expect find("is down", ["\x1b[4Gdown", "\ris"]) == [:shown(1, none)]
+  expect find("a  b", ["axxb", "\x1b[2G\x1b[2X"]) == [:shown(1, none)]
+}
+
+test "a phrase can run over the right edge, but not over a line break" {
+  expect find("is down", ["Gi0/1 is down"]) == [:shown(0, none)]
+  expect find("is down", ["Gi0/1 is d\r\nown"]) == []
+}
+
+test "output that was never displayed isn't found" {
+  expect find("down", ["\x1b]0;down\x07", "do\rwn"]) == []
+}
+
+test "each separate stay is reported" {
+  expect find("up", ["up", "\r\x1b[Kup", "\r\x1b[K", "up\n\n", "up"])
+    == [:shown(0, 2), :in_passing(3), :shown(4, none)]
+}
+
+test "a phrase has to be something that could be seen" {
+  expect Phrase.parse(each("", "  ", "a\nb", "a\tb")) is none
+}
+
+// Asks the model after every character whether the phrase is anywhere on its screen.
+fn expected_sightings(session: Session, text: Str) -> List<Sighting> {
+  var shown = List.filled(session.end() + 1, false), glimpsed = Set<Int>()
+  session.watch((time, expected) => {
+    shown[time..].fill(expected.shows(text))
+    if shown[time] { glimpsed.add(time) }
+  })
+
+  var sightings = List<Sighting>()
+  for time in 0..shown.size {
+    if time > 0 and shown[time - 1] { continue }
+    if shown[time] {
+      sightings.push(:shown(time, shown[time..].find(false).map(stay => time + stay)))
+    } else if glimpsed.has(time) {
+      sightings.push(:in_passing(time))
+    }
+  }
+
+  sightings
+}
+
+test "a search finds exactly what the model does" (session: Session) {
+  for text in ["a", "ab", "ba", " a", "b ", "a b", "b  a", "aé", "bab a"] {
+    expect find_in(session.initial(), session.events(), text) == expected_sightings(session, text)
+  }
+}
