@@ -4,6 +4,7 @@ import time
 import ./blocks { Recorder }
 import ./cast
 import ./recordings { Header, Recording }
+import ./search { Phrase, Search, Sighting }
 import ./terminal { Terminal }
 import ./times { Time }
 
@@ -11,6 +12,7 @@ pub type Refusal =
   | bad_line(number: Int, problem: cast.Problem)
   | output_is_input
   | not_a_time(Text)
+  | not_a_phrase
   | no_clock
   | ends_before_start
   | outside(start: Time, end: Time)
@@ -85,4 +87,34 @@ pub fn cut(recording: Recording, from: Time, to: Time, out: Path) {
   recordings.save(out, recording.header, add => {
     recording.each_block(from, to, block => add(block.clipped(from, to)))
   })
+}
+
+fn sightings_of(recording: Recording, phrase: Phrase) -> List<Sighting> {
+  start = recording.start()
+  var searcher = Search(phrase, recording.block_at(start).snapshot, start)
+  recording.each_block(start, recording.end(), block => {
+    for event in block.events { searcher.add(event) }
+  })
+
+  searcher.finish()
+}
+
+fn time_text(began: Moment?, elapsed: Time) -> Text {
+  if began is some(moment) { clock_text(moment, elapsed) } else { times.format(elapsed) }
+}
+
+// Returns a line for each time that the phrase was on the screen.
+pub fn find(recording: Recording, text: Str, uses_clock: Bool) -> Text {
+  phrase = Phrase.parse(text) else fail Refusal.not_a_phrase
+  began: Moment? = if uses_clock { recording.header.began else fail Refusal.no_clock } else { none }
+  var lines = ""
+  for sighting in sightings_of(recording, phrase) {
+    lines.add(match sighting {
+      :shown(from, some(until)) => "{time_text(began, from)} until {time_text(began, until)}\n"
+      :shown(from, none) => "{time_text(began, from)} until the end\n"
+      :in_passing(at) => "{time_text(began, at)} in passing\n"
+    })
+  }
+
+  lines
 }

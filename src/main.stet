@@ -12,6 +12,7 @@ type Command =
   | import_cast(cast: cli.FileOrDash, Import)  // turn an asciicast (or -) into a recording
   | info(recording: cli.File)  // print what times a recording covers
   | show(recording: cli.File, time: Text, Show)  // print the screen at a time
+  | find(recording: cli.File, phrase: Text, Find)  // print when a phrase was on the screen
   | cut(recording: cli.File, from: Text, to: Text, Cut)  // save a span as a recording of its own
 
 data Import {
@@ -21,6 +22,10 @@ data Import {
 
 data Show {
   replay: Bool,  // replay from the start, and don't jump to a snapshot
+}
+
+data Find {
+  clock: Bool,  // print dates and times in UTC
 }
 
 data Cut {
@@ -35,6 +40,7 @@ Import is cli.Cli {
 
 Cut is cli.Cli { out as "-o --out FILE" }
 
+const exit_not_found = 1
 const exit_refused = 2
 const exit_damaged = 3
 
@@ -54,6 +60,11 @@ fn run(command: Command) -> u8 {
       recording = recordings.open(file.path())
       io.write_stdout(commands.show(recording, commands.resolve(recording, when), options.replay))
     }
+    :find(file, phrase, options) => {
+      lines = commands.find(recordings.open(file.path()), phrase, options.clock)
+      if lines.is_empty() { return exit_not_found }
+      io.write_stdout(lines)
+    }
     :cut(file, from, to, options) => {
       check_separate(file.path(), options.out)
       recording = recordings.open(file.path())
@@ -70,6 +81,7 @@ fn describe_refusal(refusal: Refusal) -> Text {
     :bad_line(number, problem) => "line {number}: {problem.message}"
     :output_is_input => "the output would overwrite the input"
     :not_a_time(text) => "\"{text}\" isn't a time. Write one such as 90, 1:02:03.5 or end"
+    :not_a_phrase => "a phrase must be printable text on one line, and not only spaces"
     :no_clock => "the recording doesn't say at what date and time it began"
     :ends_before_start => "the excerpt would end before it starts"
     :outside(start, end) => "the recording only covers {times.format(start)} to {times.format(end)}"

@@ -179,3 +179,31 @@ test "a bad cut is refused" with scenarios {
 test "a cut is all or nothing" with scenarios {
   with_tool(() => check_all_or_nothing("cut night 2 5 -o part", reads: ["info part"]))
 }
+
+test "find prints when a phrase was on the screen" with scenarios {
+  with_tool(() => {
+    expect run_command("find night down") == printed("0:00:05.000 until 0:00:06.000\n")
+    expect run_command("find night -- --More--") == printed("0:00:02.000 until 0:00:04.000\n")
+    expect run_command("find night Gi0/2 --clock")
+      == printed("2027-01-07T02:00:04.000Z until the end\n")
+    expect run_command("find night DOWN") == CommandResult { exit_code: 1 }
+    expect run_command("find night ' '")
+      == failed(2, "a phrase must be printable text on one line, and not only spaces")
+  })
+}
+
+test "find reports a phrase that scrolled past in one piece" with scenarios {
+  with_tool(() => {
+    input = cast + "\n" + `[8, "o", "\r\nerror\r\n\n"]`
+    expect run_command("import - -o burst", input: input) == CommandResult {}
+    expect run_command("find burst error") == printed("0:00:08.000 in passing\n")
+  })
+}
+
+test "find sees an excerpt's first screen, and nothing before it" with scenarios {
+  with_tool(() => {
+    expect run_command("cut night 2.5 4.5 -o part") == CommandResult {}
+    expect run_command("find part More") == printed("0:00:02.500 until 0:00:04.000\n")
+    expect run_command("find part hunter2") == CommandResult { exit_code: 1 }
+  })
+}

@@ -18,3 +18,5 @@ diff expected out
 "$PROGRAM" show part.rec start > out
 diff expected out
 if grep -q hunter2 part.rec; then exit 1; fi
+
+test "$("$PROGRAM" find night.rec 'is down')" = '0:00:03.000 until the end'
