@@ -118,3 +118,14 @@ pub fn find(recording: Recording, text: Str, uses_clock: Bool) -> Text {
 
   lines
 }
+
+// Saves the undamaged start of a recording with a new index. If the rest was lost, it returns the
+// last time that was saved.
+pub fn salvage(path: Path, out: Path) -> Time? {
+  (recording, is_complete) = recordings.salvage(path)
+  recordings.save(out, recording.header, add => {
+    recording.each_block(recording.start(), recording.end(), block => add(block))
+  })
+
+  if is_complete { none } else { recording.end() }
+}

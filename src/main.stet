@@ -14,6 +14,7 @@ type Command =
   | show(recording: cli.File, time: Text, Show)  // print the screen at a time
   | find(recording: cli.File, phrase: Text, Find)  // print when a phrase was on the screen
   | cut(recording: cli.File, from: Text, to: Text, Cut)  // save a span as a recording of its own
+  | reindex(recording: cli.File, Reindex)  // rebuild a missing or damaged index
 
 data Import {
   out: cli.File,          // the recording to write
@@ -32,6 +33,10 @@ data Cut {
   out: cli.File,  // the excerpt to write
 }
 
+data Reindex {
+  out: cli.File?,  // leave the recording alone, and save what's undamaged here
+}
+
 Command is cli.Cli { import_cast as "import" }
 
 Import is cli.Cli {
@@ -39,10 +44,12 @@ Import is cli.Cli {
 }
 
 Cut is cli.Cli { out as "-o --out FILE" }
+Reindex is cli.Cli { out as "-o --out FILE" }
 
 const exit_not_found = 1
 const exit_refused = 2
 const exit_damaged = 3
+const exit_partly_saved = 4
 
 fn check_separate(input: Path, out: cli.File) {
   if io.is_same_file(input, out.path()) { fail Refusal.output_is_input }
@@ -71,6 +78,13 @@ fn run(command: Command) -> u8 {
       start = commands.resolve(recording, from)
       commands.cut(recording, start, commands.resolve(recording, to), options.out.path())
     }
+    :reindex(file, Reindex { out: none }) => recordings.rebuild_index(file.path())
+    :reindex(file, Reindex { out: some(out) }) => {
+      check_separate(file.path(), out)
+      if commands.salvage(file.path(), out.path()) is some(end) {
+        return report(exit_partly_saved, "saved up to {times.format(end)}, and the rest is lost")
+      }
+    }
   }
 
   0
@@ -92,7 +106,11 @@ fn describe_damage(damage: Damage) -> Text {
   match damage {
     :not_a_recording => "the file isn't a recording that this version can read"
     :bad_header => "the recording's header is damaged"
-    :bad_index => "the recording's index is missing or damaged"
+    :bad_index => "the recording's index is missing or damaged. Run conrec reindex on it"
+    :no_blocks => "the recording is cut short or damaged before its first screen"
+    :incomplete(end) =>
+      "the recording is cut short or damaged after {times.format(end)}. Add --out to save the start"
+    :trailing_bytes => "other data follows the recording. Add --out to save a copy without it"
     :bad_block(start, end) =>
       "the recording is damaged from {times.format(start)} to {times.format(end)}"
   }

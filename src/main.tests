@@ -1,7 +1,7 @@
 // These tests run the real main on a simulated machine.
 import json
 import server/scenarios {
-  CommandResult, check_all_or_nothing, read_file_bytes, run_command, write_file,
+  CommandResult, check_all_or_nothing, check_concurrent, read_file_bytes, run_command, write_file,
 }
 import ./sessions { Session }
 
@@ -205,5 +205,76 @@ test "find sees an excerpt's first screen, and nothing before it" with scenarios
     expect run_command("cut night 2.5 4.5 -o part") == CommandResult {}
     expect run_command("find part More") == printed("0:00:02.500 until 0:00:04.000\n")
     expect run_command("find part hunter2") == CommandResult { exit_code: 1 }
+  })
+}
+
+// Drops the footer and the last of the index.
+fn lose_index() {
+  whole = contents("night")
+  write_file("night", whole[..whole.size - 20])
+}
+
+test "reindex restores a missing index" with scenarios {
+  with_tool(() => {
+    whole = contents("night")
+    lose_index()
+    expect run_command("show night 2")
+      == failed(3, "the recording's index is missing or damaged. Run conrec reindex on it")
+    expect run_command("reindex night -o copy") == CommandResult {}
+    expect run_command("reindex night") == CommandResult {}
+    expect contents("night") == whole and contents("copy") == whole
+  })
+}
+
+test "reindex saves the start of a damaged recording, but only to another file" with scenarios {
+  with_tool(() => {
+    damaged = contents("night").replace("KGi0/2", "KGi0/3")
+    write_file("night", damaged)
+    expect run_command("reindex night") == failed(
+      3,
+      "the recording is cut short or damaged after 0:00:03.999999. Add --out to save the start",
+    )
+    expect run_command("reindex night -o night")
+      == failed(2, "the output would overwrite the input")
+    expect run_command("reindex night -o start")
+      == failed(4, "saved up to 0:00:03.999999, and the rest is lost")
+    expect run_command("show start end") == printed("r1#show int\nGi0/1 is up\n--More--\n")
+    expect contents("night") == damaged
+  })
+}
+
+test "reindex doesn't drop a second recording that was appended" with scenarios {
+  with_tool(() => {
+    both = contents("night") + contents("night")
+    write_file("both", both)
+    expect run_command("reindex both")
+      == failed(3, "other data follows the recording. Add --out to save a copy without it")
+    expect contents("both") == both
+  })
+}
+
+test "a reindex is all or nothing" with scenarios {
+  with_tool(() => {
+    lose_index()
+    check_all_or_nothing("reindex night", reads: ["info night", "show night end"])
+  })
+}
+
+table Concurrent | arguments: Str {
+  import_cast    | "import cast -o night"
+  show           | "show night 4"
+  cut            | "cut night 2 5 -o part"
+  reindex        | "reindex night"
+}
+
+test "two commands at once act as if one ran after the other" with scenarios {
+  first = each(Concurrent.all)
+  second = each(Concurrent.all)
+  has_index = each(true, false)
+  with_tool(() => {
+    if not has_index { lose_index() }
+
+    // A reindex gives way if an import replaces the file under it.
+    check_concurrent(first.arguments, second.arguments, busy: ["changed"])
   })
 }

@@ -8,6 +8,7 @@
 //   footer         8 bytes: the offset of the index frame
 import bytes { Bytes }
 import io
+import system { Disk }
 import ./blocks { Block }
 import ./frames
 import ./times { Time }
@@ -27,9 +28,18 @@ type Index { entries: List<Entry> }
 Header is Bytes { is_saved = true }
 Index is Bytes { is_saved = true }
 
-pub type Damage = not_a_recording | bad_header | bad_index | bad_block(start: Time, end: Time)
+pub type Damage =
+  | not_a_recording
+  | bad_header
+  | bad_index
+  | bad_block(start: Time, end: Time)
+  | no_blocks
+  | incomplete(good_until: Time)
+  | trailing_bytes
 
 pub type Recording { file: io.File, pub readonly header: Header, index: Index }
+
+fn Index.end(self) -> Time { @entries[@entries.size - 1].end }
 
 // Returns the index frame and the footer, for an index that goes at `offset`.
 fn Index.encode(self, offset: Size) -> List<u8> {
@@ -89,7 +99,7 @@ pub fn open(path: Path) -> Recording {
 }
 
 pub fn Recording.start(self) -> Time { @index.entries[0].start }
-pub fn Recording.end(self) -> Time { @index.entries[@block_count() - 1].end }
+pub fn Recording.end(self) -> Time { @index.end() }
 pub fn Recording.block_count(self) -> Size { @index.entries.size }
 
 fn Recording.read_block(self, entry: Entry) -> Block {
@@ -119,4 +129,54 @@ pub fn Recording.each_block<E>(self, from: Time, to: Time, visit: fn(Block) fail
   require @start() <= from <= to <= @end()
 
   for entry in @index.entries[@locate(from)..@locate(to) + 1] { visit(@read_block(entry)) }
+}
+
+// Reads blocks from `first` for as long as each is whole and continues the one before. Returns
+// their index, and the offset at which it belongs, or none if they didn't reach the end frame.
+fn scan(file: io.File, first: Size) -> (Index, Size?) {
+  var entries = List<Entry>(), offset = first, index_offset: Size? = none
+  while frames.read(file, offset) is some(frame) {
+    if frame.kind == :end { index_offset = frame.next }
+    block = decode_block(frame) else break
+    if entries.last() is some(previous) and block.start != previous.end + 1 { break }
+    entries.push(Entry { start: block.start, end: block.end, offset })
+    offset = frame.next
+  }
+
+  if entries.is_empty() { fail Damage.no_blocks }
+  (Index { entries }, index_offset)
+}
+
+// Opens as much of a recording as is undamaged from its start, without using its index. Also
+// returns whether that's all of it.
+pub fn salvage(path: Path) -> (Recording, Bool) {
+  file = io.open(path)
+  (header, first) = read_header(file)
+  (index, index_offset) = scan(file, first)
+  (Recording { file, header, index }, index_offset is not none)
+}
+
+// Writes the index in place, and only ever after the end frame, so a crash can't harm the blocks.
+// It refuses a file that it could only mend by dropping bytes, which may be someone's only copy.
+pub fn rebuild_index(path: Path) {
+  file = io.open_to_write(path, create: false)
+  (_, first) = read_header(file)
+  (index, index_offset) = scan(file, first)
+  offset = index_offset else fail Damage.incomplete(index.end())
+  tail = index.encode(offset)
+  if file.size() > offset + tail.size { fail Damage.trailing_bytes }
+  write_tail(file, offset, tail) catch e {
+    // The file was open, so it can only be missing because another took its name.
+    fail if e.reason is :missing { file.error(:changed) } else { e }
+  }
+}
+
+fn write_tail(file: io.File, offset: Size, tail: [u8]) {
+  if file.read_exact(offset, tail.size) is some(found) and found == tail { return file.sync() }
+  file.write_at(offset, tail)
+  file.sync() catch e {
+    // Bytes that failed to sync still read back, and the next run would take them for saved.
+    _ = Disk.truncate_and_reopen(file.handle, offset)
+    fail e
+  }
 }

@@ -9,8 +9,7 @@ fn save_session(session: Session) {
   save("night", header, add => for block in session.blocks() { add(block) })
 }
 
-fn read_blocks() -> List<Block> {
-  recording = open("night")
+fn all_blocks(recording: Recording) -> List<Block> {
   var found = List<Block>()
   recording.each_block(recording.start(), recording.end(), block => found.push(block))
   found
@@ -29,7 +28,7 @@ const sample = Session {
 
 test "a recording reads back, and the index finds the block for each time" (session: Session) {
   save_session(session)
-  expect read_blocks() == session.blocks()
+  expect all_blocks(open("night")) == session.blocks()
   recording = open("night")
   expect recording.header == header
   for time, expected in session.expected_screens() {
@@ -47,7 +46,7 @@ test "a change to any byte is reported, or else changes nothing that's read" {
     var damaged = copy whole
     damaged[at] ^= flipped_bits
     io.save("night", damaged)
-    found = read_blocks() catch Damage(_) { continue }
+    found = all_blocks(open("night")) catch Damage(_) { continue }
     expect found == sample.blocks()
     harmless += 1
   }
@@ -63,4 +62,52 @@ test "a file that's cut short anywhere is refused" {
     io.save("night", whole[..size])
     expect open("night") fails Damage(_)
   }
+}
+
+test "wherever a file is cut, it's either restored exactly or left alone" {
+  save_session(sample)
+  whole = io.read("night")
+  index_offset = Int(whole.le64(whole.size - footer_size) else panic("there's a footer"))
+  for size in 0..=whole.size {
+    io.save("night", whole[..size])
+    if size >= index_offset {
+      rebuild_index("night")
+      expect io.read("night") == whole
+    } else {
+      expect rebuild_index("night") fails Damage(_)
+      expect io.read("night") == whole[..size]
+    }
+  }
+}
+
+test "wherever a file is cut, every whole block is salvaged" {
+  save_session(sample)
+  whole = io.read("night")
+  offsets = open("night").index.entries.map(entry => entry.offset)
+  ends = List.filled_by(3, i => {
+    offsets[i] + frames.encode(:block, bytes.encode(sample.blocks()[i])).size
+  })
+
+  for size in offsets[0]..=whole.size {
+    io.save("night", whole[..size])
+    kept = ends.count(end => end <= size)
+    if kept == 0 {
+      expect salvage("night") fails Damage.no_blocks
+      continue
+    }
+
+    (recording, is_complete) = salvage("night")
+    expect all_blocks(recording) == sample.blocks()[..kept]
+    expect is_complete == (size >= ends[2] + frames.encode(:end, []).size)
+  }
+}
+
+test "a block that was dropped whole is noticed" {
+  save_session(sample)
+  var file = io.read("night")
+  recording = open("night")
+  entries = recording.index.entries
+  file.remove_range(entries[1].offset, entries[2].offset)
+  io.save("night", file)
+  expect rebuild_index("night") fails Damage.incomplete(1)
 }

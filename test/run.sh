@@ -20,3 +20,7 @@ diff expected out
 if grep -q hunter2 part.rec; then exit 1; fi
 
 test "$("$PROGRAM" find night.rec 'is down')" = '0:00:03.000 until the end'
+
+head -c "$(($(wc -c < night.rec) - 20))" night.rec > broken.rec
+"$PROGRAM" reindex broken.rec
+cmp night.rec broken.rec
