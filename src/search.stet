@@ -39,23 +39,30 @@ fn Phrase.is_at(self, view: Screen, place: Position, offset: Size) -> Bool {
   true
 }
 
-fn Phrase.is_on(self, view: Screen) -> Bool {
+// Returns the lowest row in `from..to` that has the anchor of a match.
+fn Phrase.row_within(self, view: Screen, from: Int, to: Int) -> Size? {
   anchor_cell = @cells[@anchor]
-  for row, line in view.rows {
-    for column, cell in line.cells {
-      if cell == anchor_cell and @is_at(view, Position { row, column }, @anchor) { return true }
+  for row in reverse max(from, 0)..min(to, view.rows.size) {
+    for column, cell in view.rows[row].cells {
+      if cell == anchor_cell and @is_at(view, Position { row, column }, @anchor) { return row }
     }
   }
 
-  false
+  none
 }
 
-// Whether a phrase that wasn't on the screen is there after this effect. If one character was
-// written, the phrase has to include it, which saves searching the whole screen.
+fn Phrase.is_on(self, view: Screen) -> Bool { @row_within(view, 0, view.rows.size) is not none }
+
+// Whether a phrase that wasn't on the screen is there after this effect. It would have to
+// include a cell that changed, which saves searching the whole screen.
 fn Phrase.appeared(self, view: Screen, effect: Effect) -> Bool {
   match effect {
     :nothing => false
     :reshaped => @is_on(view)
+    :erased_in(row) => {
+      reach = @cells.size.ceil_div(view.columns)
+      @row_within(view, row - reach, row + reach + 1) is not none
+    }
     :wrote(place) => {
       written = view.rows[place.row].cell(place.column)
       any offset in 0..@cells.size { @cells[offset] == written and @is_at(view, place, offset) }
@@ -75,6 +82,7 @@ pub type Search {
   now: Time,
   was_seen: Bool,
   shown_since: Time? = none,
+  last_row: Size = 0,  // where it was last found, which only speeds up finding it again
   sightings: List<Sighting> = [],
 }
 
@@ -85,8 +93,13 @@ pub fn Search.new(phrase: Phrase, snapshot: Terminal, start: Time) -> Search {
 // Records the outcome of all the events at `now`.
 fn Search.settle(edit self) {
   if not @was_seen { return }
-  is_shown = @phrase.is_on(@state.screen)
-  if is_shown {
+
+  // A phrase mostly stays where it was or scrolls up, so look there first.
+  view = @state.screen
+  found = @phrase.row_within(view, 0, @last_row + 1)
+    else @phrase.row_within(view, @last_row + 1, view.rows.size)
+  if found is some(row) {
+    @last_row = row
     @shown_since = @shown_since else @now
   } else if @shown_since.take() is some(from) {
     @sightings.push(:shown(from, @now))
@@ -94,7 +107,7 @@ fn Search.settle(edit self) {
     @sightings.push(:in_passing(@now))
   }
 
-  @was_seen = is_shown
+  @was_seen = found is not none
 }
 
 fn Search.notice(edit self, effect: Effect) {

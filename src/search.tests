@@ -23,6 +23,8 @@ test "a phrase is found however it arrived" {
 test "a phrase can run over the right edge, but not over a line break" {
   expect find("is down", ["Gi0/1 is down"]) == [:shown(0, none)]
   expect find("is down", ["Gi0/1 is d\r\nown"]) == []
+  expect find("is  up", ["Gi0/1/2 isxxup", "\r\x1b[2X"]) == [:shown(1, none)]
+  expect find("  sup", ["Gi0/1/2 isup", "\x1b[H\x1b[8C\x1b[X"]) == [:shown(1, none)]
 }
 
 test "output that was never displayed isn't found" {

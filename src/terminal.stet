@@ -29,7 +29,7 @@ pub Terminal is Bytes
 
 // What a character did that could bring a phrase onto the screen. Moving the cursor and scrolling
 // can't, so they count as `nothing`.
-pub type Effect = nothing | wrote(Position) | reshaped
+pub type Effect = nothing | wrote(Position) | erased_in(row: Size) | reshaped
 
 pub fn Terminal.new(columns: Extent, rows: Extent) -> Terminal {
   Terminal { screen: Screen.new(columns, rows) }
@@ -154,7 +154,11 @@ fn Terminal.run_csi(edit self, values: [u16; 3], final: Char) -> Effect {
     else => {}
   }
 
-  if final is 'J' | 'K' | 'X' | 't' { :reshaped } else { :nothing }
+  match final {
+    'K' | 'X' => :erased_in(row)
+    'J' | 't' => :reshaped
+    else => :nothing
+  }
 }
 
 // A 0 keeps the current size. A terminal may refuse the request, and this one does if it's too big.
