@@ -31,16 +31,40 @@ fn applied(take state: Terminal, change: Change) -> Terminal {
   state
 }
 
-// Applies every event up to and including `time`.
+// What it means to replay a session: start from `initial`, and apply each event that has happened
+// by `time`, in order.
+pub spec fn replayed(initial: Terminal, events: [Event], time: Int) -> Terminal {
+  last = events.last() else return initial
+  before = replayed(initial, events[..events.size - 1], time)
+  if last.time <= time { applied(before, last.change) } else { before }
+}
+
 pub fn replay(take state: Terminal, events: [Event], time: Time) -> Terminal {
-  for event in events {
+  claim result == replayed(old state, events, time)
+
+  for at, event in events {
+    invariant state == replayed(old state, events[..at], time)
+
     if event.time <= time { state = applied(state, event.change) }
   }
 
   state
 }
 
-pub fn Block.state_at(self, time: Time) -> Terminal { replay(@snapshot, @events, time) }
+pub fn Block.state_at(self, time: Time) -> Terminal {
+  claim result == replayed(@snapshot, @events, time)
+
+  replay(@snapshot, @events, time)
+}
+
+// Whether jumping to any time in this block gives the same terminal as replaying the whole session.
+pub spec fn Block.agrees_with(self, initial: Terminal, session: [Event]) -> Bool {
+  every time: Time {
+    if @start <= time <= @end {
+      replayed(@snapshot, @events, time) == replayed(initial, session, time)
+    }
+  }
+}
 
 // Returns the part of this block that belongs in an excerpt. Everything up to and including `from`
 // is folded into a new snapshot, so only what's on the screen at that time survives.
@@ -57,10 +81,28 @@ pub fn Block.clipped(self, from: Time, to: Time) -> Block {
 
 // Groups a session's events into blocks. `spacing` is how many bytes of events come between
 // snapshots, or none to choose that from the screen's size.
-pub type Recorder { block: Block, state: Terminal, block_bytes: Size = 0, spacing: Size? }
+pub type Recorder {
+  block: Block,
+  state: Terminal,
+  block_bytes: Size = 0,
+  spacing: Size?,
+  initial: ProofOnly<Terminal>,
+  session: ProofOnly<List<Event>> = proof_only([]),
+}
+  claim every time: Time {
+    if time >= @block.start {
+      replayed(@block.snapshot, @block.events, time) == replayed(@initial, @session, time)
+    }
+  }
+  claim every time: Time {
+    if time >= @block.end { @state == replayed(@initial, @session, time) }
+  }
 
 pub fn Recorder.new(initial: Terminal, spacing: Size?) -> Recorder {
-  Recorder { block: Block { start: 0, end: 0, snapshot: initial }, state: initial, spacing }
+  claim result.initial == initial and result.session.is_empty() and result.block.start == 0
+
+  block = Block { start: 0, end: 0, snapshot: initial }
+  Recorder { block, state: initial, spacing, initial: proof_only(initial) }
 }
 
 // The time of the latest event.
@@ -83,6 +125,14 @@ fn Recorder.is_snapshot_due(self) -> Bool {
 // Returns the block that this event closed, if it closed one.
 pub fn Recorder.add(edit self, event: Event) -> Block? {
   require event.time >= @now()
+  claim @initial == old @initial and @session == old @session + [event] and @now() == event.time
+  claim if result is some(block) { block.agrees_with(@initial, @session) }
+
+  // Every time is in exactly one block, and no later event can fall in one that's closed.
+  claim match result {
+    some(block) => block.start == old @block.start and @block.start == block.end + 1
+    none => @block.start == old @block.start
+  }
 
   var closed: Block? = none
   if event.time > @block.end and @is_snapshot_due() {
@@ -95,12 +145,15 @@ pub fn Recorder.add(edit self, event: Event) -> Block? {
   @block.events.push(event)
   @block_bytes += event.stored_size()
   @state = applied(@state, event.change)
+  @session = proof_only(@session + [event])
   closed
 }
 
 // Returns the last block, for a session that lasted until `end`.
 pub fn Recorder.finish(take self, end: Time) -> Block {
   require end >= @now()
+  claim result.agrees_with(old @initial, old @session)
+  claim result.start == old @block.start and result.end == end
 
   Block { ..@block, end }
 }
