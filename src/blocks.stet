@@ -22,6 +22,11 @@ pub type Block {
 
 pub Block is Bytes { is_saved = true }
 
+// A block, with its snapshot, reads back exactly as it was saved.
+pub proof fn reads_back(block: Block) {
+  claim bytes.try_decode<Block>(bytes.encode(block)) == block
+}
+
 fn applied(take state: Terminal, change: Change) -> Terminal {
   match change {
     :output(text) => state.write(text)
@@ -70,6 +75,21 @@ pub spec fn Block.agrees_with(self, initial: Terminal, session: [Event]) -> Bool
 // is folded into a new snapshot, so only what's on the screen at that time survives.
 pub fn Block.clipped(self, from: Time, to: Time) -> Block {
   require from <= to, from <= @end, @start <= to
+  claim result.start == max(@start, from) and result.end == min(@end, to)
+  claim result.agrees_with(@snapshot, @events)
+
+  // It holds no output from outside the excerpt, and no screen from before it.
+  claim every event in result.events { from < event.time <= to }
+  claim result.snapshot == replayed(@snapshot, @events, from)
+
+  prove every time: Time {
+    if from <= time <= to {
+      replayed(replayed(@snapshot, @events, from), between(@events, from, to), time)
+        == replayed(@snapshot, @events, time)
+    }
+  } by {
+    if from <= time <= to { resumes(@snapshot, @events, from, to, time) }
+  }
 
   Block {
     start: max(@start, from),
@@ -77,6 +97,23 @@ pub fn Block.clipped(self, from: Time, to: Time) -> Block {
     snapshot: @state_at(from),
     events: @events.filter(event => from < event.time <= to),
   }
+}
+
+spec fn between(events: [Event], from: Int, to: Int) -> [Event] {
+  events.filter(event => from < event.time <= to)
+}
+
+// Stopping a replay at `from` and carrying on with the later events changes nothing.
+proof fn resumes(initial: Terminal, events: [Event], from: Int, to: Int, time: Int) {
+  require from <= time <= to
+  require every i in 1..events.size { events[i - 1].time <= events[i].time }
+  claim replayed(replayed(initial, events, from), between(events, from, to), time)
+    == replayed(initial, events, time)
+  claim if events.last() is some(last) and last.time <= from {
+    between(events, from, to).is_empty()
+  }
+
+  if not events.is_empty() { resumes(initial, events[..events.size - 1], from, to, time) }
 }
 
 // Groups a session's events into blocks. `spacing` is how many bytes of events come between

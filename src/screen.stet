@@ -41,6 +41,13 @@ pub fn Row.cell(self, column: Size) -> Cell {
   if column < @cells.size { @cells[column] } else { ' ' }
 }
 
+// A row stores nothing but what it displays: two that look alike have the same cells.
+pub proof fn rows_hide_nothing(a: Row, b: Row, columns: Extent) {
+  require a.cells.size <= columns and b.cells.size <= columns
+  require every column in 0..columns { a.cell(column) == b.cell(column) }
+  claim a.cells == b.cells
+}
+
 fn drop_trailing_blanks(edit cells: List<Cell>) {
   while cells.last() == ' ' { _ = cells.pop() }
 }
@@ -153,6 +160,10 @@ pub fn Screen.resize(edit self, columns: Extent, rows: Extent) {
 
 // Returns a line for each row.
 pub fn Screen.text(self) -> Text {
+  // Nothing in it can start a control sequence, or move the reader's cursor other than to a new
+  // line.
+  claim every byte in result.bytes { byte == '\n' or (byte >= ' ' and byte != 0x7f) }
+
   var text = ""
   for row in @rows {
     for cell in row.cells { text.push_char(cell) }
