@@ -120,6 +120,7 @@ fn Recording.locate(self, time: Time) -> Size {
 
 pub fn Recording.block_at(self, time: Time) -> Block {
   require @start() <= time <= @end()
+  claim if succeeds { result.start <= time <= result.end }
 
   @read_block(@index.entries[@locate(time)])
 }
