@@ -47,9 +47,7 @@ pub spec fn replayed(initial: Terminal, events: [Event], time: Int) -> Terminal 
 pub fn replay(take state: Terminal, events: [Event], time: Time) -> Terminal {
   claim result == replayed(old state, events, time)
 
-  for at, event in events {
-    invariant state == replayed(old state, events[..at], time)
-
+  for event in events {
     if event.time <= time { state = applied(state, event.change) }
   }
 
