@@ -55,6 +55,8 @@ fn check_separate(input: Path, out: cli.File) {
   if io.is_same_file(input, out.path()) { fail Refusal.output_is_input }
 }
 
+fn print(text: Str) { io.with_stdout(add => add(text)) }
+
 fn run(command: Command) -> u8 {
   match command {
     :import_cast(cast, options) => {
@@ -62,15 +64,15 @@ fn run(command: Command) -> u8 {
       input = io.reader_or_stdin(cast.path())
       commands.import_cast(input, options.out.path(), options.snapshot_every)
     }
-    :info(file) => io.write_stdout(commands.info(recordings.open(file.path())))
+    :info(file) => print(commands.info(recordings.open(file.path())))
     :show(file, when, options) => {
       recording = recordings.open(file.path())
-      io.write_stdout(commands.show(recording, commands.resolve(recording, when), options.replay))
+      print(commands.show(recording, commands.resolve(recording, when), options.replay))
     }
     :find(file, phrase, options) => {
       lines = commands.find(recordings.open(file.path()), phrase, options.clock)
       if lines.is_empty() { return exit_not_found }
-      io.write_stdout(lines)
+      print(lines)
     }
     :cut(file, from, to, options) => {
       check_separate(file.path(), options.out)

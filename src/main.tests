@@ -1,7 +1,8 @@
 // These tests run the real main on a simulated machine.
 import json
 import server/scenarios {
-  CommandResult, check_all_or_nothing, check_concurrent, read_file_bytes, run_command, write_file,
+  CommandResult, check_all_or_nothing, check_concurrent, read_file_bytes, run_command,
+  start_command, write_file,
 }
 import ./sessions { Session }
 
@@ -276,5 +277,13 @@ test "two commands at once act as if one ran after the other" with scenarios {
 
     // A reindex gives way if an import replaces the file under it.
     check_concurrent(first.arguments, second.arguments, busy: ["changed"])
+  })
+}
+
+test "a reader that goes away ends the command quietly" with scenarios {
+  with_tool(() => {
+    process = start_command("show night 2")
+    process.close_output()
+    expect process.wait_for_exit(1m) == 141
   })
 }
