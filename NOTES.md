@@ -23,3 +23,27 @@
 6. Rebuilding an index never loses or changes what was recorded, and a command that fails leaves no
    half-written recording.
 7. Printing a screen never sends the router's control characters to my own terminal.
+
+## Other rules
+- The screen at a time includes everything that arrived at exactly that time. So an excerpt leaves
+  out text that was erased at the moment it begins.
+- Times are kept to the microsecond, up to 100 years. An import fails, and names the line, if a time
+  goes backward or a line is malformed.
+- Keystrokes, markers, and the header's title and environment aren't stored.
+- A session lasts until its last event of any kind.
+- Every character takes one cell, even a wide or a combining one. Characters that change the
+  direction of text are dropped.
+- A resize doesn't reflow text. What doesn't fit is gone for good: columns from the right, and rows
+  from the bottom, or from the top if that keeps the cursor on the screen.
+- A size over the limit fails an import if it's in the header or an `"r"` event. In a control
+  sequence it's ignored, since line noise could produce one.
+- A search is exact, including case and spaces. A phrase can run over the right edge where text
+  wrapped, until the width changes, but never over a line break.
+- The time after "until" is the first at which the phrase was gone.
+- An excerpt keeps the output within its span as it arrived, including sequences that display
+  nothing, such as a window title.
+- `-o` replaces an existing file, but never the command's named input.
+- Damage to one block leaves the others usable by `show` and `cut`, as long as the index is whole.
+  `find` needs them all.
+- `reindex` in place refuses a file that's damaged, cut short before its index, or followed by other
+  data, and leaves it as it was.
