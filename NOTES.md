@@ -47,3 +47,5 @@
   `find` needs them all.
 - `reindex` in place refuses a file that's damaged, cut short before its index, or followed by other
   data, and leaves it as it was.
+- If a failing disk makes `reindex` fail and also stops it from undoing its write, a later power cut
+  can lose the index again, even after a rerun. The blocks are safe, and `reindex` restores it.

@@ -254,10 +254,30 @@ test "reindex doesn't drop a second recording that was appended" with scenarios 
   })
 }
 
+const reindex_reads: List<Text> = ["info night", "show night end"]
+
+// If the sync fails and so does taking the index off again, the next run sees a healthy file, and a
+// power cut may then lose the index once more. The next two tests check that it lasts in other
+// cases.
 test "a reindex is all or nothing" with scenarios {
   with_tool(() => {
     lose_index()
-    check_all_or_nothing("reindex night", reads: ["info night", "show night end"])
+    check_all_or_nothing("reindex night", reads: reindex_reads, second_run_lasts: false)
+  })
+}
+
+test "a second reindex lasts, after a kill or a power cut" with scenarios {
+  with_tool(() => {
+    lose_index()
+    check_all_or_nothing("reindex night", reads: reindex_reads, except: [:error])
+  })
+}
+
+test "a second reindex lasts, after a failed sync" with scenarios {
+  faults = "error(Disk.sync_yielding, 1, failed(other)), late_power_loss(after_failed_sync, 1)"
+  with_tool(() => {
+    lose_index()
+    check_all_or_nothing("reindex night", reads: reindex_reads, replay: faults)
   })
 }
 
