@@ -6,6 +6,9 @@
 - **Was a phrase visible if it came and went within one timestamp?** A long listing can arrive in one
   piece. `find` reports such a phrase as seen "in passing", since it's in the file, though there's
   no time at which `show` prints it.
+- **Is every line feed a line break?** A line editor can also send one just to move down through a
+  wrapped command. The two can't be told apart as they arrive, so both end the wrap, and `find`
+  takes a phrase that ran over that edge to be gone from then on.
 - **Does "any time" include times outside the recording?** They're refused. The last screen of an
   excerpt says nothing about what the console showed later.
 - **How large can a screen be?** The spec gives no limit, but a few bytes of input could otherwise
@@ -38,7 +41,8 @@
 - A size over the limit fails an import if it's in the header or an `"r"` event. In a control
   sequence it's ignored, since line noise could produce one.
 - A search is exact, including case and spaces. A phrase can run over the right edge where text
-  wrapped, until the width changes, but never over a line break.
+  wrapped, but never over a line break. A wrap also ends when the width changes, when the upper row
+  is blanked or its end is erased, and when the lower row is erased from its start and left blank.
 - The time after "until" is the first at which the phrase was gone.
 - An excerpt keeps the output within its span as it arrived, including sequences that display
   nothing, such as a window title.

@@ -201,6 +201,20 @@ test "find reports a phrase that scrolled past in one piece" with scenarios {
   })
 }
 
+test "find doesn't join a new line to a row that once wrapped" with scenarios {
+  lines: List<Text> = [
+    `{"version": 2, "width": 5, "height": 3}`,
+    `[1, "o", "abcdefgh"]`,
+    `[2, "o", "\r\u001b[2K"]`,
+    `[3, "o", "\u001b[H\r\nXYZ"]`,
+  ]
+  with_tool(() => {
+    expect run_command("import - -o made", input: lines.join("\n")) == CommandResult {}
+    expect run_command("find made defg") == printed("0:00:01.000 until 0:00:02.000\n")
+    expect run_command("find made deXY") == CommandResult { exit_code: 1 }
+  })
+}
+
 test "find sees an excerpt's first screen, and nothing before it" with scenarios {
   with_tool(() => {
     expect run_command("cut night 2.5 4.5 -o part") == CommandResult {}

@@ -97,6 +97,10 @@ fn Model.next_row(edit self, column: Int) {
   @go(@row + 1, column)
 }
 
+fn Model.is_blank(self, row: Int) -> Bool { @full_row(row).is_blank() }
+
+fn Model.end_wrap(edit self, row: Int) { @wrapped.retain(other => other != row) }
+
 pub fn Model.print(edit self, char: Char) {
   if @is_wrap_pending {
     @wrapped.add(@row)
@@ -104,6 +108,7 @@ pub fn Model.print(edit self, char: Char) {
   }
 
   @grid[(@row, @column)] = char
+  if @is_blank(@row) { @end_wrap(@row) }
   if @column == @columns - 1 { @is_wrap_pending = true } else { @column += 1 }
 }
 
@@ -112,6 +117,12 @@ fn Model.erase(edit self, first: (Int, Int), last: (Int, Int)) {
   right = @columns - 1
   @grid.retain((place, _) => not (first <= place <= last))
   @wrapped.retain(row => (row, right) < first or (row, right) > last)
+  for row in first.0..=last.0 {
+    if not @is_blank(row) { continue }
+    @end_wrap(row)
+    if first <= (row, 0) { @end_wrap(row - 1) }
+  }
+
   @is_wrap_pending = false
 }
 
@@ -143,7 +154,10 @@ pub fn Model.apply(edit self, step: Step) {
     :print(word) => for char in word.text.chars { @print(char) }
     :noise(_) => {}
     :carriage_return => @go(@row, 0)
-    :line_feed => @next_row(@column)
+    :line_feed => {
+      @end_wrap(@row)
+      @next_row(@column)
+    }
     :backspace => @go(@row, @column - 1)
     :tab => if not @is_wrap_pending { @go(@row, @column / 8 * 8 + 8) }
     :up(n) => @go(@row - max(n, 1), @column)

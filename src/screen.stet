@@ -19,7 +19,8 @@ pub const home = Position { row: 0, column: 0 }
 // Which part of the row or the screen to erase. Each includes the cell under the cursor.
 pub type Part = to_end | from_start | whole
 
-// `wraps` is true if text ran over the right edge, so that the next row continues this one.
+// `wraps` is true if text ran over the right edge, so that the next row continues this one. That
+// ends if either row is wiped, the edge is erased, or a line feed comes between them.
 pub type Row { pub readonly cells: List<Cell> = [], pub readonly wraps: Bool = false }
   // Trailing blanks aren't stored, since they'd show how long some erased text was.
   claim @cells.last() != ' '
@@ -33,6 +34,8 @@ pub type Screen {
   claim @cursor.row < @rows.size and @cursor.column <= @columns
   // No text is kept beyond the right edge.
   claim every row in @rows { row.cells.size <= @columns }
+  // No text runs on to a row that isn't there.
+  claim not @rows[@rows.size - 1].wraps
 
 pub Row is Bytes
 pub Screen is Bytes
@@ -41,11 +44,12 @@ pub fn Row.cell(self, column: Size) -> Cell {
   if column < @cells.size { @cells[column] } else { ' ' }
 }
 
-// A row stores nothing but what it displays: two that look alike have the same cells.
+// A row stores nothing but what it displays, and whether it runs on to the next.
 pub proof fn rows_hide_nothing(a: Row, b: Row, columns: Extent) {
   require a.cells.size <= columns and b.cells.size <= columns
   require every column in 0..columns { a.cell(column) == b.cell(column) }
   claim a.cells == b.cells
+  claim if a.wraps == b.wraps { a == b }
 }
 
 fn drop_trailing_blanks(edit cells: List<Cell>) {
@@ -53,6 +57,9 @@ fn drop_trailing_blanks(edit cells: List<Cell>) {
 }
 
 fn Row.put(edit self, column: Size, cell: Cell) {
+  // A row that's overwritten with blanks is as good as new.
+  claim if @cells.is_empty() { self == Row {} }
+
   if cell == ' ' { return @blank_out(column, column + 1) }
   @cells.grow_to(column + 1, ' ')
   @cells[column] = cell
@@ -66,6 +73,7 @@ fn Row.blank_out(edit self, from: Size, to: Size) {
   } else {
     @cells.truncate(from)
     drop_trailing_blanks(edit @cells)
+    if @cells.is_empty() { @wraps = false }
   }
 }
 
@@ -83,6 +91,16 @@ pub fn Screen.new(columns: Extent, rows: Extent) -> Screen {
 // The column that the cursor is drawn in, which is the last one while a wrap is pending.
 pub fn Screen.column(self) -> Int { min(@cursor.column, @columns - 1) }
 
+// Whether a row carries on the text of the one above it.
+pub spec fn Screen.is_continuation(self, row: Int) -> Bool {
+  @rows.get(row - 1) is some(above) and above.wraps
+}
+
+// Sets whether the cursor's row carries on the text of the one above it.
+fn Screen.set_continuation(edit self, continues: Bool) {
+  if @cursor.row > 0 { @rows[@cursor.row - 1].wraps = continues }
+}
+
 // Moves the cursor, which stops at the edges.
 pub fn Screen.move_to(edit self, row: Int, column: Int) {
   @cursor = Position { row: row.clamp(0, @rows.size - 1), column: column.clamp(0, @columns - 1) }
@@ -90,19 +108,23 @@ pub fn Screen.move_to(edit self, row: Int, column: Int) {
 
 // Moves the cursor down. In the last row, the screen scrolls, and its first row is gone for good.
 pub fn Screen.line_feed(edit self) {
+  // What follows a line break is never joined to what came before it.
+  claim not @is_continuation(@cursor.row)
+
   if @cursor.row == @rows.size - 1 {
     _ = @rows.remove(0)
     @rows.push(Row {})
   }
 
   @move_to(@cursor.row + 1, @cursor.column)
+  @set_continuation(false)
 }
 
 // Writes a character at the cursor, and returns where it went.
 pub fn Screen.put(edit self, cell: Cell) -> Position {
   if @cursor.column == @columns {
-    @rows[@cursor.row].wraps = true
     @line_feed()
+    @set_continuation(true)
     @cursor.column = 0
   }
 
@@ -118,12 +140,21 @@ fn Screen.erase_columns(edit self, from: Size, to: Size) {
 
   edit row = @rows[@cursor.row]
   if to >= @columns { row.erase_from(from) } else { row.blank_out(from, to) }
+  if from == 0 and row.cells.is_empty() { @set_continuation(false) }
   @cursor.column = @column()
 }
 
 pub fn Screen.erase_cells(edit self, count: u16) { @erase_columns(@column(), @column() + count) }
 
+// Whether a row is blank, and joined to neither of its neighbors.
+spec fn Screen.is_wiped(self, row: Int) -> Bool {
+  @rows.get(row) == Row {} and not @is_continuation(row)
+}
+
 pub fn Screen.erase_in_row(edit self, part: Part) {
+  // An erased row leaves no trace, even in the row above.
+  claim if part == :whole or (part == :to_end and @cursor.column == 0) { @is_wiped(@cursor.row) }
+
   match part {
     :to_end => @erase_columns(@column(), @columns)
     :from_start => @erase_columns(0, @column() + 1)
@@ -132,6 +163,16 @@ pub fn Screen.erase_in_row(edit self, part: Part) {
 }
 
 pub fn Screen.erase(edit self, part: Part) {
+  claim if part != :to_end {
+    every row in 0..@cursor.row { @is_wiped(row) }
+  }
+
+  claim if part != :from_start {
+    every row in @cursor.row + 1..@rows.size { @is_wiped(row) }
+  }
+
+  claim if part == :whole { @is_wiped(@cursor.row) }
+
   @erase_in_row(part)
   (from, to) = match part {
     :to_end => (@cursor.row + 1, @rows.size)

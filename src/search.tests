@@ -27,6 +27,27 @@ test "a phrase can run over the right edge, but not over a line break" {
   expect find("  sup", ["Gi0/1/2 isup", "\x1b[H\x1b[8C\x1b[X"]) == [:shown(1, none)]
 }
 
+test "a wrap ends with the text that set it, or at a line break" {
+  wrapped = "Gi0/1 is down"
+  later = each(
+    "\r\x1b[2K\x1b[H\r\nXYZ",  // The second row is erased, and a new line goes there.
+    "\x1b[H\r\nXYZ",
+    "\r   \x1b[H\r\nXYZ",
+    "\r\x1b[KXYZ",
+    "\r\x1b[JXYZ",
+    "\r\x1b[3XXYZ",
+    "\x1b[1K\rXYZ",
+    "\x1b[H          \x1b[10Gd\x1b[2HXYZ",  // The first row is blanked, and used again.
+  )
+  expect find("dXY", [wrapped, later]) == []
+}
+
+test "a wrap outlasts a correction on either side of the edge" {
+  expect find("is down", ["Gi0/1 is dx", "\x08 \x08own"]) == [:shown(1, none)]
+  expect find("is down", ["Gi0/1 is d \r", "own"]) == [:shown(1, none)]
+  expect find("is down", ["Gi0/1 is town", "\x1b[1;10Hd"]) == [:shown(1, none)]
+}
+
 test "output that was never displayed isn't found" {
   expect find("down", ["\x1b]0;down\x07", "do\rwn"]) == []
 }
