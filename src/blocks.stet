@@ -27,7 +27,16 @@ pub proof fn reads_back(block: Block) {
   claim bytes.try_decode<Block>(bytes.encode(block)) == block
 }
 
+pub spec fn changed(state: Terminal, change: Change) -> Terminal {
+  match change {
+    :output(text) => state.after(text.char_list())
+    :resize(columns, rows) => state.resized(columns, rows)
+  }
+}
+
 fn applied(take state: Terminal, change: Change) -> Terminal {
+  claim result == changed(old state, change)
+
   match change {
     :output(text) => state.write(text)
     :resize(columns, rows) => state.resize(columns, rows)
@@ -41,7 +50,7 @@ fn applied(take state: Terminal, change: Change) -> Terminal {
 pub spec fn replayed(initial: Terminal, events: [Event], time: Int) -> Terminal {
   last = events.last() else return initial
   before = replayed(initial, events[..events.size - 1], time)
-  if last.time <= time { applied(before, last.change) } else { before }
+  if last.time <= time { changed(before, last.change) } else { before }
 }
 
 pub fn replay(take state: Terminal, events: [Event], time: Time) -> Terminal {

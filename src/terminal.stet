@@ -37,8 +37,50 @@ pub fn Terminal.new(columns: Extent, rows: Extent) -> Terminal {
 
 pub fn Terminal.resize(edit self, columns: Extent, rows: Extent) { @screen.resize(columns, rows) }
 
+// `resize` and `feed`, in a form that a claim can call.
+pub fn Terminal.resized(take self, columns: Extent, rows: Extent) -> Terminal {
+  @resize(columns, rows)
+  self
+}
+
+pub fn Terminal.fed(take self, char: Char) -> Terminal {
+  _ = @feed(char)
+  self
+}
+
+// The terminal after these characters have arrived, one at a time.
+pub spec fn Terminal.after(self, chars: [Char]) -> Terminal {
+  last = chars.last() else return self
+  @after(chars[..chars.size - 1]).fed(last)
+}
+
 pub fn Terminal.write(edit self, text: Str) {
-  for char in text.chars { _ = @feed(char) }
+  claim self == (old self).after(text.char_list())
+
+  spec var done: [Char] = []
+  for char in text.chars {
+    invariant done + _rest.char_list() == text.char_list()
+    invariant self == (old self).after(done)
+
+    _ = @feed(char)
+    spec done = done + [char]
+  }
+}
+
+// Output that's split in two, at any character, leaves the same terminal as it does in one piece.
+pub proof fn splitting_changes_nothing(state: Terminal, whole: Str, head: Str, tail: Str) {
+  require whole.bytes == head.bytes + tail.bytes
+  claim state.after(head.char_list()).after(tail.char_list()) == state.after(whole.char_list())
+
+  utf8_chars_join(head, tail)
+  prove whole.char_list() == head.char_list() + tail.char_list()
+  carries_on(state, head.char_list(), tail.char_list())
+}
+
+proof fn carries_on(state: Terminal, head: [Char], tail: [Char]) {
+  claim state.after(head).after(tail) == state.after(head + tail)
+
+  if not tail.is_empty() { carries_on(state, head, tail[..tail.size - 1]) }
 }
 
 pub fn Terminal.feed(edit self, char: Char) -> Effect {
