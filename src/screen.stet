@@ -96,6 +96,36 @@ pub spec fn Screen.is_continuation(self, row: Int) -> Bool {
   @rows.get(row - 1) is some(above) and above.wraps
 }
 
+// Some of the cells in one row.
+pub spec data Stretch { row: Int, from: Int, to: Int }
+
+pub spec fn Stretch.has(self, row: Int, column: Int) -> Bool {
+  row == @row and @from <= column < @to
+}
+
+// Whether this is the screen `before`, moved up by `scrolled` rows, apart from the cells in
+// `changed`. Wraps may have ended, but a new one has to lead into those cells.
+pub spec fn Screen.is_scrolled_from(self, before: Screen, scrolled: Int, changed: Stretch) -> Bool {
+  @columns == before.columns and @rows.size == before.rows.size and every at, row in @rows {
+    earlier = before.rows.get(at + scrolled) else Row {}
+    (not row.wraps or earlier.wraps or changed.has(at + 1, 0)) and every column in 0..@columns {
+      changed.has(at, column) or row.cell(column) == earlier.cell(column)
+    }
+  }
+}
+
+pub spec fn Screen.is_new_only_in(self, changed: Stretch, before: Screen) -> Bool {
+  @is_scrolled_from(before, 0, changed) or @is_scrolled_from(before, 1, changed)
+}
+
+pub spec fn no_cells() -> Stretch { Stretch { row: 0, from: 0, to: 0 } }
+
+pub spec fn one_cell(place: Position) -> Stretch {
+  Stretch { row: place.row, from: place.column, to: place.column + 1 }
+}
+
+pub spec fn whole_row(row: Int) -> Stretch { Stretch { row, from: 0, to: max_extent } }
+
 // Sets whether the cursor's row carries on the text of the one above it.
 fn Screen.set_continuation(edit self, continues: Bool) {
   if @cursor.row > 0 { @rows[@cursor.row - 1].wraps = continues }
@@ -110,6 +140,7 @@ pub fn Screen.move_to(edit self, row: Int, column: Int) {
 pub fn Screen.line_feed(edit self) {
   // What follows a line break is never joined to what came before it.
   claim not @is_continuation(@cursor.row)
+  claim @is_new_only_in(no_cells(), old self)
 
   if @cursor.row == @rows.size - 1 {
     _ = @rows.remove(0)
@@ -122,6 +153,9 @@ pub fn Screen.line_feed(edit self) {
 
 // Writes a character at the cursor, and returns where it went.
 pub fn Screen.put(edit self, cell: Cell) -> Position {
+  claim result.row < @rows.size and result.column < @columns
+  claim @is_new_only_in(one_cell(result), old self)
+
   if @cursor.column == @columns {
     @line_feed()
     @set_continuation(true)
@@ -137,6 +171,7 @@ pub fn Screen.put(edit self, cell: Cell) -> Position {
 // Erases a range of the cursor's row, and cancels a pending wrap.
 fn Screen.erase_columns(edit self, from: Size, to: Size) {
   require from <= to
+  claim @is_scrolled_from(old self, 0, whole_row(old @cursor.row))
 
   edit row = @rows[@cursor.row]
   if to >= @columns { row.erase_from(from) } else { row.blank_out(from, to) }

@@ -31,6 +31,18 @@ pub Terminal is Bytes
 // can't, so they count as `nothing`.
 pub type Effect = nothing | wrote(Position) | erased_in(row: Size) | reshaped
 
+// Whether an effect points to everything that's new on the screen.
+pub spec fn Effect.accounts_for(self, before: Screen, view: Screen) -> Bool {
+  match self {
+    :nothing => view.is_new_only_in(screen.no_cells(), before)
+    :wrote(place) => place.row < view.rows.size
+      and place.column < view.columns
+      and view.is_new_only_in(screen.one_cell(place), before)
+    :erased_in(row) => view.is_new_only_in(screen.whole_row(row), before)
+    :reshaped => true
+  }
+}
+
 pub fn Terminal.new(columns: Extent, rows: Extent) -> Terminal {
   Terminal { screen: Screen.new(columns, rows) }
 }
@@ -84,6 +96,8 @@ proof fn carries_on(state: Terminal, head: [Char], tail: [Char]) {
 }
 
 pub fn Terminal.feed(edit self, char: Char) -> Effect {
+  claim result.accounts_for(old @screen, @screen)
+
   if char < ' ' or char == '\x7f' {
     @run_control(char)
     return :nothing
