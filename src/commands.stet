@@ -4,7 +4,8 @@ import time
 import ./blocks { Recorder }
 import ./cast
 import ./recordings { Header, Recording }
-import ./search { Phrase, Search, Sighting }
+import ./search { Phrase, Search }
+import ./sightings { Sighting }
 import ./terminal { Terminal }
 import ./times { Time }
 

@@ -1,11 +1,12 @@
 // Finds when a phrase was on the screen. It looks at the screen and not at the output, so it
 // doesn't matter how the phrase was split, colored, corrected or wrapped on its way there.
-import ./blocks { Event }
+import ./blocks { Change, Event, replayed }
 import ./screen { Cell, Position, Screen }
+import ./sightings { Sighting, Timeline, cover }
 import ./terminal { Effect, Terminal }
 import ./times { Time }
 
-part proofs/places, proofs/changes
+part proofs/places, proofs/changes, proofs/reports
 
 // `anchor` is the position of a character that isn't a blank, and so has to be stored in some row.
 pub type Phrase { cells: List<Cell>, anchor: Size } where anchor < cells.size
@@ -151,69 +152,154 @@ fn Phrase.appeared(self, view: Screen, effect: Effect, before: ProofOnly<Screen>
   }
 }
 
-// `until` is the first time at which the phrase was gone, or none if it stayed to the end. A phrase
-// is seen in passing if it came and went in output that all has the same time.
-pub type Sighting = shown(from: Time, until: Time?) | in_passing(Time)
-
-// `now` is the time whose events are being applied. `was_seen` is true if the phrase has been on
-// the screen at any point since those began, and `shown_since` is set if it was there before them.
-pub type Search {
-  phrase: Phrase,
-  state: Terminal,
-  now: Time,
-  was_seen: Bool,
-  shown_since: Time? = none,
-  last_row: Size = 0,  // where it was last found, which only speeds up finding it again
-  sightings: List<Sighting> = [],
-}
-  claim if @phrase.is_shown(@state.screen) { @was_seen }
-
-pub fn Search.new(phrase: Phrase, snapshot: Terminal, start: Time) -> Search {
-  Search { phrase, state: snapshot, now: start, was_seen: phrase.is_on(snapshot.screen) }
+// Whether the phrase is on the screen after any one of these characters.
+spec fn Phrase.is_shown_by(self, state: Terminal, chars: [Char]) -> Bool {
+  not chars.is_empty()
+    and (@is_shown(state.after(chars).screen) or @is_shown_by(state, chars[..chars.size - 1]))
 }
 
-// Records the outcome of all the events at `now`.
-fn Search.settle(edit self) {
-  if not @was_seen { return }
-
-  found = @phrase.find_again(@state.screen, @last_row)
-  if found is some(row) {
-    @last_row = row
-    @shown_since = @shown_since else @now
-  } else if @shown_since.take() is some(from) {
-    @sightings.push(:shown(from, @now))
-  } else {
-    @sightings.push(:in_passing(@now))
+spec fn Phrase.is_shown_during(self, state: Terminal, change: Change) -> Bool {
+  match change {
+    :output(text) => @is_shown_by(state, text.char_list())
+    :resize(columns, rows) => @is_shown(state.resized(columns, rows).screen)
   }
-
-  @was_seen = found is not none
 }
 
-fn Search.feed(edit self, char: Char) {
-  claim @was_seen == (old @was_seen or @phrase.is_shown(@state.screen))
+// Applies a change, and sets `was_seen` if the phrase is on the screen at any point in it.
+fn Phrase.watch(self, edit state: Terminal, change: Change, edit was_seen: Bool) {
+  proved require was_seen or not @is_shown(state.screen)
+  claim state == blocks.changed(old state, change)
+  claim was_seen == (old was_seen or @is_shown_during(old state, change))
+  claim was_seen or not @is_shown(state.screen)
 
-  spec before = @state.screen
-  effect = @state.feed(char)
-  @was_seen = @was_seen or @phrase.appeared(@state.screen, effect, proof_only(before))
-}
+  match change {
+    :output(text) => {
+      spec var done: [Char] = []
+      for char in text.chars {
+        invariant done + _rest.char_list() == text.char_list()
+        invariant state == (old state).after(done)
+        invariant was_seen == (old was_seen or @is_shown_by(old state, done))
+        invariant was_seen or not @is_shown(state.screen)
 
-pub fn Search.add(edit self, event: Event) {
-  require event.time >= @now
-
-  if event.time > @now { @settle() }
-  @now = event.time
-  match event.change {
-    :output(text) => for char in text.chars { @feed(char) }
+        spec before = state.screen
+        effect = state.feed(char)
+        was_seen = was_seen or @appeared(state.screen, effect, proof_only(before))
+        spec done = done + [char]
+      }
+    }
     :resize(columns, rows) => {
-      @state.resize(columns, rows)
-      @was_seen = @was_seen or @phrase.is_on(@state.screen)
+      state.resize(columns, rows)
+      was_seen = was_seen or @is_on(state.screen)
     }
   }
 }
 
-// Returns the sightings in order of time.
+// Whether the phrase was on the screen at any point in the events that have exactly this time.
+spec fn Phrase.is_glimpsed(self, initial: Terminal, session: [Event], time: Int) -> Bool {
+  last = session.last() else return false
+  earlier = session[..session.size - 1]
+  @is_glimpsed(initial, earlier, time)
+    or (last.time == time and @is_shown_during(replayed(initial, earlier, time), last.change))
+}
+
+// The same, or it was there as they began.
+spec fn Phrase.is_seen(self, initial: Terminal, session: [Event], time: Int) -> Bool {
+  @is_shown(replayed(initial, session, time - 1).screen) or @is_glimpsed(initial, session, time)
+}
+
+// Whether sightings tell the truth about one time, in a session that's searched from `start`.
+pub spec fn Phrase.is_reported_rightly(
+  self,
+  found: [Sighting],
+  initial: Terminal,
+  session: [Event],
+  start: Int,
+  time: Time,
+) -> Bool {
+  is_shown = time >= start and @is_shown(replayed(initial, session, time).screen)
+  is_seen = time >= start and @is_seen(initial, session, time)
+  cover(found, time) == is_shown
+    and found.has(:in_passing(time)) == (is_seen and not is_shown and not cover(found, time - 1))
+}
+
+// `now` is the time whose events are being applied. `was_seen` is true if the phrase has been on
+// the screen at any point since those began.
+pub type Search {
+  pub readonly phrase: Phrase,
+  state: Terminal,
+  now: Time,
+  was_seen: Bool,
+  last_row: Size = 0,  // where it was last found, which only speeds up finding it again
+  timeline: Timeline,
+  pub readonly start: ProofOnly<Time>,
+  pub readonly initial: ProofOnly<Terminal>,
+  pub readonly session: ProofOnly<List<Event>> = proof_only([]),
+}
+  claim @start <= @now and @timeline.is_before(@now)
+  claim every event in @session { event.time <= @now }
+  claim @state == replayed(@initial, @session, @now)
+  claim @was_seen == @phrase.is_seen(@initial, @session, @now)
+  claim @was_seen or not @phrase.is_shown(@state.screen)
+  claim every time: Time {
+    if time < @now {
+      @phrase.is_reported_rightly(@timeline.so_far(), @initial, @session, @start, time)
+    }
+  }
+
+pub fn Search.new(phrase: Phrase, snapshot: Terminal, start: Time) -> Search {
+  claim result.phrase == phrase and result.start == start
+  claim result.initial == snapshot and result.session.is_empty()
+
+  Search {
+    phrase,
+    state: snapshot,
+    now: start,
+    was_seen: phrase.is_on(snapshot.screen),
+    timeline: Timeline(),
+    start: proof_only(start),
+    initial: proof_only(snapshot),
+  }
+}
+
+// Records the outcome of all the events at `now`, and moves on.
+fn Search.advance_to(edit self, next: Time) {
+  require next > @now
+  claim @now == next and @session == old @session
+  claim @phrase == old @phrase and @start == old @start and @initial == old @initial
+
+  if @was_seen {
+    found = @phrase.find_again(@state.screen, @last_row)
+    @last_row = found else @last_row
+    @was_seen = found is not none
+    @timeline.record(@now, @was_seen)
+  }
+
+  proof settles(old self, @timeline)
+  proof stays_quiet(@phrase, @initial, @session, @now, next)
+  @now = next
+}
+
+pub fn Search.add(edit self, event: Event) {
+  require event.time >= @now
+  claim @session == old @session + [event]
+  claim @phrase == old @phrase and @start == old @start and @initial == old @initial
+
+  if event.time > @now { @advance_to(event.time) }
+  proof keeps_the_past(self, event)
+  @phrase.watch(edit @state, event.change, edit @was_seen)
+  @session = proof_only(@session + [event])
+}
+
 pub fn Search.finish(take self) -> List<Sighting> {
-  @settle()
-  if @shown_since is some(from) { @sightings.push(:shown(from, none)) }
-  @sightings
+  // It reports every time at which the phrase was on the screen, once, and no other time.
+  claim every time: Time {
+    (old @phrase).is_reported_rightly(result, old @initial, old @session, old @start, time)
+  }
+
+  claim sightings.are_in_order(result)
+
+  var timeline = take @timeline
+  if @was_seen { timeline.record(@now, @phrase.is_on(@state.screen)) }
+  proof settles(old self, timeline)
+  timeline.finish()
 }
