@@ -5,6 +5,8 @@ import ./screen { Extent }
 import ./terminal { Terminal }
 import ./times { Time }
 
+part proofs/replays
+
 pub type Change = output(Text) | resize(columns: Extent, rows: Extent)
 pub data Event { time: Time, change: Change }
 
@@ -78,6 +80,60 @@ pub spec fn Block.agrees_with(self, initial: Terminal, session: [Event]) -> Bool
   }
 }
 
+pub spec fn is_in_order(events: [Event]) -> Bool {
+  every i in 1..events.size { events[i - 1].time <= events[i].time }
+}
+
+// The events after `from`, up to and including `to`.
+pub spec fn between(events: [Event], from: Int, to: Int) -> [Event] {
+  events.filter(event => from < event.time <= to)
+}
+
+// Whether this block holds exactly its own span of a session.
+pub spec fn Block.is_part_of(self, initial: Terminal, session: [Event]) -> Bool {
+  @snapshot == replayed(initial, session, @start - 1)
+    and @events == between(session, @start - 1, @end)
+}
+
+pub proof fn a_part_agrees(block: Block, initial: Terminal, session: [Event]) {
+  require is_in_order(session), block.is_part_of(initial, session)
+  claim block.agrees_with(initial, session)
+
+  prove every time: Time {
+    if block.start <= time <= block.end {
+      replayed(block.snapshot, block.events, time) == replayed(initial, session, time)
+    }
+  } by {
+    resumes(initial, session, block.start - 1, block.end, time)
+  }
+}
+
+// An excerpt is the recording of a session of its own, which has only the terminal at `from` and
+// the events up to `to`. So the same goes for an excerpt of an excerpt.
+pub proof fn an_excerpt_stands_alone(
+  block: Block,
+  initial: Terminal,
+  session: [Event],
+  from: Time,
+  to: Time,
+) {
+  require is_in_order(session), block.is_part_of(initial, session)
+  require from <= to, from <= block.end, block.start <= to
+  claim block.clipped(from, to)
+    .is_part_of(replayed(initial, session, from), between(session, from, to))
+  claim block.clipped(from, to).agrees_with(initial, session)
+
+  a_part_agrees(block, initial, session)
+  spans_overlap(session, block.start - 1, block.end, from, to)
+  spans_overlap(session, from, to, max(block.start, from) - 1, min(block.end, to))
+  if from < block.start {
+    not_begun(block.snapshot, block.events, from)
+    resumes(initial, session, from, to, block.start - 1)
+  } else {
+    not_begun(replayed(initial, session, from), between(session, from, to), from - 1)
+  }
+}
+
 // Returns the part of this block that belongs in an excerpt. Everything up to and including `from`
 // is folded into a new snapshot, so only what's on the screen at that time survives.
 pub fn Block.clipped(self, from: Time, to: Time) -> Block {
@@ -88,6 +144,7 @@ pub fn Block.clipped(self, from: Time, to: Time) -> Block {
   // It holds no output from outside the excerpt, and no screen from before it.
   claim every event in result.events { from < event.time <= to }
   claim result.snapshot == replayed(@snapshot, @events, from)
+  claim result.events == between(@events, from, to)
 
   prove every time: Time {
     if from <= time <= to {
@@ -106,23 +163,6 @@ pub fn Block.clipped(self, from: Time, to: Time) -> Block {
   }
 }
 
-spec fn between(events: [Event], from: Int, to: Int) -> [Event] {
-  events.filter(event => from < event.time <= to)
-}
-
-// Stopping a replay at `from` and carrying on with the later events changes nothing.
-proof fn resumes(initial: Terminal, events: [Event], from: Int, to: Int, time: Int) {
-  require from <= time <= to
-  require every i in 1..events.size { events[i - 1].time <= events[i].time }
-  claim replayed(replayed(initial, events, from), between(events, from, to), time)
-    == replayed(initial, events, time)
-  claim if events.last() is some(last) and last.time <= from {
-    between(events, from, to).is_empty()
-  }
-
-  if not events.is_empty() { resumes(initial, events[..events.size - 1], from, to, time) }
-}
-
 // Groups a session's events into blocks. `spacing` is how many bytes of events come between
 // snapshots, or none to choose that from the screen's size.
 pub type Recorder {
@@ -133,6 +173,8 @@ pub type Recorder {
   initial: ProofOnly<Terminal>,
   session: ProofOnly<List<Event>> = proof_only([]),
 }
+  claim is_in_order(@session) and every event in @session { event.time <= @block.end }
+  claim @block.is_part_of(@initial, @session)
   claim every time: Time {
     if time >= @block.start {
       replayed(@block.snapshot, @block.events, time) == replayed(@initial, @session, time)
@@ -171,6 +213,7 @@ pub fn Recorder.add(edit self, event: Event) -> Block? {
   require event.time >= @now()
   claim @initial == old @initial and @session == old @session + [event] and @now() == event.time
   claim if result is some(block) { block.agrees_with(@initial, @session) }
+  claim if result is some(block) { block.is_part_of(@initial, @session) }
 
   // Every time is in exactly one block, and no later event can fall in one that's closed.
   claim match result {
@@ -178,8 +221,10 @@ pub fn Recorder.add(edit self, event: Event) -> Block? {
     none => @block.start == old @block.start
   }
 
+  proof spans_join(@session, @block.start - 1, @block.end, event.time)
   var closed: Block? = none
   if event.time > @block.end and @is_snapshot_due() {
+    proof spans_join(@session, @block.start - 1, @block.end, event.time - 1)
     @block.end = event.time - 1
     closed = replace(edit @block, Block { start: event.time, end: event.time, snapshot: @state })
     @block_bytes = 0
@@ -197,7 +242,9 @@ pub fn Recorder.add(edit self, event: Event) -> Block? {
 pub fn Recorder.finish(take self, end: Time) -> Block {
   require end >= @now()
   claim result.agrees_with(old @initial, old @session)
+  claim result.is_part_of(old @initial, old @session)
   claim result.start == old @block.start and result.end == end
 
+  proof spans_join(@session, @block.start - 1, @block.end, end)
   Block { ..@block, end }
 }
