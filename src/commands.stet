@@ -65,10 +65,8 @@ pub fn info(recording: Recording) -> Text {
 // Uses no snapshot but the first.
 fn replay_from_start(recording: Recording, at: Time) -> Terminal {
   var state = recording.block_at(recording.start()).snapshot
-  recording.each_block(recording.start(), at, block => {
-    state = blocks.replay(state, block.events, at)
-  })
-
+  var reader = recording.read_span(recording.start(), at)
+  while reader.next() is some(block) { state = blocks.replay(state, block.events, at) }
   state
 }
 
@@ -86,16 +84,18 @@ pub fn show(recording: Recording, at: Time, replays: Bool) -> Text {
 pub fn cut(recording: Recording, from: Time, to: Time, out: Path) {
   if from > to { fail Refusal.ends_before_start }
   recordings.save(out, recording.header, add => {
-    recording.each_block(from, to, block => add(block.clipped(from, to)))
+    var reader = recording.read_span(from, to)
+    while reader.next() is some(block) { add(block.clipped(from, to)) }
   })
 }
 
 fn sightings_of(recording: Recording, phrase: Phrase) -> List<Sighting> {
   start = recording.start()
   var searcher = Search(phrase, recording.block_at(start).snapshot, start)
-  recording.each_block(start, recording.end(), block => {
+  var reader = recording.read_span(start, recording.end())
+  while reader.next() is some(block) {
     for event in block.events { searcher.add(event) }
-  })
+  }
 
   searcher.finish()
 }
@@ -125,7 +125,8 @@ pub fn find(recording: Recording, text: Str, uses_clock: Bool) -> Text {
 pub fn salvage(path: Path, out: Path) -> Time? {
   (recording, is_complete) = recordings.salvage(path)
   recordings.save(out, recording.header, add => {
-    recording.each_block(recording.start(), recording.end(), block => add(block))
+    var reader = recording.read_span(recording.start(), recording.end())
+    while reader.next() is some(block) { add(block) }
   })
 
   if is_complete { none } else { recording.end() }

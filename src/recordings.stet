@@ -115,6 +115,10 @@ fn Recording.read_block(self, entry: Entry) -> Block {
 
 // The position in the index of the block that covers `time`.
 fn Recording.locate(self, time: Time) -> Size {
+  claim if @start() <= time <= @end() {
+    @index.entries.get(result) is some(entry) and entry.start <= time <= entry.end
+  }
+
   @index.entries.partition_point(entry => entry.end < time)
 }
 
@@ -125,11 +129,43 @@ pub fn Recording.block_at(self, time: Time) -> Block {
   @read_block(@index.entries[@locate(time)])
 }
 
-// Visits the blocks that overlap a span, in order, with one in memory at a time.
-pub fn Recording.each_block<E>(self, from: Time, to: Time, visit: fn(Block) fails E) {
-  require @start() <= from <= to <= @end()
+// Reads the blocks that overlap a span, in order, with one in memory at a time. `unread` is the
+// first time in the span that no block has covered yet.
+pub type BlockReader {
+  recording: read Recording,
+  position: Size,
+  pub readonly from: Time,
+  pub readonly to: Time,
+  pub readonly unread: Int,
+}
+  claim @from <= @unread and @to <= @recording.end()
+  claim if @unread <= @to {
+    @recording.index.entries.get(@position) is some(entry)
+      and max(entry.start, @from) == @unread
+      and @unread <= entry.end
+  }
 
-  for entry in @index.entries[@locate(from)..@locate(to) + 1] { visit(@read_block(entry)) }
+pub fn Recording.read_span(self, from: Time, to: Time) -> BlockReader {
+  require @start() <= from <= to <= @end()
+  claim result.from == from and result.to == to and result.unread == from
+
+  BlockReader { recording: self, position: @locate(from), from, to, unread: from }
+}
+
+pub fn BlockReader.next(edit self) -> Block? {
+  claim @from == old @from and @to == old @to
+
+  // No block of the span is skipped or repeated, and none outside it is returned.
+  claim if succeeds { (result is none) == (old @unread > @to) }
+  claim if succeeds and result is some(block) {
+    max(block.start, @from) == old @unread and old @unread <= block.end and @unread == block.end + 1
+  }
+
+  if @unread > @to { return none }
+  block = @recording.read_block(@recording.index.entries[@position])
+  @position += 1
+  @unread = block.end + 1
+  block
 }
 
 // Reads blocks from `first` for as long as each is whole and continues the one before. Returns

@@ -9,10 +9,14 @@ fn save_session(session: Session) {
   save("night", header, add => for block in session.blocks() { add(block) })
 }
 
-fn all_blocks(recording: Recording) -> List<Block> {
-  var found = List<Block>()
-  recording.each_block(recording.start(), recording.end(), block => found.push(block))
+fn blocks_in(recording: Recording, from: Time, to: Time) -> List<Block> {
+  var reader = recording.read_span(from, to), found = List<Block>()
+  while reader.next() is some(block) { found.push(block) }
   found
+}
+
+fn all_blocks(recording: Recording) -> List<Block> {
+  blocks_in(recording, recording.start(), recording.end())
 }
 
 // Three blocks, of which the second begins inside a control sequence.
@@ -34,6 +38,14 @@ test "a recording reads back, and the index finds the block for each time" (sess
   for time, expected in session.expected_screens() {
     expect recording.block_at(time).state_at(time).screen.text() == expected
   }
+}
+
+test "a span has just the blocks that overlap it" {
+  save_session(sample)
+  from = each(0..=sample.end())
+  to = each(from..=sample.end())
+  expect blocks_in(open("night"), from, to)
+    == sample.blocks().filter(block => block.start <= to and from <= block.end)
 }
 
 test "a change to any byte is reported, or else changes nothing that's read" {
