@@ -8,6 +8,7 @@ import ./search { Phrase, Search }
 import ./sightings { Sighting }
 import ./terminal { Terminal }
 import ./times { Time }
+import ./transcripts { Transcript }
 
 pub type Refusal =
   | bad_line(number: Int, problem: cast.Problem)
@@ -64,19 +65,43 @@ pub fn info(recording: Recording) -> Text {
 
 // Uses no snapshot but the first.
 fn replay_from_start(recording: Recording, at: Time) -> Terminal {
+  claim every session: Transcript {
+    if succeeds and recording.holds(session) { result == session.state_at(at) }
+  }
+
   var state = recording.block_at(recording.start()).snapshot
   var reader = recording.read_span(recording.start(), at)
-  while reader.next() is some(block) { state = blocks.replay(state, block.events, at) }
+  while reader.next() is some(block) {
+    invariant every session: Transcript {
+      if recording.holds(session) { state == session.state_at(min(reader.unread - 1, at)) }
+    }
+
+    proof transcripts.carries_on(block, at)
+    state = blocks.replay(state, block.events, at)
+  }
+
   state
 }
 
-pub fn show(recording: Recording, at: Time, replays: Bool) -> Text {
-  state = if replays {
-    replay_from_start(recording, at)
-  } else {
-    recording.block_at(at).state_at(at)
+fn jump(recording: Recording, at: Time) -> Terminal {
+  claim every session: Transcript {
+    if succeeds and recording.holds(session) { result == session.state_at(at) }
   }
 
+  block = recording.block_at(at)
+  proof transcripts.carries_on(block, at)
+  block.state_at(at)
+}
+
+pub fn show(recording: Recording, at: Time, replays: Bool) -> Text {
+  claim fails == recordings.has_read_failed()
+
+  // A jump and a replay both print the screen that the session had at that time.
+  claim every session: Transcript {
+    if succeeds and recording.holds(session) { result == session.state_at(at).screen.text() }
+  }
+
+  state = if replays { replay_from_start(recording, at) } else { jump(recording, at) }
   state.screen.text()
 }
 
@@ -90,11 +115,31 @@ pub fn cut(recording: Recording, from: Time, to: Time, out: Path) {
 }
 
 fn sightings_of(recording: Recording, phrase: Phrase) -> List<Sighting> {
+  claim fails == recordings.has_read_failed()
+  claim if succeeds { sightings.are_in_order(result) }
+  claim every session: Transcript {
+    if succeeds and recording.holds(session) {
+      every time: Time {
+        phrase.is_reported_rightly(result, session.initial, session.events, session.start, time)
+      }
+    }
+  }
+
   start = recording.start()
   var searcher = Search(phrase, recording.block_at(start).snapshot, start)
   var reader = recording.read_span(start, recording.end())
   while reader.next() is some(block) {
-    for event in block.events { searcher.add(event) }
+    invariant searcher.phrase == phrase and searcher.start == start
+    invariant every session: Transcript {
+      if recording.holds(session) {
+        searcher.initial == session.initial
+          and reader.unread <= session.end + 1
+          and searcher.session == session.events_until(reader.unread - 1)
+      }
+    }
+
+    proof transcripts.carries_on(block, block.end)
+    searcher.add_all(block.events)
   }
 
   searcher.finish()

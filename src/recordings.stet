@@ -12,6 +12,7 @@ import system { Disk }
 import ./blocks { Block }
 import ./frames
 import ./times { Time }
+import ./transcripts { Transcript }
 
 const signature = "CONREC\x00\x01"
 const footer_size = 8
@@ -112,6 +113,17 @@ fn Recording.read_block(self, entry: Entry) -> Block {
 
   fail Damage.bad_block(entry.start, entry.end)
 }
+
+// Whether all that has been read of this recording is what it would hold for this session. A proof
+// can't know what's on the disk, so this is the condition of each claim about a command.
+pub spec fn Recording.holds(self, session: Transcript) -> Bool {
+  session.is_valid()
+    and session.start == @start()
+    and session.end == @end()
+    and every Recording.read_block(_, _) returned block { session.has_part(block) }
+}
+
+pub spec fn has_read_failed() -> Bool { Recording.read_block failed _ }
 
 // The position in the index of the block that covers `time`.
 fn Recording.locate(self, time: Time) -> Size {

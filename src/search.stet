@@ -279,7 +279,7 @@ fn Search.advance_to(edit self, next: Time) {
   @now = next
 }
 
-pub fn Search.add(edit self, event: Event) {
+fn Search.add(edit self, event: Event) {
   require event.time >= @now
   claim @session == old @session + [event]
   claim @phrase == old @phrase and @start == old @start and @initial == old @initial
@@ -288,6 +288,13 @@ pub fn Search.add(edit self, event: Event) {
   proof keeps_the_past(self, event)
   @phrase.watch(edit @state, event.change, edit @was_seen)
   @session = proof_only(@session + [event])
+}
+
+pub fn Search.add_all(edit self, events: [Event]) {
+  claim @session == old @session + events
+  claim @phrase == old @phrase and @start == old @start and @initial == old @initial
+
+  for event in events { @add(event) }
 }
 
 pub fn Search.finish(take self) -> List<Sighting> {
