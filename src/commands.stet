@@ -1,7 +1,7 @@
 // What each command does, once its arguments have been read.
 import io
 import time
-import ./blocks { Recorder }
+import ./blocks { Block, Recorder }
 import ./cast
 import ./recordings { Header, Recording }
 import ./search { Phrase, Search }
@@ -18,6 +18,14 @@ pub type Refusal =
   | no_clock
   | ends_before_start
   | outside(start: Time, end: Time)
+
+// Each block that's saved goes through this, so that claims can name it.
+fn keep(block: Block, add: fn(Block) fails io.Error) { add(block) }
+
+// Whether `next` is where the next block belongs, in a recording that begins at `start`.
+spec fn is_kept_until(start: Int, next: Int) -> Bool {
+  if keep called { last keep(block, _) returned _ and next == block.end + 1 } else { next == start }
+}
 
 pub fn import_cast(take input: io.Reader, out: Path, spacing: Size?) {
   first_line = input.read_line() else fail Refusal.bad_line(1, :bad_header)
@@ -105,13 +113,31 @@ pub fn show(recording: Recording, at: Time, replays: Bool) -> Text {
   state.screen.text()
 }
 
+fn add_excerpt(recording: Recording, from: Time, to: Time, add: fn(Block) fails io.Error) {
+  // The blocks cover the excerpt from its start to its end, with no gap or overlap.
+  claim before keep(block, _) { is_kept_until(from, block.start) }
+  claim if succeeds { is_kept_until(from, to + 1) }
+
+  // They hold the excerpt, and nothing else of the session.
+  claim before keep(block, _) {
+    every session: Transcript {
+      if recording.holds(session) { session.excerpt(from, to).has_part(block) }
+    }
+  }
+
+  var reader = recording.read_span(from, to)
+  while reader.next() is some(block) {
+    invariant is_kept_until(from, min(reader.unread, to + 1))
+
+    proof transcripts.clipping_gives_a_part(block, from, to)
+    keep(block.clipped(from, to), add)
+  }
+}
+
 // The excerpt keeps the session's own times, so a time means the same moment in both files.
 pub fn cut(recording: Recording, from: Time, to: Time, out: Path) {
   if from > to { fail Refusal.ends_before_start }
-  recordings.save(out, recording.header, add => {
-    var reader = recording.read_span(from, to)
-    while reader.next() is some(block) { add(block.clipped(from, to)) }
-  })
+  recordings.save(out, recording.header, add => add_excerpt(recording, from, to, add))
 }
 
 fn sightings_of(recording: Recording, phrase: Phrase) -> List<Sighting> {

@@ -23,6 +23,38 @@ pub spec fn Transcript.has_part(self, block: Block) -> Bool {
     and block.is_part_of(@initial, @events)
 }
 
+// All that an excerpt may hold: the terminal as it was at `from`, and what came after, up to `to`.
+pub spec fn Transcript.excerpt(self, from: Time, to: Time) -> Transcript {
+  Transcript { start: from, end: to, initial: @state_at(from), events: between(@events, from, to) }
+}
+
+// An excerpt has the same terminal as the original at every time that it covers.
+pub proof fn an_excerpt_agrees(session: Transcript, from: Time, to: Time, time: Time) {
+  require session.is_valid(), from <= time <= to
+  claim session.excerpt(from, to).state_at(time) == session.state_at(time)
+
+  blocks.resumes(session.initial, session.events, from, to, time)
+}
+
+// Cutting an excerpt again gives what cutting the original would.
+pub proof fn cutting_twice(session: Transcript, start: Time, end: Time, from: Time, to: Time) {
+  require session.is_valid(), start <= from <= to <= end
+  claim session.excerpt(start, end).excerpt(from, to) == session.excerpt(from, to)
+
+  an_excerpt_agrees(session, start, end, from)
+  blocks.spans_overlap(session.events, start, end, from, to)
+}
+
+pub proof fn clipping_gives_a_part(block: Block, from: Time, to: Time) {
+  require from <= to, from <= block.end, block.start <= to
+  claim every session: Transcript {
+    if session.has_part(block) { session.excerpt(from, to).has_part(block.clipped(from, to)) }
+  } by {
+    blocks.an_excerpt_stands_alone(block, session.initial, session.events, from, to)
+    blocks.a_span_is_in_order(session.events, from, to)
+  }
+}
+
 pub proof fn first_and_last(session: Transcript) {
   require session.is_valid()
 

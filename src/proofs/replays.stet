@@ -25,7 +25,17 @@ pub proof fn spans_join(events: [Event], from: Int, middle: Int, to: Int) {
   if not events.is_empty() { spans_join(events[..events.size - 1], from, middle, to) }
 }
 
-proof fn spans_overlap(events: [Event], start: Int, end: Int, from: Int, to: Int) {
+pub proof fn a_span_is_in_order(events: [Event], from: Int, to: Int) {
+  require is_in_order(events)
+  claim is_in_order(between(events, from, to))
+  claim every event in between(events, from, to) {
+    events.last() is some(last) and event.time <= last.time
+  }
+
+  if not events.is_empty() { a_span_is_in_order(events[..events.size - 1], from, to) }
+}
+
+pub proof fn spans_overlap(events: [Event], start: Int, end: Int, from: Int, to: Int) {
   claim between(between(events, start, end), from, to)
     == between(events, max(start, from), min(end, to))
 
