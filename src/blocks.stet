@@ -166,12 +166,12 @@ pub fn Block.clipped(self, from: Time, to: Time) -> Block {
 // Groups a session's events into blocks. `spacing` is how many bytes of events come between
 // snapshots, or none to choose that from the screen's size.
 pub type Recorder {
-  block: Block,
+  pub readonly block: Block,
   state: Terminal,
   block_bytes: Size = 0,
   spacing: Size?,
-  initial: ProofOnly<Terminal>,
-  session: ProofOnly<List<Event>> = proof_only([]),
+  pub readonly initial: ProofOnly<Terminal>,
+  pub readonly session: ProofOnly<List<Event>> = proof_only([]),
 }
   claim is_in_order(@session) and every event in @session { event.time <= @block.end }
   claim @block.is_part_of(@initial, @session)
@@ -208,12 +208,19 @@ fn Recorder.is_snapshot_due(self) -> Bool {
   @block_bytes >= (@spacing else max(8 * cells, 4096))
 }
 
+pub spec fn Recorder.has_closed(self, block: Block) -> Bool {
+  block.end < @block.start and block.is_part_of(@initial, @session)
+}
+
 // Returns the block that this event closed, if it closed one.
 pub fn Recorder.add(edit self, event: Event) -> Block? {
   require event.time >= @now()
   claim @initial == old @initial and @session == old @session + [event] and @now() == event.time
   claim if result is some(block) { block.agrees_with(@initial, @session) }
-  claim if result is some(block) { block.is_part_of(@initial, @session) }
+  claim if result is some(block) { @has_closed(block) }
+  claim every block: Block {
+    if (old self).has_closed(block) { @has_closed(block) }
+  }
 
   // Every time is in exactly one block, and no later event can fall in one that's closed.
   claim match result {

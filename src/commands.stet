@@ -1,7 +1,7 @@
 // What each command does, once its arguments have been read.
 import io
 import time
-import ./blocks { Block, Recorder }
+import ./blocks { Block, Event, Recorder }
 import ./cast
 import ./recordings { Header, Recording }
 import ./search { Phrase, Search }
@@ -27,18 +27,56 @@ spec fn is_kept_until(start: Int, next: Int) -> Bool {
   if keep called { last keep(block, _) returned _ and next == block.end + 1 } else { next == start }
 }
 
+// Records the lines after the header. Returns the session that they hold, for the claims.
+fn add_session(
+  edit input: io.Reader,
+  edit parser: cast.Parser,
+  spacing: Size?,
+  add: fn(Block) fails io.Error,
+) -> ProofOnly<Transcript> {
+  claim if succeeds {
+    result.start == 0
+      and result.end == parser.now
+      and result.initial == Terminal(old parser.columns, old parser.rows)
+      and result.events == events_read()
+  }
+
+  // The blocks cover that session from its start to its end, and each holds its own span of it.
+  claim before keep(block, _) { is_kept_until(0, block.start) }
+  claim if succeeds {
+    is_kept_until(0, result.end + 1) and every keep(block, _) returned _ { result.has_part(block) }
+  }
+
+  initial = Terminal(parser.columns, parser.rows)
+  var recorder = Recorder(initial, spacing), line_number = 1
+  while input.read_line() is some(line) {
+    invariant recorder.initial == initial and recorder.session == events_read()
+    invariant is_kept_until(0, recorder.block.start)
+    invariant every keep(block, _) returned _ { recorder.has_closed(block) }
+
+    line_number += 1
+    event = parser.read(line) catch problem { fail Refusal.bad_line(line_number, problem) }
+    if recorder.add(event else continue) is some(block) { keep(block, add) }
+  }
+
+  spec session = Transcript { start: 0, end: parser.now, initial, events: recorder.session }
+  keep(recorder.finish(parser.now), add)
+  proof_only(session)
+}
+
+spec fn events_read() -> [Event] {
+  cast.Parser.read.calls.flat_map(call => if call.result is some(some(event)) {
+    [event]
+  } else {
+    []
+  })
+}
+
 pub fn import_cast(take input: io.Reader, out: Path, spacing: Size?) {
   first_line = input.read_line() else fail Refusal.bad_line(1, :bad_header)
   var parser = cast.Parser(first_line) catch problem { fail Refusal.bad_line(1, problem) }
   recordings.save(out, Header { began: parser.began }, add => {
-    var recorder = Recorder(Terminal(parser.columns, parser.rows), spacing), line_number = 1
-    while input.read_line() is some(line) {
-      line_number += 1
-      event = parser.read(line) catch problem { fail Refusal.bad_line(line_number, problem) }
-      if recorder.add(event else continue) is some(block) { add(block) }
-    }
-
-    add(recorder.finish(parser.now))
+    _ = add_session(edit input, edit parser, spacing, add)
   })
 }
 
