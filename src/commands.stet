@@ -229,14 +229,29 @@ pub fn find(recording: Recording, text: Str, uses_clock: Bool) -> Text {
   lines
 }
 
+fn add_copy(recording: Recording, add: fn(Block) fails io.Error) {
+  // No block is lost or changed.
+  claim before keep(block, _) { is_kept_until(recording.start(), block.start) }
+  claim if succeeds {
+    last keep(block, _) returned _ and block.end >= recording.end()
+  }
+
+  claim before keep(block, _) {
+    last recordings.BlockReader.next returned found and found == block
+  }
+
+  var reader = recording.read_span(recording.start(), recording.end())
+  while reader.next() is some(block) {
+    invariant is_kept_until(recording.start(), reader.unread)
+
+    keep(block, add)
+  }
+}
+
 // Saves the undamaged start of a recording with a new index. If the rest was lost, it returns the
 // last time that was saved.
 pub fn salvage(path: Path, out: Path) -> Time? {
   (recording, is_complete) = recordings.salvage(path)
-  recordings.save(out, recording.header, add => {
-    var reader = recording.read_span(recording.start(), recording.end())
-    while reader.next() is some(block) { add(block) }
-  })
-
+  recordings.save(out, recording.header, add => add_copy(recording, add))
   if is_complete { none } else { recording.end() }
 }

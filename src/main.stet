@@ -46,6 +46,9 @@ Import is cli.Cli {
 Cut is cli.Cli { out as "-o --out FILE" }
 Reindex is cli.Cli { out as "-o --out FILE" }
 
+// A file is saved whole or not at all. Only rebuilding an index writes in place.
+claim never uses files except [files.read, io.save_with, recordings.rebuild_index]
+
 const exit_not_found = 1
 const exit_refused = 2
 const exit_damaged = 3

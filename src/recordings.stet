@@ -180,11 +180,24 @@ pub fn BlockReader.next(edit self) -> Block? {
   block
 }
 
+// Whether the end frame has been found, and it and every frame that was read lie before `offset`.
+spec fn is_past_the_blocks(offset: Int) -> Bool {
+  (any frames.read(_, _) returned found { found is some(frame) and frame.kind == :end })
+    and every frames.read(_, _) returned found { found is not some(frame) or frame.next <= offset }
+}
+
 // Reads blocks from `first` for as long as each is whole and continues the one before. Returns
 // their index, and the offset at which it belongs, or none if they didn't reach the end frame.
 fn scan(file: io.File, first: Size) -> (Index, Size?) {
+  claim if succeeds and result.1 is some(end) { first <= end and is_past_the_blocks(end) }
+
   var entries = List<Entry>(), offset = first, index_offset: Size? = none
   while frames.read(file, offset) is some(frame) {
+    invariant first <= offset and index_offset is none
+    invariant every frames.read(_, _) returned found {
+      found is not some(earlier) or earlier.next <= offset
+    }
+
     if frame.kind == :end { index_offset = frame.next }
     block = decode_block(frame) else break
     if entries.last() is some(previous) and block.start != previous.end + 1 { break }
@@ -208,6 +221,16 @@ pub fn salvage(path: Path) -> (Recording, Bool) {
 // Writes the index in place, and only ever after the end frame, so a crash can't harm the blocks.
 // It refuses a file that it could only mend by dropping bytes, which may be someone's only copy.
 pub fn rebuild_index(path: Path) {
+  claim before io.File.write_at(_, at, _) { is_past_the_blocks(at) }
+  claim before Disk.truncate_and_reopen(_, at) { is_past_the_blocks(at) }
+  claim never uses files except [
+    files.read,
+    io.open_to_write,
+    io.File.write_at,
+    io.File.sync,
+    Disk.truncate_and_reopen,
+  ]
+
   file = io.open_to_write(path, create: false)
   (_, first) = read_header(file)
   (index, index_offset) = scan(file, first)

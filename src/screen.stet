@@ -239,6 +239,7 @@ pub fn Screen.text(self) -> Text {
   // Nothing in it can start a control sequence, or move the reader's cursor other than to a new
   // line.
   claim every byte in result.bytes { byte == '\n' or (byte >= ' ' and byte != 0x7f) }
+  claim every char in result.char_list() { char == '\n' or not char.is_unsafe_to_print() }
 
   var text = ""
   for row in @rows {
