@@ -6,6 +6,10 @@
 - **Was a phrase visible if it came and went within one timestamp?** A long listing can arrive in one
   piece. `find` reports such a phrase as seen "in passing", since it's in the file, though there's
   no time at which `show` prints it.
+- **May an excerpt hint at how much came before it?** It keeps the times of the original's
+  snapshots, and those depend on how many bytes had arrived, though not on what they were. Choosing
+  new times would make `cut` replay all that it copies, so they're kept. A recording that's imported
+  with `--snapshot-every 0` gives no such hint.
 - **Is every line feed a line break?** A line editor can also send one just to move down through a
   wrapped command. The two can't be told apart as they arrive, so both end the wrap, and `find`
   takes a phrase that ran over that edge to be gone from then on.

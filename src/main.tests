@@ -142,6 +142,7 @@ table Exit  | before: Str | after: Str {
   narrowed  | "  "        | "\r\x1b[8;3;2t\x1b[8;3;20t"
   shortened | "\n"        | "\x1b[H\x1b[8;1;20t\x1b[8;3;20t"
   reset     | ""          | "\x1bc"
+  wrapped   | "\x1b[11G"  | "\x1b[2H\x1b[K\x1b[H" + " ".repeat(20)
   title     | "\x1b]0;"   | ""
 }
 
@@ -161,6 +162,9 @@ test "an excerpt is the same, byte for byte, whatever was outside it" with scena
       import_command = "import - -o whole --snapshot-every {spacing}"
       expect run_command(import_command, input: lines.join("\n")) == CommandResult {}
       expect run_command("cut whole {from} 5 -o part{number}") == CommandResult {}
+      expect run_command("cut whole 1 end -o wider") == CommandResult {}
+      expect run_command("cut wider {from} 5 -o again") == CommandResult {}
+      expect contents("again") == contents("part{number}")
     }
 
     expect contents("part0") == contents("part1")

@@ -36,9 +36,12 @@ pub fn Session.events(self) -> List<Event> {
   events
 }
 
-pub fn Session.blocks(self) -> List<Block> {
-  var recorder = Recorder.new(@initial(), Size(@spacing)), closed = List<Block>()
-  for event in @events() {
+pub fn Session.blocks(self) -> List<Block> { @blocks_with(@events(), @spacing) }
+
+// Records other events, in place of the session's own.
+pub fn Session.blocks_with(self, events: [Event], spacing: Size) -> List<Block> {
+  var recorder = Recorder.new(@initial(), spacing), closed = List<Block>()
+  for event in events {
     if recorder.add(event) is some(block) { closed.push(block) }
   }
 

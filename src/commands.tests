@@ -1,0 +1,79 @@
+// These tests compare the files that commands write, on generated sessions.
+import system { FakeDisk }
+import ./model { Model }
+import ./sessions { Session }
+
+with Fs, Disk, FileInfo, FileControl = FakeDisk.new()
+
+fn save(path: Path, recorded: [Block]) {
+  recordings.save(path, Header { began: none }, add => for block in recorded { add(block) })
+}
+
+// Cuts a file in place, and returns what it then holds.
+fn cut_down(path: Path, from: Time, to: Time) -> List<u8> {
+  cut(recordings.open(path), from, to, path)
+  io.read(path)
+}
+
+fn excerpt_of(recorded: [Block], from: Time, to: Time) -> List<u8> {
+  save("night", recorded)
+  cut_down("night", from, to)
+}
+
+fn pick(number: u16, low: Int, high: Int) -> Time { low + number % (high - low + 1) }
+
+fn output(time: Time, text: Str) -> Event { Event { time, change: :output(text) } }
+
+// An event that takes as much room as this one, and does nothing.
+fn padding_for(event: Event) -> Event {
+  output(event.time, "\x00".repeat(if event.change is :output(text) { text.size } else { 4 }))
+}
+
+// The twin session skips the first steps, and just draws the screen that they left. It also has
+// other output after the excerpt.
+test "any excerpt is the same, byte for byte, as one that had no past" (
+  session: Session,
+  skipped: u16,
+  a: u16,
+  b: u16,
+) {
+  past = Session { ..session, steps: session.steps[..pick(skipped, 0, session.steps.size)] }
+  from = pick(a % 4, past.end(), session.end())
+  to = pick(b, from, session.end())
+  var left = Model(session.columns, session.rows)
+  for timed in past.steps { left.apply(timed.step) }
+
+  drawing = output(0, left.redraw())
+  rest = session.events()[past.events().size..].map(event => {
+    if event.time <= to { event } else { output(event.time, "other") }
+  })
+
+  for spacing in [0, 1_000_000] {
+    expect excerpt_of(session.blocks_with([drawing] + rest, spacing), from, to)
+      == excerpt_of(session.blocks_with(session.events(), spacing), from, to)
+  }
+
+  // At other spacings, the snapshots fall at the same times only if as many bytes came before.
+  twin = [drawing] + past.events().map(padding_for) + rest
+  padded = [padding_for(drawing)] + session.events()
+  expect excerpt_of(session.blocks_with(twin, session.spacing), from, to)
+    == excerpt_of(session.blocks_with(padded, session.spacing), from, to)
+}
+
+test "an excerpt of an excerpt is the same, byte for byte, as one of the original" (
+  session: Session,
+  picks: [u16; 4],
+) {
+  [start, from, to, end] =
+    picks.map(number => pick(number, 0, session.end())).sorted() else panic("there are four")
+  direct = excerpt_of(session.blocks(), from, to)
+  _ = excerpt_of(session.blocks(), start, end)
+  expect cut_down("night", from, to) == direct
+
+  excerpt = recordings.open("night")
+  expect excerpt.start() == from and excerpt.end() == to
+  screens = session.expected_screens()
+  for at in from..=to {
+    expect show(excerpt, at, false) == screens[at] and show(excerpt, at, true) == screens[at]
+  }
+}
