@@ -40,3 +40,9 @@ test "a bad event is refused" {
   _ = parser.read(`[1, "o", "a"]`)
   expect parser.read(line) fails (problem)
 }
+
+test "intervals can't add up to more than the longest session" {
+  var parser = Parser(version_3)
+  expect parser.read(`[3153600000, "o", "a"]`)?.time == times.max_time
+  expect parser.read(`[1e-6, "o", "a"]`) fails :bad_time
+}

@@ -55,6 +55,17 @@ test "info prints the span of a recording" with scenarios {
   })
 }
 
+// The first build made this. Its snapshot at 2 has a wrap, a saved cursor and half of a sequence.
+const first_recording: [u8] = embed "golden/first.rec"
+
+test "a recording that an earlier build made still reads" with scenarios {
+  with_tool(() => {
+    write_file("old", first_recording)
+    expect run_command("show old 2027-01-07T02:00:02Z") == printed("abcdé\nfgh\n x\n")
+    expect run_command("find old défgh") == printed("0:00:02.000 until 0:00:03.000\n")
+  })
+}
+
 test "keystrokes aren't stored" with scenarios {
   with_tool(() => { expect not contents("night").contains("typed unseen") })
 }
@@ -64,7 +75,7 @@ test "a session with no events and no clock, from standard input" with scenarios
     header = `{"version": 2, "width": 5, "height": 1}`
     expect run_command("import - -o empty", input: header) == CommandResult {}
     expect run_command("show empty end") == printed("\n")
-    expect run_command("show empty 2027-01-07T02:00:05Z")
+    expect run_command(each("show empty 2027-01-07T02:00:05Z", "find empty a --clock"))
       == failed(2, "the recording doesn't say at what date and time it began")
   })
 }
@@ -262,6 +273,18 @@ test "reindex saves the start of a damaged recording, but only to another file" 
   })
 }
 
+test "reindex says when there's nothing to save" with scenarios {
+  (size, message) = each(
+    (12, "the recording's header is damaged"),
+    (60, "the recording is cut short or damaged before its first screen"),
+  )
+  with_tool(() => {
+    write_file("night", contents("night")[..size])
+    expect run_command("reindex night -o start") == failed(3, message)
+    expect read_file_bytes("start") is none
+  })
+}
+
 test "reindex doesn't drop a second recording that was appended" with scenarios {
   with_tool(() => {
     both = contents("night") + contents("night")
@@ -281,6 +304,13 @@ test "a reindex is all or nothing" with scenarios {
   with_tool(() => {
     lose_index()
     check_all_or_nothing("reindex night", reads: reindex_reads, second_run_lasts: false)
+  })
+}
+
+test "a reindex to another file is all or nothing" with scenarios {
+  with_tool(() => {
+    lose_index()
+    check_all_or_nothing("reindex night -o copy", reads: ["info copy"])
   })
 }
 

@@ -123,3 +123,44 @@ test "a block that was dropped whole is noticed" {
   io.save("night", file)
   expect rebuild_index("night") fails Damage.incomplete(1)
 }
+
+test "whichever byte is changed, a file is either restored exactly or left alone" {
+  save_session(sample)
+  whole = io.read("night")
+  index_offset = Int(whole.le64(whole.size - footer_size) else panic("there's a footer"))
+  for at in 0..whole.size {
+    var damaged = copy whole
+    damaged[at] ^= 0x01
+    io.save("night", damaged)
+    if at >= index_offset {
+      rebuild_index("night")
+      expect io.read("night") == whole
+    } else {
+      expect rebuild_index("night") fails Damage(_)
+      expect io.read("night") == damaged
+    }
+  }
+}
+
+// The next three files have the right checksums, so something else has to refuse them.
+test "an index that points at the wrong frame is noticed" {
+  save_session(sample)
+  var entries = copy open("night").index.entries
+  entries[1].offset = each(entries[0].offset, entries[2].offset, signature.size)
+  whole = io.read("night")
+  io.save("night", whole + Index { entries }.encode(whole.size))
+  expect open("night").block_at(2) fails Damage.bad_block(2, 3)
+}
+
+test "a header has to be a header" {
+  (kind, payload) =
+    each((frames.Kind.block, bytes.encode(header)), (frames.Kind.header, List<u8>()))
+  io.save("night", concat([signature, frames.encode(kind, payload)]))
+  expect open("night") fails Damage.bad_header
+}
+
+test "two recordings that were joined aren't taken for the first" {
+  save_session(sample)
+  io.save("night", io.read("night") + io.read("night"))
+  expect open("night") fails Damage.bad_index
+}

@@ -37,6 +37,7 @@ test "a resize keeps a size that's 0, and is ignored if it's too large" {
   expect shown("abc\x1b[8;0;2t") == "ab\n\n\n"
   expect shown("abc\x1b[8;1t") == "abc\n"
   expect shown("abc\x1b[8;1;1001t") == "abc\n\n\n"
+  expect shown("abc\x1b[8;1001;1t") == "abc\n\n\n"
 }
 
 test "characters that could control the reader's terminal are dropped" {
