@@ -15,6 +15,9 @@ pub type Phrase { cells: List<Cell>, anchor: Size } where anchor < cells.size
 // Returns none if the text is blank, or has a character that's never displayed.
 pub fn Phrase.parse(text: Str) -> Phrase? {
   claim if result is some(phrase) { phrase.cells.map(cell => Char(cell)) == text.char_list() }
+  claim (result is none)
+    == (text.char_list().all(char => char == ' ')
+      or text.char_list().any(char => char.is_unsafe_to_print()))
 
   var cells = List<Cell>()
   for char in text.chars { cells.push(try Cell.of(char)) }
