@@ -125,12 +125,9 @@ pub proof fn an_excerpt_stands_alone(
 
   a_part_agrees(block, initial, session)
   spans_overlap(session, block.start - 1, block.end, from, to)
-  spans_overlap(session, from, to, max(block.start, from) - 1, min(block.end, to))
   if from < block.start {
     not_begun(block.snapshot, block.events, from)
     resumes(initial, session, from, to, block.start - 1)
-  } else {
-    not_begun(replayed(initial, session, from), between(session, from, to), from - 1)
   }
 }
 

@@ -193,7 +193,6 @@ fn sightings_of(recording: Recording, phrase: Phrase) -> List<Sighting> {
   var searcher = Search(phrase, recording.block_at(start).snapshot, start)
   var reader = recording.read_span(start, recording.end())
   while reader.next() is some(block) {
-    invariant searcher.phrase == phrase and searcher.start == start
     invariant every session: Transcript {
       if recording.holds(session) {
         searcher.initial == session.initial

@@ -67,7 +67,6 @@ fn Phrase.is_at(self, view: Screen, place: Position, offset: Size) -> Bool {
   var row = place.row, column = place.column - offset
   spec start = column
   while column < 0 {
-    invariant 0 <= row < view.rows.size and column < view.columns
     invariant place_of(view, row, column) == place_of(view, place.row, start)
 
     if row == 0 or not view.rows[row - 1].wraps { return false }
@@ -107,8 +106,6 @@ fn Phrase.row_within(self, view: Screen, from: Int, to: Int) -> Size? {
 
   anchor_cell = @cells[@anchor]
   for row in reverse max(from, 0)..min(to, view.rows.size) {
-    invariant every done in row..min(to, view.rows.size) { not @has_anchor_in(view, done) }
-
     for column, cell in view.rows[row].cells {
       invariant every done in 0..column { not @starts_at(view, row, done - @anchor) }
 
@@ -293,6 +290,7 @@ fn Search.add(edit self, event: Event) {
   @session = proof_only(@session + [event])
 }
 
+// The events have to be in order, and no earlier than those that were added before.
 pub fn Search.add_all(edit self, events: [Event]) {
   claim @session == old @session + events
   claim @phrase == old @phrase and @start == old @start and @initial == old @initial

@@ -88,11 +88,3 @@ pub fn Timeline.finish(take self) -> List<Sighting> {
   if @shown_since is some(from) { found.push(:shown(from, none)) }
   found
 }
-
-// Until more is recorded, a timeline takes the screen to stay as it was.
-pub proof fn stays_as_it_was(timeline: Timeline, now: Int, time: Time) {
-  require timeline.is_before(now), now <= time
-  claim cover(timeline.so_far(), time) == cover(timeline.so_far(), now - 1)
-  claim cover(timeline.so_far(), time - 1) == cover(timeline.so_far(), now - 1)
-  claim not timeline.so_far().has(:in_passing(time))
-}

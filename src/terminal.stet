@@ -72,7 +72,7 @@ pub fn Terminal.write(edit self, text: Str) {
   spec var done: [Char] = []
   for char in text.chars {
     invariant done + _rest.char_list() == text.char_list()
-    invariant self == (old self).after(done)
+    invariant self == (old self).after(done)  // This is why `done` is kept.
 
     _ = @feed(char)
     spec done = done + [char]
@@ -84,8 +84,6 @@ pub proof fn splitting_changes_nothing(state: Terminal, whole: Str, head: Str, t
   require whole.bytes == head.bytes + tail.bytes
   claim state.after(head.char_list()).after(tail.char_list()) == state.after(whole.char_list())
 
-  utf8_chars_join(head, tail)
-  prove whole.char_list() == head.char_list() + tail.char_list()
   carries_on(state, head.char_list(), tail.char_list())
 }
 

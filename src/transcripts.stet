@@ -55,6 +55,7 @@ pub proof fn clipping_gives_a_part(block: Block, from: Time, to: Time) {
   }
 }
 
+// Nothing has happened before a session starts, and everything has by its end.
 pub proof fn first_and_last(session: Transcript) {
   require session.is_valid()
 
@@ -62,8 +63,6 @@ pub proof fn first_and_last(session: Transcript) {
   claim session.state_at(session.start - 1) == session.initial
   claim session.events_until(session.start - 1).is_empty()
   claim session.events_until(session.end) == session.events
-
-  blocks.not_begun(session.initial, session.events, session.start - 1)
 }
 
 // A block carries a replay on from where the one before it ended.

@@ -50,16 +50,10 @@ proof fn was_shown(
 
   // The anchor isn't a blank, so the match doesn't start in a row that has just scrolled in.
   prove cell_at(view, row, column + phrase.anchor) == phrase.cells[phrase.anchor]
-  prove not lands_in(view, row, column + phrase.anchor, changed)
-  prove row + scrolled < view.rows.size
-  prove every at in 0..phrase.cells.size { place_of(view, row, column + at) is not none } by {
-    prove cell_at(view, row, column + at) == phrase.cells[at]
-  }
 
   prove every at in 0..phrase.cells.size {
     cell_at(before, row + scrolled, column + at) == phrase.cells[at]
   } by {
-    prove cell_at(view, row, column + at) == phrase.cells[at]
     was_joined(before, view, scrolled, changed, row, column, at)
   }
 
@@ -151,7 +145,6 @@ proof fn effect_is_enough(phrase: Phrase, before: Screen, view: Screen, effect: 
     }
     :erased_in(row) => {
       if phrase.is_shown(view) { covers_a_change(phrase, before, view, screen.whole_row(row)) }
-      anchor_is_enough(phrase, view)
       reach = phrase.cells.size.ceil_div(view.columns)
       prove every column in 0..view.columns {
         if phrase.covers(view, row, column) {

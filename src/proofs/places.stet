@@ -18,8 +18,6 @@ proof fn matches_from(phrase: Phrase, view: Screen, row: Int, column: Int, offse
   claim place_of(view, row, column + offset) is some(place)
     and phrase.starts_at(view, place.0, place.1 - offset)
 
-  prove cell_at(view, row, column + offset) == phrase.cells[offset]
-
   if place_of(view, row, column + offset) is some(place) {
     prove every at in 0..phrase.cells.size {
       cell_at(view, place.0, place.1 - offset + at) == phrase.cells[at]

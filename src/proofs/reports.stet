@@ -46,9 +46,7 @@ proof fn settles(search: Search, settled: Timeline) {
       time,
     )
   } by {
-    if time >= search.now { sightings.stays_as_it_was(search.timeline, search.now, time) }
     if time > search.now {
-      sightings.stays_as_it_was(settled, search.now + 1, time)
       stays_quiet(search.phrase, search.initial, search.session, search.now, time)
     }
   }
