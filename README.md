@@ -51,21 +51,43 @@ recorded screen after it exits. `show` an excerpt's start to see what you're pas
 The file's layout is described at the top of src/recordings.stet.
 
 ## What's proved
-- Each block that an import makes gives, at every time that it covers, the same screen, cursor and
-  half-read control sequence as replaying the session from its start. A block decodes to what was
-  encoded, and a jump never uses a block that doesn't cover its time.
-- A block that's cut for an excerpt gives the same screen as the original block at every time that
-  it covers. It keeps no output from outside the excerpt, and its snapshot is brought forward to the
-  excerpt's start.
-- A screen stores no text beyond its edges, and two rows that look alike store the same characters.
-- A printed screen has no ASCII control character but the newline.
+The proofs are about calls that return, so they don't rule out a panic. They stop at the disk: those
+for `show`, `find` and `cut` suppose that the blocks which are read are the ones that were saved.
+
+- **Import.** Its blocks cover the session with no gap or overlap. Each has exactly the events of
+  its span, and the terminal as it was before them, including a half-read control sequence.
+- **Show.** A jump and `--replay` both give the screen that replaying the whole session does, and
+  fail only if a block can't be read.
+- **Cut.** Its blocks cover the excerpt from start to end. They hold the terminal at its start, the
+  events within it, and nothing else but the times of the original's snapshots (see NOTES.md). The
+  excerpt has the original's screen at every time, and cutting it again gives the same session as
+  cutting the original.
+- **Find.** Its spans cover exactly the times at which the phrase was on the screen, in order and
+  each in one piece. It says "in passing" exactly when the phrase came and went within one
+  timestamp. Each shortcut answers as a look at the whole screen would.
+- **Pieces.** Output that's split in two at any character leaves the same terminal as in one piece.
+- **The screen.** It stores no text beyond its edges. A row stores only what it displays, and
+  whether it wraps. A line feed ends a wrap, and so does erasing either row whole. Overwriting just
+  the lower row with spaces doesn't, so an excerpt can show that a row once ran on.
+- **Printing.** A printed screen has no control character but the newline, and no mark that changes
+  the direction of text.
+- **Files.** A block decodes to what was encoded. `reindex` in place writes only after the end frame
+  and every block, and `reindex -o` copies the blocks that it found, unchanged and with none left
+  out. Every other write goes through Stet's all-or-nothing save.
+
+## What's checked as it runs
+- Each frame's checksum, that each block is well formed and is the one that the index names, and
+  that an index has no gaps.
 
 ## What's only tested
-- What each control does, and that `find` reports exactly the right times. Both are compared with a
-  separate plain model, on generated sessions that are split at any character.
-- Reading asciicasts and times, writing blocks to the file, and choosing the blocks for an excerpt.
-  One test checks that sessions which differ only outside an excerpt give the same bytes.
-- Damage and `reindex`, with each byte of a sample changed and the sample cut at each length.
-  Checksums are checked on every read.
+- What each control does, which rows are joined by a wrap, and how a screen is laid out as text. The
+  proofs take these from the code. They're compared with a separate plain model, on generated
+  sessions that are split at any character.
+- Reading the command line, asciicasts and times, and printing the times that `find` found.
+- That the blocks which are saved are the ones read back, and that a file from the first build reads.
+- That an excerpt's bytes are the same whatever text was outside it, and whether it's cut from the
+  original or from another excerpt, on generated sessions.
+- Noticing damage, and which blocks `reindex` finds, with each byte of a sample changed and the
+  sample cut at each length.
 - Kills, power cuts, failing disks and two commands at once, in simulation.
 - Sessions of 500,000 lines, and a screen of 1,000 by 1,000.
