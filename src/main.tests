@@ -230,6 +230,22 @@ test "find doesn't join a new line to a row that once wrapped" with scenarios {
   })
 }
 
+// The output is bash's, as a typo just past the right edge is deleted. It draws the line again, and
+// then clears the row that the line runs on to.
+test "find follows a command that was corrected at the right edge" with scenarios {
+  lines: List<Text> = [
+    `{"version": 2, "width": 20, "height": 6}`,
+    `[1, "o", "\u001b[?2004hr1#: link Gi0/1 is d \rx"]`,
+    `[2, "o", "\b \b\u001b[Ar1#: link Gi0/1 is d \r\u001b[K"]`,
+    `[3, "o", "own"]`,
+  ]
+  with_tool(() => {
+    expect run_command("import - -o made", input: lines.join("\n")) == CommandResult {}
+    expect run_command("show made 3") == printed("r1#: link Gi0/1 is d\nown\n\n\n\n\n")
+    expect run_command("find made 'is down'") == printed("0:00:03.000 until the end\n")
+  })
+}
+
 test "find sees an excerpt's first screen, and nothing before it" with scenarios {
   with_tool(() => {
     expect run_command("cut night 2.5 4.5 -o part") == CommandResult {}
