@@ -168,6 +168,13 @@ pub fn Screen.put(edit self, cell: Cell) -> Position {
   place
 }
 
+// An erase that finds no text in the cursor's row mustn't cut that row off from the one above. A
+// line editor clears the row that it has just wrapped on to, and then carries on with the line.
+spec fn Screen.keeps_empty_continuation(self, before: Screen) -> Bool {
+  row = before.cursor.row
+  if before.rows[row].cells.is_empty() and before.is_continuation(row) { @is_continuation(row) }
+}
+
 // Erases a range of the cursor's row, and cancels a pending wrap.
 fn Screen.erase_columns(edit self, from: Size, to: Size) {
   require from <= to
@@ -179,7 +186,11 @@ fn Screen.erase_columns(edit self, from: Size, to: Size) {
   @cursor.column = @column()
 }
 
-pub fn Screen.erase_cells(edit self, count: u16) { @erase_columns(@column(), @column() + count) }
+pub fn Screen.erase_cells(edit self, count: u16) {
+  claim @keeps_empty_continuation(old self)
+
+  @erase_columns(@column(), @column() + count)
+}
 
 // Whether a row is blank, and joined to neither of its neighbors.
 spec fn Screen.is_wiped(self, row: Int) -> Bool {
@@ -189,6 +200,7 @@ spec fn Screen.is_wiped(self, row: Int) -> Bool {
 pub fn Screen.erase_in_row(edit self, part: Part) {
   // An erased row leaves no trace, even in the row above.
   claim if part == :whole or (part == :to_end and @cursor.column == 0) { @is_wiped(@cursor.row) }
+  claim @keeps_empty_continuation(old self)
 
   match part {
     :to_end => @erase_columns(@column(), @columns)
@@ -207,6 +219,7 @@ pub fn Screen.erase(edit self, part: Part) {
   }
 
   claim if part == :whole { @is_wiped(@cursor.row) }
+  claim if part == :to_end { @keeps_empty_continuation(old self) }
 
   @erase_in_row(part)
   (from, to) = match part {
