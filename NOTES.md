@@ -46,7 +46,8 @@
   sequence it's ignored, since line noise could produce one.
 - A search is exact, including case and spaces. A phrase can run over the right edge where text
   wrapped, but never over a line break. A wrap also ends when the width changes, when the upper row
-  is blanked or its end is erased, and when the lower row is erased from its start and left blank.
+  is blanked or its end is erased, and when all of the lower row's text is erased from its start.
+  Erasing a lower row that's already blank keeps it.
 - The time after "until" is the first at which the phrase was gone.
 - An excerpt keeps the output within its span as it arrived, including sequences that display
   nothing, such as a window title.

@@ -67,8 +67,9 @@ for `show`, `find` and `cut` suppose that the blocks which are read are the ones
   timestamp. Each shortcut answers as a look at the whole screen would.
 - **Pieces.** Output that's split in two at any character leaves the same terminal as in one piece.
 - **The screen.** It stores no text beyond its edges. A row stores only what it displays, and
-  whether it wraps. A line feed ends a wrap, and so does erasing either row whole. Overwriting just
-  the lower row with spaces doesn't, so an excerpt can show that a row once ran on.
+  whether it wraps. A line feed ends a wrap, and so does erasing the upper row whole, or a lower row
+  that has text. Erasing a blank lower row never does. So if its text was overwritten with spaces,
+  an excerpt can show that a row once ran on.
 - **Printing.** A printed screen has no control character but the newline, and no mark that changes
   the direction of text.
 - **Files.** A block decodes to what was encoded. `reindex` in place writes only after the end frame

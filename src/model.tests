@@ -115,12 +115,13 @@ pub fn Model.print(edit self, char: Char) {
 // Erases from one cell to another, inclusive, in reading order.
 fn Model.erase(edit self, first: (Int, Int), last: (Int, Int)) {
   right = @columns - 1
+  had_text = List.filled_by(@rows, row => not @is_blank(row))
   @grid.retain((place, _) => not (first <= place <= last))
   @wrapped.retain(row => (row, right) < first or (row, right) > last)
   for row in first.0..=last.0 {
     if not @is_blank(row) { continue }
     @end_wrap(row)
-    if first <= (row, 0) { @end_wrap(row - 1) }
+    if had_text[row] and first <= (row, 0) { @end_wrap(row - 1) }
   }
 
   @is_wrap_pending = false

@@ -20,7 +20,7 @@ pub const home = Position { row: 0, column: 0 }
 pub type Part = to_end | from_start | whole
 
 // `wraps` is true if text ran over the right edge, so that the next row continues this one. That
-// ends if either row is wiped, the edge is erased, or a line feed comes between them.
+// ends if either row's text is wiped, the edge is erased, or a line feed comes between them.
 pub type Row { pub readonly cells: List<Cell> = [], pub readonly wraps: Bool = false }
   // Trailing blanks aren't stored, since they'd show how long some erased text was.
   claim @cells.last() != ' '
@@ -181,8 +181,9 @@ fn Screen.erase_columns(edit self, from: Size, to: Size) {
   claim @is_scrolled_from(old self, 0, whole_row(old @cursor.row))
 
   edit row = @rows[@cursor.row]
+  had_text = not row.cells.is_empty()
   if to >= @columns { row.erase_from(from) } else { row.blank_out(from, to) }
-  if from == 0 and row.cells.is_empty() { @set_continuation(false) }
+  if had_text and from == 0 and row.cells.is_empty() { @set_continuation(false) }
   @cursor.column = @column()
 }
 
@@ -198,8 +199,12 @@ spec fn Screen.is_wiped(self, row: Int) -> Bool {
 }
 
 pub fn Screen.erase_in_row(edit self, part: Part) {
-  // An erased row leaves no trace, even in the row above.
-  claim if part == :whole or (part == :to_end and @cursor.column == 0) { @is_wiped(@cursor.row) }
+  // An erased row leaves no trace, and if it had text, nor does the wrap that led to that.
+  claim if part == :whole or (part == :to_end and @cursor.column == 0) {
+    @rows[@cursor.row] == Row {}
+      and (old @rows[@cursor.row].cells.is_empty() or @is_wiped(@cursor.row))
+  }
+
   claim @keeps_empty_continuation(old self)
 
   match part {

@@ -45,6 +45,8 @@ test "a wrap ends with the text that set it, or at a line break" {
 test "a wrap outlasts a correction on either side of the edge" {
   expect find("is down", ["Gi0/1 is dx", "\x08 \x08own"]) == [:shown(1, none)]
   expect find("is down", ["Gi0/1 is d \r", "own"]) == [:shown(1, none)]
+  expect find("is down", ["Gi0/1 is d \r", each("\x1b[K", "\x1b[2K", "\x1b[J", "\x1b[X"), "own"])
+    == [:shown(2, none)]
   expect find("is down", ["Gi0/1 is town", "\x1b[1;10Hd"]) == [:shown(1, none)]
 }
 
