@@ -14,6 +14,15 @@ cat night.cast | "$PROGRAM" import - -o night.rec --snapshot-every 0
 "$PROGRAM" show night.rec 3 > out
 diff expected out
 
+# A simulated machine can't redirect standard input from a file.
+cp night.cast only.cast
+status=0
+"$PROGRAM" import - -o only.cast < only.cast 2> error || status=$?
+cmp night.cast only.cast
+test "$status $(cat error)" = '2 conrec: the output would overwrite the input'
+"$PROGRAM" import - -o only.cast --snapshot-every 0 < night.cast
+cmp night.rec only.cast
+
 "$PROGRAM" cut night.rec 3 end -o part.rec
 "$PROGRAM" show part.rec start > out
 diff expected out
