@@ -51,7 +51,8 @@
 - The time after "until" is the first at which the phrase was gone.
 - An excerpt keeps the output within its span as it arrived, including sequences that display
   nothing, such as a window title.
-- `-o` replaces an existing file, but never the command's named input.
+- `-o` replaces an existing file, but never the command's input, whether that's named or redirected
+  with `<`. It can't tell which file a pipe comes from.
 - Damage to one block leaves the others usable by `show` and `cut`, as long as the index is whole.
   `find` needs them all.
 - `reindex` in place refuses a file that's damaged, cut short before its index, or followed by other

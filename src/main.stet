@@ -54,8 +54,18 @@ const exit_refused = 2
 const exit_damaged = 3
 const exit_partly_saved = 4
 
-fn check_separate(input: Path, out: cli.File) {
-  if io.is_same_file(input, out.path()) { fail Refusal.output_is_input }
+fn is_standard_input(path: Path) -> Bool {
+  Stdin.stat_file() is :ok(input) and io.stat(path) is some(file) and file.is_same_file(input)
+}
+
+// `input` is none for standard input.
+fn check_separate(input: Path?, out: cli.File) {
+  is_same = match input {
+    some(path) => io.is_same_file(path, out.path())
+    none => is_standard_input(out.path())
+  }
+
+  if is_same { fail Refusal.output_is_input }
 }
 
 fn print(text: Str) { io.with_stdout(add => add(text)) }
@@ -63,7 +73,7 @@ fn print(text: Str) { io.with_stdout(add => add(text)) }
 fn run(command: Command) -> u8 {
   match command {
     :import_cast(cast, options) => {
-      if cast.path() is some(path) { check_separate(path, options.out) }
+      check_separate(cast.path(), options.out)
       input = io.reader_or_stdin(cast.path())
       commands.import_cast(input, options.out.path(), options.snapshot_every)
     }
