@@ -311,6 +311,21 @@ test "reindex doesn't drop a second recording that was appended" with scenarios 
   })
 }
 
+test "reindex doesn't write a lost index over a shorter recording that follows" with scenarios {
+  var long_cast: Text = cast
+  for time in 8..100 { long_cast.add("\n[{time}, \"o\", \"!\"]") }
+  with_tool(() => {
+    expect run_command("import - -o long --snapshot-every 0", input: long_cast) == CommandResult {}
+    expect run_command("cut night 2 2 -o part") == CommandResult {}
+    long = contents("long")
+    both = concat([long[..long.size - 500], contents("part")])
+    write_file("both", both)
+    expect run_command("reindex both")
+      == failed(3, "other data follows the recording. Add --out to save a copy without it")
+    expect contents("both") == both
+  })
+}
+
 const reindex_reads: List<Text> = ["info night", "show night end"]
 
 // If the sync fails and so does taking the index off again, the next run sees a healthy file, and a
