@@ -142,6 +142,43 @@ test "whichever byte is changed, a file is either restored exactly or left alone
   }
 }
 
+// Saves a session, and returns its file, less anything from none to all of its index.
+fn with_index_cut(session: Session, pick: u16) -> List<u8> {
+  save_session(session)
+  whole = io.read("night")
+  index_offset = Int(whole.le64(whole.size - footer_size) else panic("there's a footer"))
+  whole[..index_offset + pick % (whole.size - index_offset + 1)]
+}
+
+test "however much of the index is left, no part of another recording is written over" (
+  session: Session,
+  pick: u16,
+) {
+  first = with_index_cut(session, pick)
+  other = io.read("night")
+  for size in signature.size..=min(other.size, other.size - first.size + signature.size) {
+    both = concat([first, other[..size]])
+    io.save("night", both)
+    expect rebuild_index("night") fails Damage.trailing_bytes
+    expect io.read("night") == both
+  }
+}
+
+// Damage doesn't add bytes, and a torn write adds only zeros.
+test "a rebuild that changes a file's size keeps every byte that isn't a zero" (
+  session: Session,
+  pick: u16,
+  other: List<u8>,
+) {
+  before = with_index_cut(session, pick) + other
+  io.save("night", before)
+  rebuild_index("night") catch Damage(_) { expect io.read("night") == before }
+  after = io.read("night")
+  if after.size != before.size {
+    for at, byte in before { expect byte == 0 or after.get(at) == byte }
+  }
+}
+
 // The next three files have the right checksums, so something else has to refuse them.
 test "an index that points at the wrong frame is noticed" {
   save_session(sample)
