@@ -56,6 +56,8 @@
 - Damage to one block leaves the others usable by `show` and `cut`, as long as the index is whole.
   `find` needs them all.
 - `reindex` in place refuses a file that's damaged, cut short before its index, or followed by other
-  data, and leaves it as it was.
+  data, and leaves it as it was. What follows the blocks is taken for a damaged index if it's exactly
+  as long as the index and no recording begins in it, or if it's the index's start, or zeros. So an
+  index that's both cut short and damaged needs `-o`.
 - If a failing disk makes `reindex` fail and also stops it from undoing its write, a later power cut
   can lose the index again, even after a rerun. The blocks are safe, and `reindex` restores it.

@@ -218,6 +218,15 @@ pub fn salvage(path: Path) -> (Recording, Bool) {
   (Recording { file, header, index }, index_offset is not none)
 }
 
+// Whether `found` can be what's left of an index, and not other data. An index that's damaged keeps
+// its size. One that's cut short keeps its bytes, apart from any that a torn write left as zeros.
+fn is_remains_of(tail: [u8], found: [u8]) -> Bool {
+  require found.size <= tail.size
+
+  (every at, byte in found { byte == tail[at] or byte == 0 })
+    or (found.size == tail.size and not found.contains(signature))
+}
+
 // Writes the index in place, and only ever after the end frame, so a crash can't harm the blocks.
 // It refuses a file that it could only mend by dropping bytes, which may be someone's only copy.
 pub fn rebuild_index(path: Path) {
@@ -236,15 +245,17 @@ pub fn rebuild_index(path: Path) {
   (index, index_offset) = scan(file, first)
   offset = index_offset else fail Damage.incomplete(index.end())
   tail = index.encode(offset)
-  if file.size() > offset + tail.size { fail Damage.trailing_bytes }
-  write_tail(file, offset, tail) catch e {
+  size = Size.of(file.size() - offset) else fail file.error(:changed)
+  if size > tail.size { fail Damage.trailing_bytes }
+  found = file.read_exact(offset, size) else fail file.error(:changed)
+  if not is_remains_of(tail, found) { fail Damage.trailing_bytes }
+  (if found == tail { file.sync() } else { write_tail(file, offset, tail) }) catch e {
     // The file was open, so it can only be missing because another took its name.
     fail if e.reason is :missing { file.error(:changed) } else { e }
   }
 }
 
 fn write_tail(file: io.File, offset: Size, tail: [u8]) {
-  if file.read_exact(offset, tail.size) is some(found) and found == tail { return file.sync() }
   file.write_at(offset, tail)
   file.sync() catch e {
     // Bytes that failed to sync still read back, and the next run would take them for saved.

@@ -114,6 +114,18 @@ test "wherever a file is cut, every whole block is salvaged" {
   }
 }
 
+test "an index is restored if it's all damaged, or if a torn write left zeros" {
+  save_session(sample)
+  whole = io.read("night")
+  index_offset = Int(whole.le64(whole.size - footer_size) else panic("there's a footer"))
+  (filler, lost) = each((u8(0xa5), 0), (u8(0), 0), (u8(0), 5))
+  var damaged = copy whole[..whole.size - lost]
+  damaged[index_offset..].fill(filler)
+  io.save("night", damaged)
+  rebuild_index("night")
+  expect io.read("night") == whole
+}
+
 test "a block that was dropped whole is noticed" {
   save_session(sample)
   var file = io.read("night")
@@ -153,11 +165,13 @@ fn with_index_cut(session: Session, pick: u16) -> List<u8> {
 test "however much of the index is left, no part of another recording is written over" (
   session: Session,
   pick: u16,
+  other_size: u16,
 ) {
   first = with_index_cut(session, pick)
   other = io.read("night")
-  for size in signature.size..=min(other.size, other.size - first.size + signature.size) {
-    both = concat([first, other[..size]])
+  lost = other.size - first.size
+  for size in [other_size % other.size, lost - 1, lost, lost + 1] {
+    both = concat([first, other.first_items(max(size, signature.size))])
     io.save("night", both)
     expect rebuild_index("night") fails Damage.trailing_bytes
     expect io.read("night") == both
