@@ -119,6 +119,23 @@ test "an import is all or nothing" with scenarios {
   with_tool(() => check_all_or_nothing("import cast -o night", reads: ["info night"]))
 }
 
+// Includes the hidden file that a save is writing.
+fn file_names() -> List<Text> {
+  scenarios.main_host().edit_disk(disk => disk.files.keys()).sorted()
+}
+
+test "Ctrl-C during an import leaves no half-written recording" with scenarios {
+  with_tool(() => {
+    (names, before) = (file_names(), contents("night"))
+    process = start_command("import - -o night")
+    process.type_text(cast + "\n")
+    expect scenarios.becomes_true(1s, () => file_names() != names)
+    process.signal(:int)
+    expect process.wait_for_exit(1m) == 130
+    expect file_names() == names and contents("night") == before
+  })
+}
+
 test "jumping and replaying both show what the model does" (session: Session, pick: u16)
     with scenarios {
   screens = session.expected_screens()
