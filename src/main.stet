@@ -1,6 +1,7 @@
 // The command line of conrec, and its messages and exit codes.
 import cli
 import io
+import sockets
 import system
 import ./times
 import ./commands { Refusal }
@@ -48,6 +49,9 @@ Reindex is cli.Cli { out as "-o --out FILE" }
 
 // A file is saved whole or not at all. Only rebuilding an index writes in place.
 claim never uses files except [files.read, io.save_with, recordings.rebuild_index]
+
+// No save is made where Ctrl-C would end the program before it removes the unfinished file.
+claim before io.save_with(_, _, _) inside sockets.until_signal { true }
 
 const exit_not_found = 1
 const exit_refused = 2

@@ -4,6 +4,7 @@ import server/scenarios {
   CommandResult, check_all_or_nothing, check_concurrent, read_file_bytes, run_command,
   start_command, write_file,
 }
+import unix
 import ./sessions { Session }
 
 // A password scrolls away at 0:02. The erase at 0:04 and the word "down" both arrive in two pieces.
@@ -133,6 +134,24 @@ test "Ctrl-C during an import leaves no half-written recording" with scenarios {
     process.signal(:int)
     expect process.wait_for_exit(1m) == 130
     expect file_names() == names and contents("night") == before
+  })
+}
+
+test "a save that's asked to stop leaves the old file or the new one, and no other" with scenarios {
+  arguments = each("import cast -o out", "cut night 2 5 -o out", "reindex night -o out")
+  (signal, exit_code) = each((unix.SignalKind.int, 130), (:term, 143), (:hup, 129))
+  with_tool(() => {
+    expect run_command(arguments) == CommandResult {}
+    saved = contents("out")
+    write_file("out", "old")
+    names = file_names()
+    scenarios.set_disk_fault(:slow(1s))
+    process = start_command(arguments)
+    expect scenarios.becomes_true(1s, () => file_names() != names)
+    process.signal(signal)
+    expect process.wait_for_exit(1m) == exit_code and process.stderr() == ""
+    expect file_names() == names
+    expect contents("out") == "old".bytes or contents("out") == saved
   })
 }
 
