@@ -74,12 +74,22 @@ fn check_separate(input: Path?, out: cli.File) {
 
 fn print(text: Str) { io.with_stdout(add => add(text)) }
 
+// At Ctrl-C or another request to stop, this cancels `work`, so that its save removes the
+// unfinished file. The signal then ends the program as usual.
+fn until_stopped<R, E>(work: fn() -> R fails E) -> R {
+  (outcome, received) = sockets.until_signal([:int, :term, :hup], 5s, work)
+  if received is some(signal) { Signals.exit_with_signal(signal) }
+  outcome
+}
+
 fn run(command: Command) -> u8 {
   match command {
     :import_cast(cast, options) => {
       check_separate(cast.path(), options.out)
-      input = io.reader_or_stdin(cast.path())
-      commands.import_cast(input, options.out.path(), options.snapshot_every)
+      until_stopped(() => {
+        input = io.reader_or_stdin(cast.path())
+        commands.import_cast(input, options.out.path(), options.snapshot_every)
+      })
     }
     :info(file) => print(commands.info(recordings.open(file.path())))
     :show(file, when, options) => {
@@ -95,12 +105,13 @@ fn run(command: Command) -> u8 {
       check_separate(file.path(), options.out)
       recording = recordings.open(file.path())
       start = commands.resolve(recording, from)
-      commands.cut(recording, start, commands.resolve(recording, to), options.out.path())
+      end = commands.resolve(recording, to)
+      until_stopped(() => commands.cut(recording, start, end, options.out.path()))
     }
     :reindex(file, Reindex { out: none }) => recordings.rebuild_index(file.path())
     :reindex(file, Reindex { out: some(out) }) => {
       check_separate(file.path(), out)
-      if commands.salvage(file.path(), out.path()) is some(end) {
+      if until_stopped(() => commands.salvage(file.path(), out.path())) is some(end) {
         return report(exit_partly_saved, "saved up to {times.format(end)}, and the rest is lost")
       }
     }
@@ -146,6 +157,7 @@ fn main() -> u8 {
     match e {
       Refusal(refusal) => report(exit_refused, describe_refusal(refusal))
       Damage(damage) => report(exit_damaged, describe_damage(damage))
+      io.Error(error) if error.reason is :canceled => exit_refused  // The signal takes its place.
       io.Error(error) => report(exit_refused, "{error}")
     }
   }

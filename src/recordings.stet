@@ -9,6 +9,7 @@
 import bytes { Bytes }
 import io
 import system { Disk }
+import tasks
 import ./blocks { Block }
 import ./frames
 import ./times { Time }
@@ -57,6 +58,8 @@ pub fn save<E>(path: Path, header: Header, fill: fn(fn(Block) fails io.Error) fa
     write(head)
     var offset = head.size, entries = List<Entry>()
     fill(block => {
+      // Copying blocks never waits, so this is where it notices Ctrl-C.
+      if not tasks.yield_now() { fail io.error(path, :canceled) }
       frame = frames.encode(:block, bytes.encode(block))
       write(frame)
       entries.push(Entry { start: block.start, end: block.end, offset })
