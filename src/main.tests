@@ -252,6 +252,24 @@ test "find reports a phrase that scrolled past in one piece" with scenarios {
   })
 }
 
+test "the dates that find prints are exact, so show has the phrase at them" with scenarios {
+  lines: List<Text> = [
+    cast,
+    `[8.000123, "o", "\r\nerror"]`,
+    `[8.000456, "o", "\r\u001b[K"]`,
+    `[9.000789, "o", "error\r\u001b[K"]`,
+  ]
+  with_tool(() => {
+    expect run_command("import - -o made", input: lines.join("\n")) == CommandResult {}
+    expect run_command("find made error --clock") == printed(
+      "2027-01-07T02:00:08.000123Z until 2027-01-07T02:00:08.000456Z\n"
+        + "2027-01-07T02:00:09.000789Z in passing\n"
+    )
+    expect run_command("show made 2027-01-07T02:00:08.000123Z") == printed("r1#\nerror\n")
+    expect run_command("show made 2027-01-07T02:00:08.000456Z") == printed("r1#\n\n")
+  })
+}
+
 test "find doesn't join a new line to a row that once wrapped" with scenarios {
   lines: List<Text> = [
     `{"version": 2, "width": 5, "height": 3}`,

@@ -19,6 +19,10 @@ fn all_blocks(recording: Recording) -> List<Block> {
   blocks_in(recording, recording.start(), recording.end())
 }
 
+fn index_offset_in(whole: [u8]) -> Int {
+  Int(whole.le64(whole.size - footer_size) else panic("there's a footer"))
+}
+
 // Three blocks, of which the second begins inside a control sequence.
 const sample = Session {
   columns: 3,
@@ -79,7 +83,7 @@ test "a file that's cut short anywhere is refused" {
 test "wherever a file is cut, it's either restored exactly or left alone" {
   save_session(sample)
   whole = io.read("night")
-  index_offset = Int(whole.le64(whole.size - footer_size) else panic("there's a footer"))
+  index_offset = index_offset_in(whole)
   for size in 0..=whole.size {
     io.save("night", whole[..size])
     if size >= index_offset {
@@ -117,7 +121,7 @@ test "wherever a file is cut, every whole block is salvaged" {
 test "an index is restored if it's all damaged, or if a torn write left zeros" {
   save_session(sample)
   whole = io.read("night")
-  index_offset = Int(whole.le64(whole.size - footer_size) else panic("there's a footer"))
+  index_offset = index_offset_in(whole)
   (filler, lost) = each((u8(0xa5), 0), (u8(0), 0), (u8(0), 5))
   var damaged = copy whole[..whole.size - lost]
   damaged[index_offset..].fill(filler)
@@ -139,7 +143,7 @@ test "a block that was dropped whole is noticed" {
 test "whichever byte is changed, a file is either restored exactly or left alone" {
   save_session(sample)
   whole = io.read("night")
-  index_offset = Int(whole.le64(whole.size - footer_size) else panic("there's a footer"))
+  index_offset = index_offset_in(whole)
   for at in 0..whole.size {
     var damaged = copy whole
     damaged[at] ^= 0x01
@@ -158,7 +162,7 @@ test "whichever byte is changed, a file is either restored exactly or left alone
 fn with_index_cut(session: Session, pick: u16) -> List<u8> {
   save_session(session)
   whole = io.read("night")
-  index_offset = Int(whole.le64(whole.size - footer_size) else panic("there's a footer"))
+  index_offset = index_offset_in(whole)
   whole[..index_offset + pick % (whole.size - index_offset + 1)]
 }
 
@@ -193,7 +197,7 @@ test "a rebuild that changes a file's size keeps every byte that isn't a zero" (
   }
 }
 
-// The next three files have the right checksums, so something else has to refuse them.
+// The next four files have the right checksums, so something else has to refuse them.
 test "an index that points at the wrong frame is noticed" {
   save_session(sample)
   var entries = copy open("night").index.entries
@@ -201,6 +205,15 @@ test "an index that points at the wrong frame is noticed" {
   whole = io.read("night")
   io.save("night", whole + Index { entries }.encode(whole.size))
   expect open("night").block_at(2) fails Damage.bad_block(2, 3)
+}
+
+test "an index that has a block's start wrong is noticed" {
+  save_session(sample)
+  var entries = copy open("night").index.entries
+  entries[0].start = 1
+  whole = io.read("night")
+  io.save("night", whole + Index { entries }.encode(whole.size))
+  expect open("night").block_at(1) fails Damage.bad_block(1, 1)
 }
 
 test "a header has to be a header" {

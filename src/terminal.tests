@@ -33,6 +33,17 @@ test "a control character takes effect inside a sequence, and ESC starts another
   expect shown("abc\x1b[2\x1b[Dx") == "abx\n\n\n"
 }
 
+test "every kind of string is hidden, until it ends or is abandoned" {
+  opening = each("]", "P", "X", "^", "_")
+  ending = each("\x07", "\x1b\\", "\x18", "\x1a")
+  expect shown("a\x1b{opening}hidden\r\n{ending}b") == "ab\n\n\n"
+}
+
+test "a sequence that only looks like a supported one is skipped" {
+  sequence = each("?2J", "?1u", ">2D", "2 D", "1:2H", "4;1;1t", "9;1;1t", "22;1;1t", "3J", "3K")
+  expect shown("abc\x1b[{sequence}d") == "abcd\n\n\n"
+}
+
 test "a resize keeps a size that's 0, and is ignored if it's too large" {
   expect shown("abc\x1b[8;0;2t") == "ab\n\n\n"
   expect shown("abc\x1b[8;1t") == "abc\n"
