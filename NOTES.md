@@ -1,18 +1,30 @@
 # Notes
 
 ## Open questions about the spec
+- **Are these enough controls to keep rule 2?** The spec asks for a small set, and the rest are
+  skipped without a word. So text that a real terminal removed by one of those stays on the recorded
+  screen, and goes into excerpts. bash deletes a word in mid-line with `ESC [ 7 P`, and an editor's
+  screen goes at `ESC [ ? 1049 l`. The import could warn of these, or understand them. Understanding
+  them needs a new version of the format, since older snapshots would no longer match a replay.
 - **Which input?** The spec names no format. The command reads asciicast v2 and v3, which asciinema
   writes.
 - **Was a phrase visible if it came and went within one timestamp?** A long listing can arrive in one
-  piece. `find` reports such a phrase as seen "in passing", since it's in the file, though there's
-  no time at which `show` prints it.
+  piece. `find` reports such a phrase as seen "in passing", though there's no time at which `show`
+  prints it. It looks after every character, so that includes half-drawn text: `Gi0/1 ` with its
+  space as `Gi0/10` is printed, or `Gi0/2 up` as `Gi0/2 down` overwrites `Gi0/1 up`. Looking only
+  before text is erased or scrolled away would drop those, but miss text that was overwritten.
 - **May an excerpt hint at how much came before it?** It keeps the times of the original's
   snapshots, and those depend on how many bytes had arrived, though not on what they were. Choosing
   new times would make `cut` replay all that it copies, so they're kept. A recording that's imported
-  with `--snapshot-every 0` gives no such hint.
+  with `--snapshot-every 0` gives no such hint. An excerpt also keeps the cursor that `ESC 7` saved,
+  in case it's restored, and that can show how long some earlier text was.
 - **Is every line feed a line break?** A line editor can also send one just to move down through a
-  wrapped command. The two can't be told apart as they arrive, so both end the wrap, and `find`
-  takes a phrase that ran over that edge to be gone from then on.
+  wrapped command, as bash does at Ctrl-E. The two can't be told apart as they arrive, so both end
+  the wrap, and `find` takes a phrase that ran over that edge to be gone from then on. The same goes
+  for erasing all of the lower row's text, which may be a correction or a new line. Keeping those
+  wraps would sometimes join lines that have nothing to do with each other.
+- **Should a recording be private?** A new one gets the usual permissions, even if it's made from a
+  file that only its owner can read. It could be made private, to be shared by hand.
 - **Does "any time" include times outside the recording?** They're refused. The last screen of an
   excerpt says nothing about what the console showed later.
 - **How large can a screen be?** The spec gives no limit, but a few bytes of input could otherwise
@@ -40,6 +52,10 @@
 - A session lasts until its last event of any kind.
 - Every character takes one cell, even a wide or a combining one. Characters that change the
   direction of text are dropped.
+- The right edge acts as on a VT100: the cursor stays on the last column until another character
+  comes, and a backspace never goes up a row.
+- A title or another string hides all output until BEL, CAN, SUB or ESC. The 8-bit controls, U+0080
+  to U+009F, are dropped, and neither begin nor end a sequence.
 - A resize doesn't reflow text. What doesn't fit is gone for good: columns from the right, and rows
   from the bottom, or from the top if that keeps the cursor on the screen.
 - A size over the limit fails an import if it's in the header or an `"r"` event. In a control
@@ -48,16 +64,20 @@
   wrapped, but never over a line break. A wrap also ends when the width changes, when the upper row
   is blanked or its end is erased, and when all of the lower row's text is erased from its start.
   Erasing a lower row that's already blank keeps it.
+- An excerpt's first screen has the wraps that the importing build saved. So if that build had other
+  rules for them, `find` can differ there from the original. Importing again mends it.
 - The time after "until" is the first at which the phrase was gone.
 - An excerpt keeps the output within its span as it arrived, including sequences that display
   nothing, such as a window title.
 - `-o` replaces an existing file, but never the command's input, whether that's named or redirected
   with `<`. It can't tell which file a pipe comes from.
+- Ctrl-C, SIGTERM or SIGHUP during a save removes the unfinished file. After `kill -9` or a power
+  cut, it stays as a hidden file beside the output, until that output is next saved.
 - Damage to one block leaves the others usable by `show` and `cut`, as long as the index is whole.
   `find` needs them all.
 - `reindex` in place refuses a file that's damaged, cut short before its index, or followed by other
-  data, and leaves it as it was. What follows the blocks is taken for a damaged index if it's exactly
-  as long as the index and no recording begins in it, or if it's the index's start, or zeros. So an
+  data, and leaves it as it was. What follows the blocks is taken for a damaged index if it's the
+  index's start or zeros, or if it has the index's exact size and no recording begins in it. So an
   index that's both cut short and damaged needs `-o`.
 - If a failing disk makes `reindex` fail and also stops it from undoing its write, a later power cut
   can lose the index again, even after a rerun. The blocks are safe, and `reindex` restores it.

@@ -2,7 +2,7 @@
 
 Stores a router's console session as a binary recording, with periodic snapshots of the screen and
 an index. It prints the screen at any moment, finds when a phrase was visible, and cuts excerpts
-that are safe to pass on.
+that leave out what had already left the screen.
 
 Build it with `stet release -o out/conrec`, and put out/ on your PATH. The input is an asciicast
 (version 2 or 3), such as `asciinema rec` writes.
@@ -44,9 +44,10 @@ damaged recording, and 4 if `reindex -o` saved only part of one.
 | Erase | `ESC c`, and `ESC [` with `J K X` |
 | Resize | `ESC [ 8 ; ROWS ; COLUMNS t`, and asciicast's `"r"` event |
 
-Other sequences are skipped. That suits colors and titles, but a full-screen program that uses
-scroll regions or the alternate screen won't be shown as it looked, and its text can stay on the
-recorded screen after it exits. `show` an excerpt's start to see what you're passing on.
+Other sequences are skipped. That suits colors and titles, but not a shell that inserts or deletes
+characters in mid-line, or a program that uses scroll regions or the alternate screen. Those won't
+be shown as they looked, and text that they removed or concealed can stay on the recorded screen.
+`show` an excerpt's start to see what you're passing on.
 
 The file's layout is described at the top of src/recordings.stet.
 
@@ -68,13 +69,13 @@ for `show`, `find` and `cut` suppose that the blocks which are read are the ones
 - **Pieces.** Output that's split in two at any character leaves the same terminal as in one piece.
 - **The screen.** It stores no text beyond its edges. A row stores only what it displays, and
   whether it wraps. A line feed ends a wrap, and so does erasing the upper row whole, or a lower row
-  that has text. Erasing a blank lower row never does. So if its text was overwritten with spaces,
-  an excerpt can show that a row once ran on.
+  that has text. Erasing just a blank lower row keeps it. So if that row's text was overwritten with
+  spaces, an excerpt can show that a row once ran on.
 - **Printing.** A printed screen has no control character but the newline, and no mark that changes
   the direction of text.
 - **Files.** A block decodes to what was encoded. `reindex` in place writes only after the end frame
   and every block, and `reindex -o` copies the blocks that it found, unchanged and with none left
-  out. Every other write goes through Stet's all-or-nothing save.
+  out. Every other write goes through Stet's all-or-nothing save, under the handler for Ctrl-C.
 
 ## What's checked as it runs
 - Each frame's checksum, that each block is well formed and is the one that the index names, and
@@ -87,8 +88,11 @@ for `show`, `find` and `cut` suppose that the blocks which are read are the ones
 - Reading the command line, asciicasts and times, and printing the times that `find` found.
 - That the blocks which are saved are the ones read back, and that a file from the first build reads.
 - That an excerpt's bytes are the same whatever text was outside it, and whether it's cut from the
-  original or from another excerpt, on generated sessions.
+  original or from another excerpt, on generated sessions. Only these tests say that the terminal at
+  its start remembers no text but the screen's.
 - Noticing damage, and which blocks `reindex` finds, with each byte of a sample changed and the
   sample cut at each length.
-- Kills, power cuts, failing disks and two commands at once, in simulation.
+- That `reindex` doesn't take other data for an index, on generated files.
+- That the output isn't the input.
+- Ctrl-C, kills, power cuts, failing disks and two commands at once, in simulation.
 - Sessions of 500,000 lines, and a screen of 1,000 by 1,000.

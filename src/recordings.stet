@@ -3,7 +3,7 @@
 //   signature      8 bytes, of which the last is the format's version
 //   header frame   when the session began
 //   block frames   one or more
-//   end frame      empty, and shows that no block is missing
+//   end frame      empty, and shows that the blocks weren't cut short
 //   index frame    the span and the offset of each block
 //   footer         8 bytes: the offset of the index frame
 import bytes { Bytes }
