@@ -6,29 +6,8 @@
   screen, and goes into excerpts. bash deletes a word in mid-line with `ESC [ 7 P`, and an editor's
   screen goes at `ESC [ ? 1049 l`. The import could warn of these, or understand them. Understanding
   them needs a new version of the format, since older snapshots would no longer match a replay.
-- **Which input?** The spec names no format. The command reads asciicast v2 and v3, which asciinema
-  writes.
-- **Was a phrase visible if it came and went within one timestamp?** A long listing can arrive in one
-  piece. `find` reports such a phrase as seen "in passing", though there's no time at which `show`
-  prints it. It looks after every character, so that includes half-drawn text: `Gi0/1 ` with its
-  space as `Gi0/10` is printed, or `Gi0/2 up` as `Gi0/2 down` overwrites `Gi0/1 up`. Looking only
-  before text is erased or scrolled away would drop those, but miss text that was overwritten.
-- **May an excerpt hint at how much came before it?** It keeps the times of the original's
-  snapshots, and those depend on how many bytes had arrived, though not on what they were. Choosing
-  new times would make `cut` replay all that it copies, so they're kept. A recording that's imported
-  with `--snapshot-every 0` gives no such hint. An excerpt also keeps the cursor that `ESC 7` saved,
-  in case it's restored, and that can show how long some earlier text was.
-- **Is every line feed a line break?** A line editor can also send one just to move down through a
-  wrapped command, as bash does at Ctrl-E. The two can't be told apart as they arrive, so both end
-  the wrap, and `find` takes a phrase that ran over that edge to be gone from then on. The same goes
-  for erasing all of the lower row's text, which may be a correction or a new line. Keeping those
-  wraps would sometimes join lines that have nothing to do with each other.
 - **Should a recording be private?** A new one gets the usual permissions, even if it's made from a
   file that only its owner can read. It could be made private, to be shared by hand.
-- **Does "any time" include times outside the recording?** They're refused. The last screen of an
-  excerpt says nothing about what the console showed later.
-- **How large can a screen be?** The spec gives no limit, but a few bytes of input could otherwise
-  ask for gigabytes. It's 1,000 columns by 1,000 rows.
 
 ## Rules that must always hold
 1. Jumping to a moment shows exactly the screen that replaying from the start does, even if the
@@ -44,6 +23,8 @@
 7. Printing a screen never sends the router's control characters to my own terminal.
 
 ## Other rules
+- A screen has at most 1,000 columns and 1,000 rows.
+- A time outside the recording is refused.
 - The screen at a time includes everything that arrived at exactly that time. So an excerpt leaves
   out text that was erased at the moment it begins.
 - Times are kept to the microsecond, up to 100 years. An import fails, and names the line, if a time
@@ -64,11 +45,16 @@
   wrapped, but never over a line break. A wrap also ends when the width changes, when the upper row
   is blanked or its end is erased, and when all of the lower row's text is erased from its start.
   Erasing a lower row that's already blank keeps it.
+- Every line feed is a line break, even one that only moves down through a wrapped command.
+- A phrase that came and went within one timestamp was on the screen "in passing", though there's no
+  time at which `show` prints it. `find` looks after every character, so that includes half-drawn
+  text, such as `Gi0/1 ` with its space as `Gi0/10` is printed.
 - An excerpt's first screen has the wraps that the importing build saved. So if that build had other
   rules for them, `find` can differ there from the original. Importing again mends it.
 - The time after "until" is the first at which the phrase was gone.
 - An excerpt keeps the output within its span as it arrived, including sequences that display
   nothing, such as a window title.
+- An excerpt keeps the times of the original's snapshots, and the cursor that `ESC 7` saved.
 - `-o` replaces an existing file, but never the command's input, whether that's named or redirected
   with `<`. It can't tell which file a pipe comes from.
 - Ctrl-C, SIGTERM or SIGHUP during a save removes the unfinished file. After `kill -9` or a power

@@ -51,6 +51,14 @@ be shown as they looked, and text that they removed or concealed can stay on the
 
 The file's layout is described at the top of src/recordings.stet.
 
+## Limits
+- Moving through a wrapped command can end a `find` span early. bash moves down with a line feed at
+  Ctrl-E, and that counts as a line break, so a phrase that ran over the edge is taken to be gone.
+- An excerpt can hint at the length of earlier text, though not at what it said. The times of its
+  snapshots depend on how many bytes had arrived, unless the import had `--snapshot-every 0`, and it
+  keeps the cursor that `ESC 7` saved.
+- `reindex` can't notice a first or last block that was removed whole.
+
 ## What's proved
 The proofs are about calls that return, so they don't rule out a panic. They stop at the disk: those
 for `show`, `find` and `cut` suppose that the blocks which are read are the ones that were saved.
@@ -60,7 +68,7 @@ for `show`, `find` and `cut` suppose that the blocks which are read are the ones
 - **Show.** A jump and `--replay` both give the screen that replaying the whole session does, and
   fail only if a block can't be read.
 - **Cut.** Its blocks cover the excerpt from start to end. They hold the terminal at its start, the
-  events within it, and nothing else but the times of the original's snapshots (see NOTES.md). The
+  events within it, and nothing else but the times of the original's snapshots (see Limits). The
   excerpt has the original's screen at every time, and cutting it again gives the same session as
   cutting the original.
 - **Find.** Its spans cover exactly the times at which the phrase was on the screen, in order and
