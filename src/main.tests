@@ -67,6 +67,32 @@ test "a recording that an earlier build made still reads" with scenarios {
   })
 }
 
+// A build of format 1 made this, with a snapshot before each of these, at times 1 to 5:
+//
+//     "abcd\r\e[2"  "P\e[@\r\n\e[?10"  "49hpager\e["  "?1049l!"  "\ecreset\r\e[P\e[?47h"
+const skipping_recording: [u8] = embed "golden/skipping.rec"
+
+test "an old recording and its copies go on skipping what its import did" with scenarios {
+  screens = ["abcd\n\n", "abcd\n\n", "abcd\npager\n", "abcd\npager!\n", "reset\n\n"]
+  with_tool(() => {
+    write_file("old", skipping_recording)
+    write_file("mended", skipping_recording[..skipping_recording.size - 20])
+    for command in ["reindex mended -o copy", "reindex mended", "cut old 1 end -o part"] {
+      expect run_command(command) == CommandResult {}
+    }
+
+    expect contents("mended") == skipping_recording
+    for file in ["old", "copy", "part"] {
+      for at, expected in screens {
+        expect run_command("show {file} {at + 1}") == printed(expected)
+        expect run_command("show {file} {at + 1} --replay") == printed(expected)
+      }
+
+      expect run_command("find {file} abcd") == printed("0:00:01.000 until 0:00:05.000\n")
+    }
+  })
+}
+
 test "keystrokes aren't stored" with scenarios {
   with_tool(() => { expect not contents("night").contains("typed unseen") })
 }
