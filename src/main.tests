@@ -244,6 +244,20 @@ test "an excerpt is the same, byte for byte, whatever was outside it" with scena
   })
 }
 
+test "a word that the shell deleted isn't in a later excerpt" with scenarios {
+  lines: List<Text> = [
+    `{"version": 2, "width": 30, "height": 1}`,
+    `[1, "o", "login hunter2 admin"]`,
+    `[2, "o", "\b\b\b\b\b\b\b\b\b\b\b\b\b\u001b[8P"]`,
+  ]
+  with_tool(() => {
+    expect run_command("import - -o made", input: lines.join("\n")) == CommandResult {}
+    expect run_command("cut made 2 end -o part") == CommandResult {}
+    expect run_command("show part start") == printed("login admin\n")
+    expect not contents("part").contains("hunter2")
+  })
+}
+
 test "a bad cut is refused" with scenarios {
   with_tool(() => {
     expect run_command("cut night 5 4 -o part")
