@@ -212,6 +212,8 @@ table Exit  | before: Str | after: Str {
   scrolled  | ""          | "\r\n\n\n"
   erased    | ""          | "\x1b[2J\x1b[H"
   blanked   | ""          | "\r            "
+  deleted   | ""          | "\r\x1b[11P"
+  pushed    | ""          | "\r\x1b[20@"
   narrowed  | "  "        | "\r\x1b[8;3;2t\x1b[8;3;20t"
   shortened | "\n"        | "\x1b[H\x1b[8;1;20t\x1b[8;3;20t"
   reset     | ""          | "\x1bc"

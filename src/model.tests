@@ -41,6 +41,8 @@ pub type Step =
   | erase_row(Mode)
   | erase_screen(Mode)
   | erase_cells(Small)
+  | delete_cells(Small)
+  | insert_blanks(Small)
   | resize(columns: Side, rows: Side)
   | reset
 
@@ -62,6 +64,8 @@ pub fn Step.output(self) -> Text {
     :erase_row(mode) => "\x1b[{mode}K"
     :erase_screen(mode) => "\x1b[{mode}J"
     :erase_cells(n) => "\x1b[{n}X"
+    :delete_cells(n) => "\x1b[{n}P"
+    :insert_blanks(n) => "\x1b[{n}@"
     :resize(columns, rows) => "\x1b[8;{rows};{columns}t"
     :reset => "\x1bc"
   }
@@ -133,6 +137,23 @@ fn Model.erase_within(edit self, mode: Mode, first: (Int, Int), last: (Int, Int)
   if mode == 2 { @erase(first, last) }
 }
 
+// Moves the cells from the cursor on to the right, or to the left if `distance` is negative.
+fn Model.shift(edit self, distance: Int) {
+  had_text = not @is_blank(@row)
+  before = @full_row(@row).char_list()
+  for column in @column..@columns {
+    source = column - distance
+    @grid[(@row, column)] = if @column <= source < @columns { before[source] } else { ' ' }
+  }
+
+  if had_text and @is_blank(@row) {
+    @end_wrap(@row - 1)
+    @end_wrap(@row)
+  }
+
+  @is_wrap_pending = false
+}
+
 fn Model.resize(edit self, columns: Int, rows: Int) {
   while @row >= rows {
     @scroll()
@@ -171,6 +192,8 @@ pub fn Model.apply(edit self, step: Step) {
     :erase_row(mode) => @erase_within(mode, (@row, 0), (@row, right))
     :erase_screen(mode) => @erase_within(mode, (0, 0), (@rows - 1, right))
     :erase_cells(n) => @erase((@row, @column), (@row, @column + max(n, 1) - 1))
+    :delete_cells(n) => @shift(-max(n, 1))
+    :insert_blanks(n) => @shift(max(n, 1))
     :resize(columns, rows) => @resize(columns, rows)
     :reset => self = Model.new(@columns, @rows)
   }
