@@ -3,15 +3,13 @@
 ## Open questions about the spec
 - **Are these enough controls to keep rule 2?** The spec asks for a small set, and the rest are
   skipped without a word. So text that a real terminal removed by one of those stays on the recorded
-  screen, and goes into excerpts. bash deletes a word in mid-line with `ESC [ 7 P`, and an editor's
-  screen goes at `ESC [ ? 1049 l`. The import could warn of these, or understand them. Understanding
-  them needs a new version of the format, since older snapshots would no longer match a replay.
+  screen, and goes into excerpts. An editor's screen goes at `ESC [ ? 1049 l`.
 - **Should a recording be private?** A new one gets the usual permissions, even if it's made from a
   file that only its owner can read. It could be made private, to be shared by hand.
 
 ## Rules that must always hold
 1. Jumping to a moment shows exactly the screen that replaying from the start does, even if the
-   snapshot falls inside a control sequence.
+   snapshot falls inside a control sequence, and whichever build imported the recording.
 2. An excerpt contains nothing that had left the screen before it began, and nothing from after its
    end.
 3. An excerpt shows the same screen as the original at every moment that it covers.
@@ -55,6 +53,8 @@
 - An excerpt keeps the output within its span as it arrived, including sequences that display
   nothing, such as a window title.
 - An excerpt keeps the times of the original's snapshots, and the cursor that `ESC 7` saved.
+- Every file is written in format 2, which earlier builds refuse. That includes an excerpt or a copy
+  of an old recording, though it keeps the old controls. `reindex` in place keeps a file's format.
 - `-o` replaces an existing file, but never the command's input, whether that's named or redirected
   with `<`. It can't tell which file a pipe comes from.
 - Ctrl-C, SIGTERM or SIGHUP during a save removes the unfinished file. After `kill -9` or a power

@@ -42,12 +42,16 @@ damaged recording, and 4 if `reindex -o` saved only part of one.
 |-|-|
 | Cursor | BS, HT, LF, VT, FF, CR, `ESC 7`, `ESC 8`, and `ESC [` with `A B C D E F G H d f s u` |
 | Erase | `ESC c`, and `ESC [` with `J K X` |
+| Delete and insert | `ESC [` with `P @` |
 | Resize | `ESC [ 8 ; ROWS ; COLUMNS t`, and asciicast's `"r"` event |
 
-Other sequences are skipped. That suits colors and titles, but not a shell that inserts or deletes
-characters in mid-line, or a program that uses scroll regions or the alternate screen. Those won't
+Other sequences are skipped. That suits colors and titles, but not
+a program that uses scroll regions or the alternate screen. Those won't
 be shown as they looked, and text that they removed or concealed can stay on the recorded screen.
 `show` an excerpt's start to see what you're passing on.
+
+**Import again** any session that an earlier version recorded, in format 1. Such a recording still
+opens, but it goes on skipping deletions and insertions, and so do its excerpts and mended copies.
 
 The file's layout is described at the top of src/recordings.stet.
 

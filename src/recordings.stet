@@ -15,7 +15,11 @@ import ./frames
 import ./times { Time }
 import ./transcripts { Transcript }
 
-const signature = "CONREC\x00\x01"
+const signature = "CONREC\x00\x02"
+
+// Format 1 has the same layout. Each snapshot says which controls its recording understands.
+const readable_signatures = ["CONREC\x00\x01", signature]
+
 const footer_size = 8
 
 // `began` is the time on the wall clock at time 0, if it's known.
@@ -75,7 +79,7 @@ pub fn save<E>(path: Path, header: Header, fill: fn(fn(Block) fails io.Error) fa
 // Returns the header, and the offset of the first block.
 fn read_header(file: io.File) -> (Header, Size) {
   start = file.read_exact(0, signature.size) else fail Damage.not_a_recording
-  if start != signature.bytes { fail Damage.not_a_recording }
+  if not readable_signatures.any(known => start == known.bytes) { fail Damage.not_a_recording }
   frame = frames.read(file, signature.size) else fail Damage.bad_header
   if frame.kind != :header { fail Damage.bad_header }
   (bytes.try_decode<Header>(frame.payload) else fail Damage.bad_header, frame.next)
@@ -227,7 +231,7 @@ fn is_remains_of(tail: [u8], found: [u8]) -> Bool {
   require found.size <= tail.size
 
   (every at, byte in found { byte == tail[at] or byte == 0 })
-    or (found.size == tail.size and not found.contains(signature))
+    or (found.size == tail.size and not readable_signatures.any(known => found.contains(known)))
 }
 
 // Writes the index in place, and only ever after the end frame, so a crash can't harm the blocks.

@@ -170,9 +170,11 @@ test "however much of the index is left, no part of another recording is written
   session: Session,
   pick: u16,
   other_size: u16,
+  is_other_old: Bool,
 ) {
   first = with_index_cut(session, pick)
-  other = io.read("night")
+  var other = io.read("night")
+  if is_other_old { other[signature.size - 1] = 1 }
   lost = other.size - first.size
   for size in [other_size % other.size, lost - 1, lost, lost + 1] {
     both = concat([first, other.first_items(max(size, signature.size))])

@@ -84,6 +84,22 @@ fn Row.erase_from(edit self, column: Size) {
   @wraps = false
 }
 
+fn Row.delete(edit self, column: Size, count: Size) {
+  if column >= @cells.size { return }
+  @cells.remove_range(column, min(column + count, @cells.size))
+  drop_trailing_blanks(edit @cells)
+}
+
+// What's pushed past `columns` is gone for good.
+fn Row.insert_blanks(edit self, column: Size, count: Size, columns: Extent) {
+  if column >= @cells.size { return }
+  moved = @cells.split_off(column)
+  @cells.grow_to(min(column + count, columns), ' ')
+  @cells.append(moved)
+  @cells.truncate(columns)
+  drop_trailing_blanks(edit @cells)
+}
+
 pub fn Screen.new(columns: Extent, rows: Extent) -> Screen {
   Screen { columns, rows: List.filled(rows, Row {}), cursor: home }
 }
@@ -234,6 +250,35 @@ pub fn Screen.erase(edit self, part: Part) {
   }
 
   for at in from..to { @rows[at] = Row {} }
+}
+
+// Which way the rest of a row moves: left as cells are deleted, or right as blanks are inserted.
+pub type Shift = left | right
+
+// Deletes cells or inserts blanks at the cursor, and cancels a pending wrap.
+pub fn Screen.shift_cells(edit self, shift: Shift, count: u16) {
+  claim @is_scrolled_from(old self, 0, whole_row(old @cursor.row))
+  claim @cursor == Position { row: old @cursor.row, column: (old self).column() }
+
+  // Wraps stay, but for those into and out of a row that has lost all its text.
+  claim every at, row in @rows {
+    is_emptied = @rows[@cursor.row].cells.is_empty() and not old @rows[@cursor.row].cells.is_empty()
+    row.wraps
+      == ((old @rows)[at].wraps and not (is_emptied and @cursor.row - 1 <= at <= @cursor.row))
+  }
+
+  @cursor.column = @column()
+  edit row = @rows[@cursor.row]
+  if row.cells.is_empty() { return }
+  match shift {
+    :left => row.delete(@cursor.column, count)
+    :right => row.insert_blanks(@cursor.column, count, @columns)
+  }
+
+  if row.cells.is_empty() {
+    row.wraps = false
+    @set_continuation(false)
+  }
 }
 
 // Drops whatever no longer fits, without reflowing it. Rows go from the bottom, and then from the

@@ -141,7 +141,7 @@ fn Phrase.appeared(self, view: Screen, effect: Effect, before: ProofOnly<Screen>
   match effect {
     :nothing => false
     :reshaped => @is_on(view)
-    :erased_in(row) => {
+    :edited_in(row) => {
       reach = @cells.size.ceil_div(view.columns)
       @row_within(view, row - reach, row + reach + 1) is not none
     }

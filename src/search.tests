@@ -50,6 +50,20 @@ test "a wrap outlasts a correction on either side of the edge" {
   expect find("is down", ["Gi0/1 is town", "\x1b[1;10Hd"]) == [:shown(1, none)]
 }
 
+test "a deletion or an insertion can bring a phrase into view, even over the edge" {
+  expect find("is up", ["is not up", "\x1b[4G\x1b[4P"]) == [:shown(1, none)]
+  expect find("is down", ["Gi0/1 isdxown", "\x1b[1;9H\x1b[@"]) == [:shown(1, none)]
+  expect find("is down", ["Gi0/1 is dxown", "\r\x1b[P"]) == [:shown(1, none)]
+}
+
+test "a deletion or an insertion ends wraps only if the row loses all its text" {
+  shift = each("\x1b[10P", "\x1b[10@")
+  expect find("d XY", ["Gi0/1 is d own", "\x1b[2G{shift}XY"]) == []
+  expect find(" own", ["Gi0/1 is down", "\x1b[H{shift}"]) == []
+  expect find(" own", ["Gi0/1 is down", "\x1b[1;2H{shift}"]) == [:shown(1, none)]
+  expect find("is down", ["Gi0/1 is d \r", "{shift}own"]) == [:shown(1, none)]
+}
+
 test "output that was never displayed isn't found" {
   expect find("down", ["\x1b]0;down\x07", "do\rwn"]) == []
 }

@@ -19,17 +19,22 @@ pub type Parser =
   | in_other_csi  // a private or malformed sequence, as in ESC [ ? 25 l
   | in_string     // an OSC, DCS, SOS, PM or APC string
 
+// Which controls are understood. A recording keeps those of the build that imported it, since its
+// snapshots would otherwise differ from a replay. Format 1 can't delete or insert characters.
+pub type Controls = format_1 | format_2
+
 pub type Terminal {
   pub readonly screen: Screen,
   saved_cursor: Position = screen.home,
   parser: Parser = :ground,
+  controls: Controls = :format_1,  // The snapshots of format 1 don't have this field.
 }
 
 pub Terminal is Bytes
 
 // What a character did that could bring a phrase onto the screen. Moving the cursor and scrolling
 // can't, so they count as `nothing`.
-pub type Effect = nothing | wrote(Position) | erased_in(row: Size) | reshaped
+pub type Effect = nothing | wrote(Position) | edited_in(row: Size) | reshaped
 
 // Whether an effect points to everything that's new on the screen.
 pub spec fn Effect.accounts_for(self, before: Screen, view: Screen) -> Bool {
@@ -38,13 +43,13 @@ pub spec fn Effect.accounts_for(self, before: Screen, view: Screen) -> Bool {
     :wrote(place) => place.row < view.rows.size
       and place.column < view.columns
       and view.is_new_only_in(screen.one_cell(place), before)
-    :erased_in(row) => view.is_new_only_in(screen.whole_row(row), before)
+    :edited_in(row) => view.is_new_only_in(screen.whole_row(row), before)
     :reshaped => true
   }
 }
 
 pub fn Terminal.new(columns: Extent, rows: Extent) -> Terminal {
-  Terminal { screen: Screen.new(columns, rows) }
+  Terminal { screen: Screen.new(columns, rows), controls: :format_2 }
 }
 
 pub fn Terminal.resize(edit self, columns: Extent, rows: Extent) { @screen.resize(columns, rows) }
@@ -140,7 +145,11 @@ fn Terminal.run_escape(edit self, char: Char) -> Effect {
     '7' => @saved_cursor = @screen.cursor
     '8' => @restore_cursor()
     'c' => {
-      self = Terminal.new(@screen.columns, @screen.rows.size)
+      self = Terminal {
+        screen: Screen.new(@screen.columns, @screen.rows.size),
+        controls: @controls,
+      }
+
       return :reshaped
     }
     else => {}
@@ -204,12 +213,14 @@ fn Terminal.run_csi(edit self, values: [u16; 3], final: Char) -> Effect {
     'J' => if erased_part(values[0]) is some(part) { @screen.erase(part) }
     'K' => if erased_part(values[0]) is some(part) { @screen.erase_in_row(part) }
     'X' => @screen.erase_cells(count)
+    'P' => if @controls != :format_1 { @screen.shift_cells(:left, count) }
+    '@' => if @controls != :format_1 { @screen.shift_cells(:right, count) }
     't' => if values[0] == 8 { @request_size(columns: values[2], rows: values[1]) }
     else => {}
   }
 
   match final {
-    'K' | 'X' => :erased_in(row)
+    'K' | 'X' | 'P' | '@' => :edited_in(row)
     'J' | 't' => :reshaped
     else => :nothing
   }

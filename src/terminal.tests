@@ -22,6 +22,14 @@ test "the cursor controls that the model leaves out" {
   expect shown("a\x0bb\x0cc") == "a\n b\n  c\n"
 }
 
+test "characters are deleted and blanks inserted at the cursor" {
+  expect shown("abcd\x1b[2G\x1b[Px") == "axd\n\n\n"
+  expect shown("abcd\x1b[2G\x1b[@x") == "axbcd\n\n\n"
+  expect shown("abcd\x1b[2G\x1b[99999{each("P", "@")}x") == "ax\n\n\n"
+  expect shown("abcd\r\x1b[18@\x1b[18P") == "ab\n\n\n"
+  expect shown("\x1b[19Gab\x1b[{each("P", "@")}c") == " ".repeat(18) + "ac\n\n\n"
+}
+
 test "missing, huge and surplus parameters" {
   expect shown("ab\x1b[Hc\x1b[;4Hd") == "cb d\n\n\n"
   expect shown("\x1b[99999999999999999999999Ba") == "\n\na\n"
@@ -60,6 +68,15 @@ test "the screen matches the model" (columns: Side, rows: Side, steps: List<Step
   for step in steps {
     terminal.write(step.output())
     expected.apply(step)
+    expect terminal.screen.text() == expected.text()
+  }
+}
+
+test "format 1 skips the controls that came later" (columns: Side, rows: Side, steps: List<Step>) {
+  var terminal = Terminal { screen: Screen(columns, rows) }, expected = Model(columns, rows)
+  for step in steps {
+    terminal.write(step.output())
+    if step is not (:delete_cells(_) | :insert_blanks(_)) { expected.apply(step) }
     expect terminal.screen.text() == expected.text()
   }
 }

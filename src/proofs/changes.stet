@@ -121,7 +121,7 @@ proof fn effect_is_enough(phrase: Phrase, before: Screen, view: Screen, effect: 
     phrase.is_shown(view) == phrase.covers(view, place.row, place.column)
   }
 
-  claim if effect is :erased_in(row) {
+  claim if effect is :edited_in(row) {
     reach = phrase.cells.size.ceil_div(view.columns)
     phrase.is_shown(view) == any near in max(row - reach, 0)..min(row + reach + 1, view.rows.size) {
       phrase.has_anchor_in(view, near)
@@ -143,7 +143,7 @@ proof fn effect_is_enough(phrase: Phrase, before: Screen, view: Screen, effect: 
         match_is_shown(phrase, view, place.row, place.column - offset)
       }
     }
-    :erased_in(row) => {
+    :edited_in(row) => {
       if phrase.is_shown(view) { covers_a_change(phrase, before, view, screen.whole_row(row)) }
       reach = phrase.cells.size.ceil_div(view.columns)
       prove every column in 0..view.columns {
