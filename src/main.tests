@@ -260,6 +260,24 @@ test "a word that the shell deleted isn't in a later excerpt" with scenarios {
   })
 }
 
+// A pager is open from 0:02 to 0:04.
+const pager_cast = """
+  \{"version": 2, "width": 30, "height": 1}
+  [1, "o", "login hunter2"]
+  [2, "o", "\\u001b[?1049h\\renable secret s3cret"]
+  [3, "o", "!"]
+  [4, "o", "\\u001b[?1049l"]
+  """
+
+test "a closed pager's screen isn't in a later excerpt" with scenarios {
+  with_tool(() => {
+    expect run_command("import - -o made", input: pager_cast) == CommandResult {}
+    expect run_command("cut made 4 end -o part") == CommandResult {}
+    expect run_command("show part start") == printed("login hunter2\n")
+    expect not contents("part").contains("s3cret")
+  })
+}
+
 test "a bad cut is refused" with scenarios {
   with_tool(() => {
     expect run_command("cut night 5 4 -o part")
