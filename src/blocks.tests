@@ -1,4 +1,4 @@
-import ./sessions { Session }
+import ./sessions { Session, Visit }
 
 fn output(time: Time, text: Str) -> Event { Event { time, change: :output(text) } }
 
@@ -24,7 +24,8 @@ test "by default, a screen of 80 by 24 has a snapshot for every 15 KB" {
   }
 }
 
-test "blocks cover every time once, and show what the model does" (session: Session) {
+test "blocks cover every time once, and show what the model does" (drawn: Session, visit: Visit) {
+  session = each(drawn, visit.session())
   var screens = List<Text>()
   for block in session.blocks() {
     expect block.start == screens.size

@@ -218,6 +218,7 @@ table Exit  | before: Str | after: Str {
   shortened | "\n"        | "\x1b[H\x1b[8;1;20t\x1b[8;3;20t"
   reset     | ""          | "\x1bc"
   wrapped   | "\x1b[11G"  | "\x1b[2H\x1b[K\x1b[H" + " ".repeat(20)
+  paged     | "\x1b[?47h" | "\x1b[?47l"
   title     | "\x1b]0;"   | ""
 }
 

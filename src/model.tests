@@ -24,6 +24,15 @@ pub table Noise | text: Str {
   padding       | "\x00\x7f"
 }
 
+// The ways to name the alternate screen.
+pub table Switch | modes: Str {
+  usual          | "1049"
+  older          | "1047"
+  oldest         | "47"
+  first_of_two   | "47;1"
+  last_of_many   | "1;7;;25;1049"
+}
+
 pub type Step =
   | print(Word)
   | noise(Noise)
@@ -44,6 +53,8 @@ pub type Step =
   | delete_cells(Small)
   | insert_blanks(Small)
   | resize(columns: Side, rows: Side)
+  | to_alternate(Switch)
+  | to_main(Switch)
   | reset
 
 pub fn Step.output(self) -> Text {
@@ -67,11 +78,14 @@ pub fn Step.output(self) -> Text {
     :delete_cells(n) => "\x1b[{n}P"
     :insert_blanks(n) => "\x1b[{n}@"
     :resize(columns, rows) => "\x1b[8;{rows};{columns}t"
+    :to_alternate(switch) => "\x1b[?{switch.modes}h"
+    :to_main(switch) => "\x1b[?{switch.modes}l"
     :reset => "\x1bc"
   }
 }
 
 // `grid` has the characters by (row, column), and `wrapped` has the rows that run on to the next.
+// While the alternate screen is showing, `aside` has one item, which is the main screen.
 pub type Model {
   columns: Int,
   rows: Int,
@@ -81,6 +95,7 @@ pub type Model {
   column: Int = 0,
   is_wrap_pending: Bool = false,
   saved: (Int, Int) = (0, 0),
+  aside: List<Model> = [],
 }
 
 pub fn Model.new(columns: Int, rows: Int) -> Model { Model { columns, rows } }
@@ -155,6 +170,7 @@ fn Model.shift(edit self, distance: Int) {
 }
 
 fn Model.resize(edit self, columns: Int, rows: Int) {
+  for edit main in @aside { main.resize(columns, rows) }
   while @row >= rows {
     @scroll()
     @row -= 1
@@ -195,6 +211,10 @@ pub fn Model.apply(edit self, step: Step) {
     :delete_cells(n) => @shift(-max(n, 1))
     :insert_blanks(n) => @shift(max(n, 1))
     :resize(columns, rows) => @resize(columns, rows)
+    :to_alternate(_) => if @aside.is_empty() {
+      self = Model { ..self, grid: Map(), wrapped: Set(), aside: [self] }
+    }
+    :to_main(_) => if @aside.pop() is some(main) { self = Model { ..main, saved: @saved } }
     :reset => self = Model.new(@columns, @rows)
   }
 }

@@ -1,4 +1,4 @@
-import ./sessions { Session }
+import ./sessions { Session, Visit }
 
 fn find_in(initial: Terminal, events: [Event], text: Str) -> List<Sighting> {
   var search = Search(Phrase.parse(text) else panic("the phrase is valid"), initial, 0)
@@ -98,7 +98,8 @@ fn expected_sightings(session: Session, text: Str) -> List<Sighting> {
   sightings
 }
 
-test "a search finds exactly what the model does" (session: Session) {
+test "a search finds exactly what the model does" (drawn: Session, visit: Visit) {
+  session = each(drawn, visit.session())
   for text in ["a", "ab", "ba", " a", "b ", "a b", "b  a", "aé", "bab a"] {
     expect find_in(session.initial(), session.events(), text) == expected_sightings(session, text)
   }

@@ -96,3 +96,25 @@ pub fn Session.cast(self) -> Text {
 
   text
 }
+
+// A session that's sure to visit the alternate screen, which few others do with text on both.
+pub data Visit {
+  before: Session,
+  opening: TimedStep,
+  during: List<TimedStep>,
+  closing: TimedStep,
+  after: List<TimedStep>,
+  switch: model.Switch,
+}
+
+// The session up to the switch to the alternate screen.
+pub fn Visit.opened(self) -> Session {
+  steps = @before.steps
+    + [Step.print(:long), :to_alternate(@switch)].map(step => TimedStep { ..@opening, step })
+  Session { ..@before, steps }
+}
+
+pub fn Visit.session(self) -> Session {
+  closing = TimedStep { ..@closing, step: :to_main(@switch) }
+  Session { ..@before, steps: @opened().steps + @during + [closing] + @after }
+}

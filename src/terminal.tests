@@ -76,7 +76,8 @@ test "format 1 skips the controls that came later" (columns: Side, rows: Side, s
   var terminal = Terminal { screen: Screen(columns, rows) }, expected = Model(columns, rows)
   for step in steps {
     terminal.write(step.output())
-    if step is not (:delete_cells(_) | :insert_blanks(_)) { expected.apply(step) }
+    is_later = step is :delete_cells(_) | :insert_blanks(_) | :to_alternate(_) | :to_main(_)
+    if not is_later { expected.apply(step) }
     expect terminal.screen.text() == expected.text()
   }
 }
