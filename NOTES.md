@@ -3,7 +3,7 @@
 ## Open questions about the spec
 - **Are these enough controls to keep rule 2?** The spec asks for a small set, and the rest are
   skipped without a word. So text that a real terminal removed by one of those stays on the recorded
-  screen, and goes into excerpts. An editor's screen goes at `ESC [ ? 1049 l`.
+  screen, and goes into excerpts.
 - **Should a recording be private?** A new one gets the usual permissions, even if it's made from a
   file that only its owner can read. It could be made private, to be shared by hand.
 
@@ -37,6 +37,13 @@
   to U+009F, are dropped, and neither begin nor end a sequence.
 - A resize doesn't reflow text. What doesn't fit is gone for good: columns from the right, and rows
   from the bottom, or from the top if that keeps the cursor on the screen.
+- `ESC [ n P` deletes n characters at the cursor, and `ESC [ n @` inserts n blanks, where a missing
+  or zero n is 1. What passes the right edge is gone for good. Both cancel a pending wrap, as
+  `ESC [ X` does. Wraps stay, unless the row loses all its text, which ends those into and out of it.
+- The alternate screen starts blank, with the cursor unmoved, and is dropped for good when the main
+  one comes back with its wraps and its cursor. `show` and `find` see only the one that's showing,
+  and a switch to that one does nothing. The two share the cursor that `ESC 7` saved.
+- A resize applies to both screens, each by its own cursor. `ESC c` returns to a blank main screen.
 - A size over the limit fails an import if it's in the header or an `"r"` event. In a control
   sequence it's ignored, since line noise could produce one.
 - A search is exact, including case and spaces. A phrase can run over the right edge where text

@@ -43,15 +43,16 @@ damaged recording, and 4 if `reindex -o` saved only part of one.
 | Cursor | BS, HT, LF, VT, FF, CR, `ESC 7`, `ESC 8`, and `ESC [` with `A B C D E F G H d f s u` |
 | Erase | `ESC c`, and `ESC [` with `J K X` |
 | Delete and insert | `ESC [` with `P @` |
+| Alternate screen | `ESC [ ? 1049 h` and `l`, or the same with 47 or 1047, alone or in a list |
 | Resize | `ESC [ 8 ; ROWS ; COLUMNS t`, and asciicast's `"r"` event |
 
-Other sequences are skipped. That suits colors and titles, but not
-a program that uses scroll regions or the alternate screen. Those won't
-be shown as they looked, and text that they removed or concealed can stay on the recorded screen.
-`show` an excerpt's start to see what you're passing on.
+Other sequences are skipped. That suits colors and titles, but not a program that inserts lines or
+uses scroll regions. Those won't be shown as they looked, and text that was removed or concealed in
+such a way can stay on the recorded screen. `show` an excerpt to see what you're passing on.
 
 **Import again** any session that an earlier version recorded, in format 1. Such a recording still
-opens, but it goes on skipping deletions and insertions, and so do its excerpts and mended copies.
+opens, but it goes on skipping deletions, insertions and the alternate screen, so it can show a
+password that had been removed. The same goes for its excerpts and mended copies.
 
 The file's layout is described at the top of src/recordings.stet.
 

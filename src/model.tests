@@ -241,10 +241,9 @@ pub fn Model.shows(self, phrase: Str) -> Bool {
   text.contains(phrase)
 }
 
-// Output that takes a new terminal to this state, with no trace of how the model got there.
-pub fn Model.redraw(self) -> Text {
-  // The saved cursor can be beyond the edge of a screen that has shrunk.
-  var text = "\x1b[8;9;9t\x1b[{@saved.0 + 1};{@saved.1 + 1}H\x1b7\x1b[H\x1b[8;{@rows};{@columns}t"
+// Output that draws this screen on a blank one.
+fn Model.drawing(self) -> Text {
+  var text = "\x1b[H\x1b[8;{@rows};{@columns}t"
   for row in 0..@rows {
     if row > 0 and not @wrapped.has(row - 1) { text.add("\r\n") }
     text.add(@full_row(row))
@@ -253,4 +252,12 @@ pub fn Model.redraw(self) -> Text {
   text.add("\x1b[{@row + 1};{@column + 1}H")
   if @is_wrap_pending { text.push_char(@grid.get((@row, @column)) else ' ') }
   text
+}
+
+// Output that takes a new terminal to this state, with no trace of how the model got there.
+pub fn Model.redraw(self) -> Text {
+  // The saved cursor can be beyond the edge of a screen that has shrunk.
+  var text = "\x1b[8;9;9t\x1b[{@saved.0 + 1};{@saved.1 + 1}H\x1b7"
+  for main in @aside { text.add("{main.drawing()}\x1b[?1049h") }
+  text + @drawing()
 }

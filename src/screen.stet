@@ -104,6 +104,11 @@ pub fn Screen.new(columns: Extent, rows: Extent) -> Screen {
   Screen { columns, rows: List.filled(rows, Row {}), cursor: home }
 }
 
+// A blank screen with the same size and cursor.
+pub fn Screen.blank(self) -> Screen {
+  Screen { columns: @columns, rows: List.filled(@rows.size, Row {}), cursor: @cursor }
+}
+
 // The column that the cursor is drawn in, which is the last one while a wrap is pending.
 pub fn Screen.column(self) -> Int { min(@cursor.column, @columns - 1) }
 

@@ -64,6 +64,12 @@ test "a deletion or an insertion ends wraps only if the row loses all its text" 
   expect find("is down", ["Gi0/1 is d \r", "{shift}own"]) == [:shown(1, none)]
 }
 
+test "only the screen that's showing is searched, and the main one keeps its wraps" {
+  expect find("is down", ["Gi0/1 is down", "\x1b[?47h", "\x1b[?4", "7l"])
+    == [:shown(0, 1), :shown(3, none)]
+  expect find("up", ["up", "\x1b[?47h", "\x1b[?47l\x1b[?47h"]) == [:shown(0, 1), :in_passing(2)]
+}
+
 test "output that was never displayed isn't found" {
   expect find("down", ["\x1b]0;down\x07", "do\rwn"]) == []
 }

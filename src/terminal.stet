@@ -5,9 +5,13 @@ import ./screen { Cell, Extent, Part, Position, Screen }
 
 const tab_width = 8
 
-// The first three parameters of a CSI sequence, which are all that any supported one has. `at` is
-// the one being read. A missing parameter is 0.
+// The first three parameters of a CSI sequence, which are all that any supported one has, apart
+// from a list of modes. `at` is the one being read. A missing parameter is 0.
 pub data Parameters { values: [u16; 3] = [0; 3], at: Int = 0 } where 0 <= at <= 3
+
+// A list of private modes, of any length, as in ESC [ ? 1 ; 47 h. `last` is the one being read, and
+// `had_alternate` is true if one before it named the alternate screen.
+pub data Modes { last: u16 = 0, had_alternate: Bool = false }
 
 // How far into a control sequence the output is. No case holds text, so a snapshot can't carry
 // something that was never shown, such as a window title.
@@ -15,16 +19,20 @@ pub type Parser =
   | ground
   | after_escape
   | in_other_escape  // after ESC and an intermediate, as in ESC ( B
+  | after_bracket    // where a ? begins a list of modes. Format 1 never gets here.
   | in_csi(Parameters)
-  | in_other_csi  // a private or malformed sequence, as in ESC [ ? 25 l
+  | in_modes(Modes)
+  | in_other_csi  // another private sequence or a malformed one, as in ESC [ > c
   | in_string     // an OSC, DCS, SOS, PM or APC string
 
 // Which controls are understood. A recording keeps those of the build that imported it, since its
-// snapshots would otherwise differ from a replay. Format 1 can't delete or insert characters.
+// snapshots would otherwise differ from a replay. Format 1 can't delete or insert characters, or
+// switch screens.
 pub type Controls = format_1 | format_2
 
 pub type Terminal {
-  pub readonly screen: Screen,
+  pub readonly screen: Screen,  // the one that's showing
+  aside: Screen? = none,        // the main screen, while the alternate one is showing
   saved_cursor: Position = screen.home,
   parser: Parser = :ground,
   controls: Controls = :format_1,  // The snapshots of format 1 don't have this field.
@@ -52,7 +60,10 @@ pub fn Terminal.new(columns: Extent, rows: Extent) -> Terminal {
   Terminal { screen: Screen.new(columns, rows), controls: :format_2 }
 }
 
-pub fn Terminal.resize(edit self, columns: Extent, rows: Extent) { @screen.resize(columns, rows) }
+pub fn Terminal.resize(edit self, columns: Extent, rows: Extent) {
+  @screen.resize(columns, rows)
+  if edit @aside is some(main) { main.resize(columns, rows) }
+}
 
 // `resize` and `feed`, in a form that a claim can call.
 pub fn Terminal.resized(take self, columns: Extent, rows: Extent) -> Terminal {
@@ -110,7 +121,10 @@ pub fn Terminal.feed(edit self, char: Char) -> Effect {
     :ground => if Cell.of(char) is some(cell) { return :wrote(@screen.put(cell)) }
     :after_escape => return @run_escape(char)
     :in_other_escape => if char > '/' { @parser = :ground }
+    :after_bracket if char == '?' => @parser = :in_modes(Modes {})
+    :after_bracket => return @continue_csi(Parameters {}, char)
     :in_csi(parameters) => return @continue_csi(parameters, char)
+    :in_modes(modes) => return @continue_modes(modes, char)
     :in_other_csi => if char > '?' { @parser = :ground }
     :in_string => {}
   }
@@ -139,7 +153,7 @@ fn Terminal.run_control(edit self, char: Char) {
 fn Terminal.run_escape(edit self, char: Char) -> Effect {
   @parser = :ground
   match char {
-    '[' => @parser = :in_csi(Parameters {})
+    '[' => @parser = if @controls == :format_1 { :in_csi(Parameters {}) } else { :after_bracket }
     ']' | 'P' | 'X' | '^' | '_' => @parser = :in_string
     ' '..='/' => @parser = :in_other_escape
     '7' => @saved_cursor = @screen.cursor
@@ -147,6 +161,7 @@ fn Terminal.run_escape(edit self, char: Char) -> Effect {
     'c' => {
       self = Terminal {
         screen: Screen.new(@screen.columns, @screen.rows.size),
+        aside: none,
         controls: @controls,
       }
 
@@ -161,17 +176,50 @@ fn Terminal.run_escape(edit self, char: Char) -> Effect {
 fn Terminal.restore_cursor(edit self) { @screen.move_to(@saved_cursor.row, @saved_cursor.column) }
 
 // A parameter stops growing at 65,535, as in xterm. That's past the edge of any screen.
-fn Parameters.add_digit(edit self, digit: Int) {
-  require 0 <= digit <= 9
+fn with_digit(parameter: u16, digit: Char) -> u16 {
+  require digit is '0'..='9'
 
-  if @at < @values.size {
-    @values[@at] = u16(min(Int(@values[@at]) * 10 + digit, 65_535))
+  u16(min(Int(parameter) * 10 + Int(digit) - Int('0'), 65_535))
+}
+
+fn Parameters.add_digit(edit self, digit: Char) {
+  require digit is '0'..='9'
+
+  if @at < @values.size { @values[@at] = with_digit(@values[@at], digit) }
+}
+
+fn Modes.has_alternate(self) -> Bool { @had_alternate or @last is 47 | 1047 | 1049 }
+
+fn Terminal.continue_modes(edit self, modes: Modes, char: Char) -> Effect {
+  @parser = match char {
+    '0'..='9' => :in_modes(Modes { ..modes, last: with_digit(modes.last, char) })
+    ';' => :in_modes(Modes { had_alternate: modes.has_alternate() })
+    ' '..='?' => :in_other_csi
+    else => :ground
   }
+
+  match char {
+    'h' if modes.has_alternate() => @show_alternate()
+    'l' if modes.has_alternate() => @show_main()
+    else => :nothing
+  }
+}
+
+fn Terminal.show_alternate(edit self) -> Effect {
+  if @aside is not none { return :nothing }
+  blank = @screen.blank()
+  @aside = replace(edit @screen, blank)
+  :reshaped
+}
+
+fn Terminal.show_main(edit self) -> Effect {
+  @screen = @aside.take() else return :nothing
+  :reshaped
 }
 
 fn Terminal.continue_csi(edit self, take parameters: Parameters, char: Char) -> Effect {
   match char {
-    '0'..='9' => parameters.add_digit(Int(char) - Int('0'))
+    '0'..='9' => parameters.add_digit(char)
     ';' => if parameters.at < parameters.values.size { parameters.at += 1 }
     ' '..='?' => {
       @parser = :in_other_csi

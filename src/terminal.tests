@@ -30,6 +30,36 @@ test "characters are deleted and blanks inserted at the cursor" {
   expect shown("\x1b[19Gab\x1b[{each("P", "@")}c") == " ".repeat(18) + "ac\n\n\n"
 }
 
+test "the alternate screen starts blank, and the main one comes back with its cursor" {
+  expect shown("ab\x1b[?1049hc") == "  c\n\n\n"
+  expect shown("ab\x1b[?1049h\r\nc\x1b[?47ld") == "abd\n\n\n"
+  expect shown("\x1b[?47ha\x1b[?47l\x1b[?47h") == "\n\n\n"
+  expect shown("\x1b[20Ga\x1b[?47hb") == "\nb\n\n"
+}
+
+test "switching to the screen that's showing does nothing" {
+  expect shown("a\x1b[?1049lb") == "ab\n\n\n"
+  expect shown("a\x1b[?1049hb\x1b[?1049hc") == " bc\n\n\n"
+  expect shown("a\x1b[?1049hb\x1b[?1049h\x1b[?1049lc") == "ac\n\n\n"
+}
+
+test "a switch leaves the saved cursor alone, and a reset drops both screens" {
+  expect shown("a\x1b7bc\x1b[?1049h\x1b[?1049l\x1b8d") == "adc\n\n\n"
+  expect shown("a\x1b[?1049h\n\x1b7\x1b[?1049l\x1b8b") == "a\n b\n\n"
+  expect shown("ab\x1b[?1049hc\x1bcd\x1b[?1049l") == "d\n\n\n"
+}
+
+test "a resize applies to each screen by its own cursor" {
+  shrunk = "a\r\nb\r\nc\x1b[?1049h\x1b[Hd\x1b[8;1;20t"
+  expect shown(shrunk) == "d\n"
+  expect shown(shrunk + "\x1b[8;2;20t\x1b[?1049l") == "c\n\n"
+}
+
+test "a sequence that only looks like a switch is skipped" {
+  sequence = each("47h", "0?47h", ";?47h", "??47h", ">47h", "?470h", "?65583h", "?47$h", "?47s")
+  expect shown("abc\x1b[{sequence}d") == "abcd\n\n\n"
+}
+
 test "missing, huge and surplus parameters" {
   expect shown("ab\x1b[Hc\x1b[;4Hd") == "cb d\n\n\n"
   expect shown("\x1b[99999999999999999999999Ba") == "\n\na\n"
