@@ -279,6 +279,50 @@ test "a closed pager's screen isn't in a later excerpt" with scenarios {
   })
 }
 
+test "an excerpt of a pager holds the screen behind it only if that comes back" with scenarios {
+  with_tool(() => {
+    expect run_command("import - -o made --snapshot-every 0", input: pager_cast) == CommandResult {}
+    expect run_command("cut made 2 3.999999 -o part") == CommandResult {}
+    expect not contents("part").contains("hunter2")
+    expect run_command("cut made 2 4 -o part") == CommandResult {}
+    expect run_command("show part end") == printed("login hunter2\n")
+  })
+}
+
+// The output around a secret that's behind the alternate screen as an excerpt begins, and what
+// then keeps it from coming back.
+table Loss | before: Str | after: Str  | later: Str {
+  hidden   | ""          | ""          | "more"
+  reset    | ""          | ""          | "\x1bc\x1b[?47l"
+  narrowed | "r1#"       | ""          | "\x1b[8;3;3t\x1b[8;3;20t\x1b[?47l"
+  below    | "r1#\r\n"   | "\x1b[H"    | "\x1b[8;1;20t\x1b[8;3;20t\x1b[?47l"
+  above    | ""          | "\r\n\nr1#" | "\x1b[8;2;20t\x1b[?47l\x1b[?47h"
+}
+
+test "an excerpt is the same, whatever never comes back from the main screen" with scenarios {
+  loss = each(Loss.all)
+  spacing = each(0, 9999)
+  with_tool(() => {
+    for number, secret in ["hunter2", "swordfish99"] {
+      lines: List<Text> = [
+        `{"version": 2, "width": 20, "height": 3}`,
+        "[1, \"o\", {json.quote(loss.before + secret + loss.after)}]",
+        `[2, "o", "\u001b[?47h\u001b[H"]`,
+        `[3, "o", "pager"]`,
+        "[4, \"o\", {json.quote(loss.later)}]",
+        `[5, "o", "!"]`,
+        `[5.000001, "o", "\u001b[?47l"]`,
+      ]
+      import_command = "import - -o whole --snapshot-every {spacing}"
+      expect run_command(import_command, input: lines.join("\n")) == CommandResult {}
+      expect run_command("cut whole 2 5 -o part{number}") == CommandResult {}
+      expect run_command("show part{number} 5") == run_command("show whole 5")
+    }
+
+    expect contents("part0") == contents("part1")
+  })
+}
+
 test "a bad cut is refused" with scenarios {
   with_tool(() => {
     expect run_command("cut night 5 4 -o part")
