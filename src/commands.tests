@@ -1,7 +1,7 @@
 // These tests compare the files that commands write, on generated sessions.
 import system { FakeDisk }
 import ./model { Model }
-import ./sessions { Session }
+import ./sessions { Session, Visit }
 
 with Fs, Disk, FileInfo, FileControl = FakeDisk.new()
 
@@ -29,21 +29,27 @@ fn padding_for(event: Event) -> Event {
   output(event.time, "\x00".repeat(if event.change is :output(text) { text.size } else { 4 }))
 }
 
-// The twin session skips the first steps, and just draws the screen that they left. It also has
-// other output after the excerpt.
-test "any excerpt is the same, byte for byte, as one that had no past" (
-  session: Session,
-  skipped: u16,
-  a: u16,
-  b: u16,
-) {
-  past = Session { ..session, steps: session.steps[..pick(skipped, 0, session.steps.size)] }
+// The first main screen that the model shows once the steps in `past` are done, and by `to`.
+fn next_main_screen(session: Session, past: Session, to: Time) -> Model? {
+  var past_count = 0, seen = List<(Int, Model)>()
+  past.watch((_, _) => { past_count += 1 })
+  session.watch((time, expected) => seen.push((time, expected)))
+  for (time, expected) in seen[past_count - 1..] {
+    if time <= to and not expected.is_alternate() { return expected }
+  }
+
+  none
+}
+
+// The twin session skips the steps in `past`, and just draws the screen that they left, and as much
+// of a hidden main screen as comes back. It also has other output after the excerpt.
+fn check_against_twin(session: Session, past: Session, a: u16, b: u16) {
   from = pick(a % 4, past.end(), session.end())
   to = pick(b, from, session.end())
   var left = Model(session.columns, session.rows)
   for timed in past.steps { left.apply(timed.step) }
 
-  drawing = output(0, left.redraw())
+  drawing = output(0, left.redraw(next_main_screen(session, past, to) else Model(1, 1)))
   rest = session.events()[past.events().size..].map(event => {
     if event.time <= to { event } else { output(event.time, "other") }
   })
@@ -60,10 +66,26 @@ test "any excerpt is the same, byte for byte, as one that had no past" (
     == excerpt_of(session.blocks_with(padded, session.spacing), from, to)
 }
 
-test "an excerpt of an excerpt is the same, byte for byte, as one of the original" (
+test "any excerpt is the same, byte for byte, as one that had no past" (
   session: Session,
+  skipped: u16,
+  a: u16,
+  b: u16,
+) {
+  past = Session { ..session, steps: session.steps[..pick(skipped, 0, session.steps.size)] }
+  check_against_twin(session, past, a, b)
+}
+
+test "so is one that begins on the alternate screen" (visit: Visit, a: u16, b: u16) {
+  check_against_twin(visit.session(), visit.opened(), a, b)
+}
+
+test "an excerpt of an excerpt is the same, byte for byte, as one of the original" (
+  drawn: Session,
+  visit: Visit,
   picks: [u16; 4],
 ) {
+  session = each(drawn, visit.session())
   [start, from, to, end] =
     picks.map(number => pick(number, 0, session.end())).sorted() else panic("there are four")
   direct = excerpt_of(session.blocks(), from, to)

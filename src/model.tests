@@ -100,6 +100,8 @@ pub type Model {
 
 pub fn Model.new(columns: Int, rows: Int) -> Model { Model { columns, rows } }
 
+pub fn Model.is_alternate(self) -> Bool { not @aside.is_empty() }
+
 fn Model.go(edit self, row: Int, column: Int) {
   @row = row.clamp(0, @rows - 1)
   @column = column.clamp(0, @columns - 1)
@@ -211,7 +213,7 @@ pub fn Model.apply(edit self, step: Step) {
     :delete_cells(n) => @shift(-max(n, 1))
     :insert_blanks(n) => @shift(max(n, 1))
     :resize(columns, rows) => @resize(columns, rows)
-    :to_alternate(_) => if @aside.is_empty() {
+    :to_alternate(_) => if not @is_alternate() {
       self = Model { ..self, grid: Map(), wrapped: Set(), aside: [self] }
     }
     :to_main(_) => if @aside.pop() is some(main) { self = Model { ..main, saved: @saved } }
@@ -254,10 +256,11 @@ fn Model.drawing(self) -> Text {
   text
 }
 
-// Output that takes a new terminal to this state, with no trace of how the model got there.
-pub fn Model.redraw(self) -> Text {
+// Output that takes a new terminal to this state, with no trace of how the model got there. If
+// the alternate screen is showing, `main` is drawn behind it, in place of the model's own.
+pub fn Model.redraw(self, main: Model) -> Text {
   // The saved cursor can be beyond the edge of a screen that has shrunk.
   var text = "\x1b[8;9;9t\x1b[{@saved.0 + 1};{@saved.1 + 1}H\x1b7"
-  for main in @aside { text.add("{main.drawing()}\x1b[?1049h") }
+  if @is_alternate() { text.add("{main.drawing()}\x1b[?1049h") }
   text + @drawing()
 }
