@@ -1,6 +1,10 @@
 # Notes
 
 ## Open questions about the spec
+- **Has a main screen "come back into view" if it's gone again within one timestamp?** That happens
+  when one pager closes and another opens, or the screen is cleared, in one piece of output. `find`
+  reports its text "in passing", so an excerpt keeps it, and answers as the original does. But `show`
+  never prints it, so someone who checks the excerpt only with `show` won't know that it's there.
 - **Are these enough controls to keep rule 2?** The spec asks for a small set, and the rest are
   skipped without a word. So text that a real terminal removed by one of those stays on the recorded
   screen, and goes into excerpts.
@@ -11,7 +15,8 @@
 1. Jumping to a moment shows exactly the screen that replaying from the start does, even if the
    snapshot falls inside a control sequence, and whichever build imported the recording.
 2. An excerpt contains nothing that had left the screen before it began, and nothing from after its
-   end.
+   end. If it begins on the alternate screen, it holds only as much of the main screen as comes back
+   into view within it.
 3. An excerpt shows the same screen as the original at every moment that it covers.
 4. A search finds every time that a phrase was on the screen, however it was split as it arrived,
    and no other time.

@@ -1,7 +1,7 @@
 // A recording is a run of blocks. Each has a snapshot and the events after it, and can show any
 // time in its own span without the others.
 import bytes { Bytes }
-import ./screen { Extent }
+import ./screen { Extent, Screen }
 import ./terminal { Terminal }
 import ./times { Time }
 
@@ -158,6 +158,40 @@ pub fn Block.clipped(self, from: Time, to: Time) -> Block {
     snapshot: @state_at(from),
     events: @events.filter(event => from < event.time <= to),
   }
+}
+
+spec fn main_screen_during(state: Terminal, change: Change) -> Screen? {
+  if change is :output(text) { state.first_main_screen(text.char_list()) } else { none }
+}
+
+// The first main screen that's showing, at the start or at any point in the events up to `time`.
+pub spec fn first_main_screen(initial: Terminal, events: [Event], time: Int) -> Screen? {
+  last = events.last() else return initial.main_screen()
+  earlier = events[..events.size - 1]
+  if first_main_screen(initial, earlier, time) is some(main) { return main }
+  if last.time > time { return none }
+  main_screen_during(replayed(initial, earlier, time), last.change)
+}
+
+// Returns none if the alternate screen is showing all through this block.
+pub fn Block.first_main_screen(self) -> Screen? {
+  claim result == first_main_screen(@snapshot, @events, @end)
+
+  var state = copy @snapshot
+  for event in @events {
+    if not state.is_alternate() { continue }
+    match event.change {
+      :output(text) => state.write_while_alternate(text)
+      :resize(columns, rows) => state.resize(columns, rows)
+    }
+  }
+
+  state.main_screen()
+}
+
+pub fn Block.settled(take self, main: Screen) -> Block {
+  @snapshot = @snapshot.settled(main)
+  self
 }
 
 // Groups a session's events into blocks. `spacing` is how many bytes of events come between

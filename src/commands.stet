@@ -4,6 +4,7 @@ import time
 import ./blocks { Block, Event, Recorder }
 import ./cast
 import ./recordings { Header, Recording }
+import ./screen { Screen }
 import ./search { Phrase, Search }
 import ./sightings { Sighting }
 import ./terminal { Terminal }
@@ -151,6 +152,18 @@ pub fn show(recording: Recording, at: Time, replays: Bool) -> Text {
   state.screen.text()
 }
 
+// The main screen as it first comes into view within a span, or a blank one if it never does.
+fn returning_screen(recording: Recording, from: Time, to: Time) -> Screen {
+  var reader = recording.read_span(from, to)
+  while reader.next() is some(block) {
+    if block.clipped(from, to).first_main_screen() is some(main) { return main }
+  }
+
+  Screen(1, 1)
+}
+
+// If the excerpt begins on the alternate screen, each snapshot until that closes has the main
+// screen from before the excerpt. Those get only what comes back of it.
 fn add_excerpt(recording: Recording, from: Time, to: Time, add: fn(Block) fails io.Error) {
   // The blocks cover the excerpt from its start to its end, with no gap or overlap.
   claim before keep(block, _) { is_kept_until(from, block.start) }
@@ -163,12 +176,23 @@ fn add_excerpt(recording: Recording, from: Time, to: Time, add: fn(Block) fails 
     }
   }
 
-  var reader = recording.read_span(from, to)
+  var reader = recording.read_span(from, to), returning: Screen? = none
   while reader.next() is some(block) {
     invariant is_kept_until(from, min(reader.unread, to + 1))
 
     proof transcripts.clipping_gives_a_part(block, from, to)
-    keep(block.clipped(from, to), add)
+    var part = block.clipped(from, to)
+    if part.start == from and part.snapshot.is_alternate() {
+      returning = returning_screen(recording, from, to)
+    }
+
+    if returning is some(main) {
+      has_returned = part.first_main_screen() is not none
+      part = part.settled(main)
+      if has_returned { returning = none }
+    }
+
+    keep(part, add)
   }
 }
 

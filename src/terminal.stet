@@ -30,9 +30,13 @@ pub type Parser =
 // switch screens.
 pub type Controls = format_1 | format_2
 
+// The main screen, while the alternate one is showing. An excerpt stores it `is_settled`, just as
+// it'll come back, so the resizes until then have already been applied.
+data Aside { screen: Screen, is_settled: Bool }
+
 pub type Terminal {
   pub readonly screen: Screen,  // the one that's showing
-  aside: Screen? = none,        // the main screen, while the alternate one is showing
+  aside: Aside? = none,
   saved_cursor: Position = screen.home,
   parser: Parser = :ground,
   controls: Controls = :format_1,  // The snapshots of format 1 don't have this field.
@@ -62,7 +66,20 @@ pub fn Terminal.new(columns: Extent, rows: Extent) -> Terminal {
 
 pub fn Terminal.resize(edit self, columns: Extent, rows: Extent) {
   @screen.resize(columns, rows)
-  if edit @aside is some(main) { main.resize(columns, rows) }
+  if edit @aside is some(aside) and not aside.is_settled { aside.screen.resize(columns, rows) }
+}
+
+pub fn Terminal.is_alternate(self) -> Bool { @aside is not none }
+
+// Returns none while the alternate screen is showing.
+pub fn Terminal.main_screen(self) -> Screen? {
+  if @is_alternate() { none } else { @screen }
+}
+
+// Forgets any main screen that's set aside, and has this one come back in its place.
+pub fn Terminal.settled(take self, main: Screen) -> Terminal {
+  if @is_alternate() { @aside = Aside { screen: main, is_settled: true } }
+  self
 }
 
 // `resize` and `feed`, in a form that a claim can call.
@@ -91,6 +108,28 @@ pub fn Terminal.write(edit self, text: Str) {
     invariant self == (old self).after(done)  // This is why `done` is kept.
 
     _ = @feed(char)
+    spec done = done + [char]
+  }
+}
+
+// The first main screen that's showing, now or after any of these characters.
+pub spec fn Terminal.first_main_screen(self, chars: [Char]) -> Screen? {
+  if chars.is_empty() { return @main_screen() }
+  @first_main_screen(chars[..chars.size - 1]) else @after(chars).main_screen()
+}
+
+// Like `write`, but stops as soon as the main screen is showing.
+pub fn Terminal.write_while_alternate(edit self, text: Str) {
+  claim @main_screen() == (old self).first_main_screen(text.char_list())
+  claim if @is_alternate() { self == (old self).after(text.char_list()) }
+
+  spec var done: [Char] = []
+  for char in text.chars {
+    invariant done + _rest.char_list() == text.char_list()
+    invariant @main_screen() == (old self).first_main_screen(done)
+    invariant if @is_alternate() { self == (old self).after(done) }
+
+    if @is_alternate() { _ = @feed(char) }
     spec done = done + [char]
   }
 }
@@ -206,14 +245,15 @@ fn Terminal.continue_modes(edit self, modes: Modes, char: Char) -> Effect {
 }
 
 fn Terminal.show_alternate(edit self) -> Effect {
-  if @aside is not none { return :nothing }
+  if @is_alternate() { return :nothing }
   blank = @screen.blank()
-  @aside = replace(edit @screen, blank)
+  @aside = Aside { screen: replace(edit @screen, blank), is_settled: false }
   :reshaped
 }
 
 fn Terminal.show_main(edit self) -> Effect {
-  @screen = @aside.take() else return :nothing
+  aside = @aside.take() else return :nothing
+  @screen = aside.screen
   :reshaped
 }
 
