@@ -132,6 +132,28 @@ test "a failed import leaves the output and the input as they were" with scenari
   })
 }
 
+fn warned(time: Str) -> CommandResult {
+  CommandResult {
+    stderr: "conrec: screens may be wrong from {time}, where a control was skipped\n",
+  }
+}
+
+test "an import that succeeds warns once of the controls that it skipped" with scenarios {
+  lines: List<Text> = [
+    `{"version": 2, "width": 20, "height": 2}`,
+    `[0.5, "o", "\u001b[1mone\u001b[m\r\ntwo"]`,
+    `[1, "o", "\u001b[H\u001b["]`,
+    `[2, "o", "M"]`,
+    `[3, "o", "\u001bM"]`,
+  ]
+  with_tool(() => {
+    expect run_command("import - -o made", input: lines.join("\n")) == warned("0:00:02.000")
+    expect run_command("show made end") == printed("one\ntwo\n")
+    expect run_command("import - -o made", input: lines.join("\n") + "\n" + lines[1])
+      == failed(2, "line 6: the time is earlier than the one before it")
+  })
+}
+
 test "a jump reads only its own block, and a damaged one is reported" with scenarios {
   with_tool(() => {
     write_file("night", contents("night").replace("hunter2\r", "hunter3\r"))
