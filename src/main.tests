@@ -5,6 +5,7 @@ import server/scenarios {
   start_command, write_file,
 }
 import unix
+import ./model
 import ./sessions { Session }
 
 // A password scrolls away at 0:02. The erase at 0:04 and the word "down" both arrive in two pieces.
@@ -154,6 +155,26 @@ test "an import that succeeds warns once of the controls that it skipped" with s
   })
 }
 
+fn import_output(output: Str) -> CommandResult {
+  run_command("import - -o made", input: "{cast}\n[8, \"o\", {json.quote(output)}]")
+}
+
+test "each control that could leave a wrong screen is warned of" with scenarios {
+  with_tool(() => {
+    for control in model.Skipped.all { expect import_output(control.text) == warned("0:00:08.000") }
+  })
+}
+
+test "other skipped sequences are silent" with scenarios {
+  with_tool(() => {
+    for sequence in [
+      "[4l", "[?4h", "[14h", "[h", "[4m", "[?1r", "[?2S", "[>1T", "[$r", "(M", "]M",
+    ] {
+      expect import_output("\x1b{sequence}") == CommandResult {}
+    }
+  })
+}
+
 test "a jump reads only its own block, and a damaged one is reported" with scenarios {
   with_tool(() => {
     write_file("night", contents("night").replace("hunter2\r", "hunter3\r"))
@@ -209,7 +230,8 @@ test "jumping and replaying both show what the model does" (session: Session, pi
   at = pick % screens.size
   with_tool(() => {
     import_command = "import - -o made --snapshot-every {session.spacing}"
-    expect run_command(import_command, input: session.cast()) == CommandResult {}
+    outcome = session.first_skip().map(time => warned(times.format(time))) else CommandResult {}
+    expect run_command(import_command, input: session.cast()) == outcome
     expect run_command("show made {times.format(at)}") == printed(screens[at])
     expect run_command("show made {times.format(at)} --replay") == printed(screens[at])
   })

@@ -24,6 +24,20 @@ pub table Noise | text: Str {
   padding       | "\x00\x7f"
 }
 
+// Controls that would change a console's screen, and are skipped with a warning.
+pub table Skipped | text: Str {
+  index           | "\x1bD"
+  next_line       | "\x1bE"
+  reverse_index   | "\x1bM"
+  insert_mode     | "\x1b[4h"
+  insert_lines    | "\x1b[L"
+  delete_lines    | "\x1b[2M"
+  scroll_up       | "\x1b[0S"
+  scroll_down     | "\x1b[T"
+  repeat          | "\x1b[3b"
+  scroll_region   | "\x1b[1;2r"
+}
+
 // The ways to name the alternate screen.
 pub table Switch | modes: Str {
   usual          | "1049"
@@ -36,6 +50,7 @@ pub table Switch | modes: Str {
 pub type Step =
   | print(Word)
   | noise(Noise)
+  | skipped(Skipped)
   | carriage_return
   | line_feed
   | backspace
@@ -61,6 +76,7 @@ pub fn Step.output(self) -> Text {
   match self {
     :print(word) => word.text
     :noise(noise) => noise.text
+    :skipped(control) => control.text
     :carriage_return => "\r"
     :line_feed => "\n"
     :backspace => "\x08"
@@ -192,7 +208,7 @@ pub fn Model.apply(edit self, step: Step) {
   right = @columns - 1
   match step {
     :print(word) => for char in word.text.chars { @print(char) }
-    :noise(_) => {}
+    :noise(_) | :skipped(_) => {}
     :carriage_return => @go(@row, 0)
     :line_feed => {
       @end_wrap(@row)

@@ -71,6 +71,14 @@ pub fn Session.watch(self, see: fn(Int, Model)) {
   }
 }
 
+// When the first control that's skipped with a warning is complete.
+pub fn Session.first_skip(self) -> Time? {
+  at = try @steps.find_where(timed => timed.step is :skipped(_))
+  timed = @steps[at]
+  end = Session { ..self, steps: @steps[..at + 1] }.end()
+  if timed.step.output().size <= timed.cut { end - timed.inside } else { end }
+}
+
 // What the model shows at each time from 0 to the end.
 pub fn Session.expected_screens(self) -> List<Text> {
   var screens: List<Text> = List.filled(@end() + 1, "")
