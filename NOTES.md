@@ -5,9 +5,9 @@
   when one pager closes and another opens, or the screen is cleared, in one piece of output. `find`
   reports its text "in passing", so an excerpt keeps it, and answers as the original does. But `show`
   never prints it, so someone who checks the excerpt only with `show` won't know that it's there.
-- **Are these enough controls to keep rule 2?** The spec asks for a small set, and the rest are
-  skipped without a word. So text that a real terminal removed by one of those stays on the recorded
-  screen, and goes into excerpts.
+- **Should more controls be warned of?** Only those that README.md lists are. Insert mode in a list
+  (`ESC [ 4 ; 20 h`), a selective erase (`ESC [ ? 2 J`), turning wrapping off (`ESC [ ? 7 l`) and
+  concealed text (`ESC [ 8 m`) can also leave a wrong screen, and are skipped in silence.
 - **Should a recording be private?** A new one gets the usual permissions, even if it's made from a
   file that only its owner can read. It could be made private, to be shared by hand.
 

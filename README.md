@@ -46,9 +46,15 @@ damaged recording, and 4 if `reindex -o` saved only part of one.
 | Alternate screen | `ESC [ ? 1049 h` and `l`, or the same with 47 or 1047, alone or in a list |
 | Resize | `ESC [ 8 ; ROWS ; COLUMNS t`, and asciicast's `"r"` event |
 
-Other sequences are skipped. That suits colors and titles, but not a program that inserts lines or
-uses scroll regions. Those won't be shown as they looked, and text that was removed or concealed in
-such a way can stay on the recorded screen. `show` an excerpt to see what you're passing on.
+Other sequences are skipped, which suits colors and titles. But `ESC D`, `ESC E`, `ESC M`,
+`ESC [ 4 h` and `ESC [` with `L M S T b r` change a console's screen, so text that they removed can
+stay on the recorded one. An import that met any says when the first was complete, on standard
+error, and still exits with 0:
+
+    conrec: screens may be wrong from 0:00:02.000, where a control was skipped
+
+The rest are skipped in silence, even one that conceals text. Use `show` and `find` on an excerpt to
+see what you're passing on.
 
 **Import again** any session that an earlier version recorded, in format 1. Such a recording still
 opens, but it goes on skipping deletions, insertions and the alternate screen, so it can show a

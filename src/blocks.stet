@@ -36,15 +36,17 @@ pub spec fn changed(state: Terminal, change: Change) -> Terminal {
   }
 }
 
-fn applied(take state: Terminal, change: Change) -> Terminal {
-  claim result == changed(old state, change)
+// Returns whether a control was skipped that may have left the screen wrong.
+fn apply(edit state: Terminal, change: Change) -> Bool {
+  claim state == changed(old state, change)
 
   match change {
     :output(text) => state.write(text)
-    :resize(columns, rows) => state.resize(columns, rows)
+    :resize(columns, rows) => {
+      state.resize(columns, rows)
+      false
+    }
   }
-
-  state
 }
 
 // What it means to replay a session: start from `initial`, and apply each event that has happened
@@ -59,7 +61,7 @@ pub fn replay(take state: Terminal, events: [Event], time: Time) -> Terminal {
   claim result == replayed(old state, events, time)
 
   for event in events {
-    if event.time <= time { state = applied(state, event.change) }
+    if event.time <= time { _ = apply(edit state, event.change) }
   }
 
   state
@@ -201,6 +203,7 @@ pub type Recorder {
   state: Terminal,
   block_bytes: Size = 0,
   spacing: Size?,
+  pub readonly first_skip: Time? = none,  // from when the screens may be wrong
   pub readonly initial: ProofOnly<Terminal>,
   pub readonly session: ProofOnly<List<Event>> = proof_only([]),
 }
@@ -271,7 +274,7 @@ pub fn Recorder.add(edit self, event: Event) -> Block? {
   @block.end = event.time
   @block.events.push(event)
   @block_bytes += event.stored_size()
-  @state = applied(@state, event.change)
+  if apply(edit @state, event.change) { @first_skip = @first_skip else event.time }
   @session = proof_only(@session + [event])
   closed
 }

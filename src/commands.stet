@@ -28,11 +28,13 @@ spec fn is_kept_until(start: Int, next: Int) -> Bool {
   if keep called { last keep(block, _) returned _ and next == block.end + 1 } else { next == start }
 }
 
-// Records the lines after the header. Returns the session that they hold, for the claims.
+// Records the lines after the header, and sets `first_skip`. Returns the session that they hold,
+// for the claims.
 fn add_session(
   edit input: io.Reader,
   edit parser: cast.Parser,
   spacing: Size?,
+  edit first_skip: Time?,
   add: fn(Block) fails io.Error,
 ) -> ProofOnly<Transcript> {
   claim if succeeds {
@@ -60,6 +62,7 @@ fn add_session(
     if recorder.add(event else continue) is some(block) { keep(block, add) }
   }
 
+  first_skip = recorder.first_skip
   spec session = Transcript { start: 0, end: parser.now, initial, events: recorder.session }
   keep(recorder.finish(parser.now), add)
   proof_only(session)
@@ -73,12 +76,16 @@ spec fn events_read() -> [Event] {
   })
 }
 
-pub fn import_cast(take input: io.Reader, out: Path, spacing: Size?) {
+// If it skipped a control that may have left the screens wrong, it returns the time of the first.
+pub fn import_cast(take input: io.Reader, out: Path, spacing: Size?) -> Time? {
   first_line = input.read_line() else fail Refusal.bad_line(1, :bad_header)
   var parser = cast.Parser(first_line) catch problem { fail Refusal.bad_line(1, problem) }
+  var first_skip: Time? = none
   recordings.save(out, Header { began: parser.began }, add => {
-    _ = add_session(edit input, edit parser, spacing, add)
+    _ = add_session(edit input, edit parser, spacing, edit first_skip, add)
   })
+
+  first_skip
 }
 
 // Turns what the user wrote into a time that the recording covers.

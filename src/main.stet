@@ -86,10 +86,15 @@ fn run(command: Command) -> u8 {
   match command {
     :import_cast(cast, options) => {
       check_separate(cast.path(), options.out)
-      until_stopped(() => {
+      first_skip = until_stopped(() => {
         input = io.reader_or_stdin(cast.path())
         commands.import_cast(input, options.out.path(), options.snapshot_every)
       })
+
+      if first_skip is some(time) {
+        from = times.format(time)
+        return report(0, "screens may be wrong from {from}, where a control was skipped")
+      }
     }
     :info(file) => print(commands.info(recordings.open(file.path())))
     :show(file, when, options) => {

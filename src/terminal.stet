@@ -45,13 +45,14 @@ pub type Terminal {
 pub Terminal is Bytes
 
 // What a character did that could bring a phrase onto the screen. Moving the cursor and scrolling
-// can't, so they count as `nothing`.
-pub type Effect = nothing | wrote(Position) | edited_in(row: Size) | reshaped
+// can't, so they count as `nothing`. `skipped` ends a control that would have changed a console's
+// screen, and so may have left this one wrong.
+pub type Effect = nothing | skipped | wrote(Position) | edited_in(row: Size) | reshaped
 
 // Whether an effect points to everything that's new on the screen.
 pub spec fn Effect.accounts_for(self, before: Screen, view: Screen) -> Bool {
   match self {
-    :nothing => view.is_new_only_in(screen.no_cells(), before)
+    :nothing | :skipped => view.is_new_only_in(screen.no_cells(), before)
     :wrote(place) => place.row < view.rows.size
       and place.column < view.columns
       and view.is_new_only_in(screen.one_cell(place), before)
@@ -99,17 +100,21 @@ pub spec fn Terminal.after(self, chars: [Char]) -> Terminal {
   @after(chars[..chars.size - 1]).fed(last)
 }
 
-pub fn Terminal.write(edit self, text: Str) {
+// Returns whether any character's effect was `skipped`.
+pub fn Terminal.write(edit self, text: Str) -> Bool {
   claim self == (old self).after(text.char_list())
 
+  var has_skipped = false
   spec var done: [Char] = []
   for char in text.chars {
     invariant done + _rest.char_list() == text.char_list()
     invariant self == (old self).after(done)  // This is why `done` is kept.
 
-    _ = @feed(char)
+    if @feed(char) is :skipped { has_skipped = true }
     spec done = done + [char]
   }
+
+  has_skipped
 }
 
 // The first main screen that's showing, now or after any of these characters.
@@ -197,6 +202,7 @@ fn Terminal.run_escape(edit self, char: Char) -> Effect {
     ' '..='/' => @parser = :in_other_escape
     '7' => @saved_cursor = @screen.cursor
     '8' => @restore_cursor()
+    'D' | 'E' | 'M' => return :skipped
     'c' => {
       self = Terminal {
         screen: Screen.new(@screen.columns, @screen.rows.size),
@@ -310,6 +316,8 @@ fn Terminal.run_csi(edit self, values: [u16; 3], final: Char) -> Effect {
   match final {
     'K' | 'X' | 'P' | '@' => :edited_in(row)
     'J' | 't' => :reshaped
+    'L' | 'M' | 'S' | 'T' | 'b' | 'r' => :skipped
+    'h' if values == [4, 0, 0] => :skipped  // insert mode
     else => :nothing
   }
 }

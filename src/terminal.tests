@@ -4,7 +4,7 @@ import ./model { Model, Side, Step }
 // Returns a screen of 20 by 3 after this output.
 fn shown(output: Str) -> Text {
   var terminal = Terminal.new(20, 3)
-  terminal.write(output)
+  _ = terminal.write(output)
   terminal.screen.text()
 }
 
@@ -96,7 +96,7 @@ test "characters that could control the reader's terminal are dropped" {
 test "the screen matches the model" (columns: Side, rows: Side, steps: List<Step>) {
   var terminal = Terminal.new(columns, rows), expected = Model(columns, rows)
   for step in steps {
-    terminal.write(step.output())
+    _ = terminal.write(step.output())
     expected.apply(step)
     expect terminal.screen.text() == expected.text()
   }
@@ -105,7 +105,7 @@ test "the screen matches the model" (columns: Side, rows: Side, steps: List<Step
 test "format 1 skips the controls that came later" (columns: Side, rows: Side, steps: List<Step>) {
   var terminal = Terminal { screen: Screen(columns, rows) }, expected = Model(columns, rows)
   for step in steps {
-    terminal.write(step.output())
+    _ = terminal.write(step.output())
     is_later = step is :delete_cells(_) | :insert_blanks(_) | :to_alternate(_) | :to_main(_)
     if not is_later { expected.apply(step) }
     expect terminal.screen.text() == expected.text()
@@ -115,7 +115,7 @@ test "format 1 skips the controls that came later" (columns: Side, rows: Side, s
 test "saving and loading after every character changes nothing" (steps: List<Step>, junk: Text) {
   output = junk + steps.map(step => step.output()).join("")
   var direct = Terminal.new(4, 3), reloaded = Terminal.new(4, 3)
-  direct.write(output)
+  _ = direct.write(output)
   for char in output.chars {
     _ = reloaded.feed(char)
     reloaded = bytes.try_decode<Terminal>(bytes.encode(reloaded)) else panic("it was just saved")
