@@ -8,8 +8,6 @@
 - **Should more controls be warned of?** Only those that README.md lists are. Insert mode in a list
   (`ESC [ 4 ; 20 h`), a selective erase (`ESC [ ? 2 J`), turning wrapping off (`ESC [ ? 7 l`) and
   concealed text (`ESC [ 8 m`) can also leave a wrong screen, and are skipped in silence.
-- **Should a recording be private?** A new one gets the usual permissions, even if it's made from a
-  file that only its owner can read. It could be made private, to be shared by hand.
 
 ## Rules that must always hold
 1. Jumping to a moment shows exactly the screen that replaying from the start does, even if the
@@ -24,6 +22,8 @@
 6. Rebuilding an index never loses or changes what was recorded, and a command that fails leaves no
    half-written recording.
 7. Printing a screen never sends the router's control characters to my own terminal.
+8. Every new file is its owner's alone from its first byte, whatever the input. A replaced file keeps
+   its permissions.
 
 ## Other rules
 - A screen has at most 1,000 columns and 1,000 rows.

@@ -34,6 +34,9 @@ Build it with `stet release -o out/conrec`, and put out/ on your PATH. The input
 A time is `start`, `end`, `[[H:]M:]S[.F]` since the session began, or a date and time such as
 `2027-01-07T02:13:05Z`.
 
+Every new file is its owner's alone (mode 600), so use `chmod` to share one. A file that `-o`
+replaces keeps its permissions.
+
 The exit code is 1 if `find` found nothing, 2 for a bad argument, input or file operation, 3 for a
 damaged recording, and 4 if `reindex -o` saved only part of one.
 

@@ -157,6 +157,7 @@ fn report(exit_code: u8, message: Str) -> u8 {
 }
 
 fn main() -> u8 {
+  system.private_file_modes()  // A session can hold passwords.
   command = cli.read<Command>("conrec") catch e { return cli.report(e) }
   run(command) catch e {
     match e {
