@@ -185,6 +185,16 @@ test "a jump reads only its own block, and a damaged one is reported" with scena
   })
 }
 
+test "a size that's past the end of the file is reported as damage" with scenarios {
+  sizes: List<u64> = [5, 1 << 40, 1 << 56, u64.max_value()]
+  with_tool(
+    () => for size in sizes {
+      write_file("huge", concat(["CONREC\x00\x01H", size.le_bytes(), "xxxxxxxx"]))
+      expect run_command("info huge") == failed(3, "the recording's header is damaged")
+    }
+  )
+}
+
 test "an import is all or nothing" with scenarios {
   with_tool(() => check_all_or_nothing("import cast -o night", reads: ["info night"]))
 }
