@@ -26,6 +26,11 @@ pub fn encode(kind: Kind, payload: [u8]) -> List<u8> {
 
 // Returns none unless a whole, undamaged frame begins at `offset`.
 pub fn read(file: io.File, offset: Size) -> Frame? {
+  // Whatever size a frame says it has, no more is asked for than the file holds.
+  claim before io.File.read_exact(_, at, wanted) {
+    wanted <= head_size or (last io.File.size returned file_size and at + wanted <= file_size)
+  }
+
   head = try file.read_exact(offset, head_size)
   kind = try Kind.all.first_where(kind => kind.code == head[0])
   size = try Size.of(try head.le64(1))
