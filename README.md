@@ -82,9 +82,10 @@ for `show`, `find` and `cut` suppose that the blocks which are read are the ones
 - **Show.** A jump and `--replay` both give the screen that replaying the whole session does, and
   fail only if a block can't be read.
 - **Cut.** Its blocks cover the excerpt from start to end. They hold the terminal at its start, the
-  events within it, and nothing else but the times of the original's snapshots (see Limits). The
-  excerpt has the original's screen at every time, and cutting it again gives the same session as
-  cutting the original.
+  events within it, and nothing else but the times of the original's snapshots (see Limits). If it
+  begins on the alternate screen, they hold the main one only as it first comes back into view
+  within the excerpt, even in passing, or else not at all. The excerpt has the original's screen at
+  every time, and cutting it again gives the same session as cutting the original.
 - **Find.** Its spans cover exactly the times at which the phrase was on the screen, in order and
   each in one piece. It says "in passing" exactly when the phrase came and went within one
   timestamp. Each shortcut answers as a look at the whole screen would.
@@ -92,12 +93,14 @@ for `show`, `find` and `cut` suppose that the blocks which are read are the ones
 - **The screen.** It stores no text beyond its edges. A row stores only what it displays, and
   whether it wraps. A line feed ends a wrap, and so does erasing the upper row whole, or a lower row
   that has text. Erasing just a blank lower row keeps it. So if that row's text was overwritten with
-  spaces, an excerpt can show that a row once ran on.
+  spaces, an excerpt can show that a row once ran on. A deletion or an insertion changes no other
+  row's text, and ends wraps only into and out of a row that loses all its text.
 - **Printing.** A printed screen has no control character but the newline, and no mark that changes
   the direction of text.
 - **Files.** A block decodes to what was encoded. `reindex` in place writes only after the end frame
   and every block, and `reindex -o` copies the blocks that it found, unchanged and with none left
   out. Every other write goes through Stet's all-or-nothing save, under the handler for Ctrl-C.
+  Whatever size a frame says it has, no more is asked for than the file holds.
 
 ## What's checked as it runs
 - Each frame's checksum, that each block is well formed and is the one that the index names, and

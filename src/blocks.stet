@@ -5,7 +5,7 @@ import ./screen { Extent, Screen }
 import ./terminal { Terminal }
 import ./times { Time }
 
-part proofs/replays
+part proofs/replays, proofs/returns
 
 pub type Change = output(Text) | resize(columns: Extent, rows: Extent)
 pub data Event { time: Time, change: Change }
@@ -134,13 +134,14 @@ pub proof fn an_excerpt_stands_alone(
 }
 
 // Returns the part of this block that belongs in an excerpt. Everything up to and including `from`
-// is folded into a new snapshot, so only what's on the screen at that time survives.
+// is folded into a new snapshot, so only what's on the screen at that time survives, and any main
+// screen that's set aside. `settled` takes that out.
 pub fn Block.clipped(self, from: Time, to: Time) -> Block {
   require from <= to, from <= @end, @start <= to
   claim result.start == max(@start, from) and result.end == min(@end, to)
   claim result.agrees_with(@snapshot, @events)
 
-  // It holds no output from outside the excerpt, and no screen from before it.
+  // It holds no output from outside the excerpt, and no terminal from before it.
   claim every event in result.events { from < event.time <= to }
   claim result.snapshot == replayed(@snapshot, @events, from)
   claim result.events == between(@events, from, to)
@@ -163,11 +164,18 @@ pub fn Block.clipped(self, from: Time, to: Time) -> Block {
 }
 
 spec fn main_screen_during(state: Terminal, change: Change) -> Screen? {
-  if change is :output(text) { state.first_main_screen(text.char_list()) } else { none }
+  match change {
+    :output(text) => state.first_main_screen(text.char_list())
+    :resize(columns, rows) => state.resized(columns, rows).main_screen()
+  }
 }
 
 // The first main screen that's showing, at the start or at any point in the events up to `time`.
 pub spec fn first_main_screen(initial: Terminal, events: [Event], time: Int) -> Screen? {
+  claim if result is none { replayed(initial, events, time).is_alternate() }
+  claim if not initial.is_alternate() { result == initial.screen }
+  claim if every event in events { time < event.time } { result == initial.main_screen() }
+
   last = events.last() else return initial.main_screen()
   earlier = events[..events.size - 1]
   if first_main_screen(initial, earlier, time) is some(main) { return main }
@@ -180,7 +188,10 @@ pub fn Block.first_main_screen(self) -> Screen? {
   claim result == first_main_screen(@snapshot, @events, @end)
 
   var state = copy @snapshot
-  for event in @events {
+  for at, event in @events {
+    invariant state.main_screen() == first_main_screen(@snapshot, @events[..at], @end)
+    invariant if state.is_alternate() { state == replayed(@snapshot, @events[..at], @end) }
+
     if not state.is_alternate() { continue }
     match event.change {
       :output(text) => state.write_while_alternate(text)

@@ -161,12 +161,36 @@ pub fn show(recording: Recording, at: Time, replays: Bool) -> Text {
 
 // The main screen as it first comes into view within a span, or a blank one if it never does.
 fn returning_screen(recording: Recording, from: Time, to: Time) -> Screen {
-  var reader = recording.read_span(from, to)
-  while reader.next() is some(block) {
-    if block.clipped(from, to).first_main_screen() is some(main) { return main }
+  claim every session: Transcript {
+    if succeeds and recording.holds(session) { result == session.span(from, to).returning_screen() }
   }
 
-  Screen(1, 1)
+  var reader = recording.read_span(from, to)
+  while reader.next() is some(block) {
+    invariant every session: Transcript {
+      if recording.holds(session) and reader.unread > from {
+        session.span(from, to).main_screen_by(min(reader.unread - 1, to)) is none
+      }
+    }
+
+    part = block.clipped(from, to)
+    proof transcripts.clipping_gives_a_part(block, from, to)
+    proof transcripts.looks_on(part)
+    prove every session: Transcript {
+      if recording.holds(session) { session.span(from, to).has_part(part) }
+    }
+
+    prove every session: Transcript {
+      if recording.holds(session) {
+        session.span(from, to).main_screen_by(part.end)
+          == blocks.first_main_screen(part.snapshot, part.events, part.end)
+      }
+    }
+
+    if part.first_main_screen() is some(main) { return main }
+  }
+
+  terminal.no_screen
 }
 
 // If the excerpt begins on the alternate screen, each snapshot until that closes has the main
@@ -186,9 +210,23 @@ fn add_excerpt(recording: Recording, from: Time, to: Time, add: fn(Block) fails 
   var reader = recording.read_span(from, to), returning: Screen? = none
   while reader.next() is some(block) {
     invariant is_kept_until(from, min(reader.unread, to + 1))
+    invariant if reader.unread == from { returning is none }
+    invariant every session: Transcript {
+      if recording.holds(session) and from < reader.unread <= to {
+        span = session.span(from, to)
+        returning
+          == if span.main_screen_by(reader.unread - 1) is none {
+            some(span.returning_screen())
+          } else {
+            none
+          }
+      }
+    }
 
     proof transcripts.clipping_gives_a_part(block, from, to)
     var part = block.clipped(from, to)
+    proof transcripts.looks_on(part)
+    proof transcripts.settling_gives_a_part(part)
     if part.start == from and part.snapshot.is_alternate() {
       returning = returning_screen(recording, from, to)
     }

@@ -2,6 +2,8 @@
 // a snapshot of it can't give away text that has left the screen.
 import bytes { Bytes }
 
+part proofs/resizing
+
 pub const max_extent = 1000
 
 // A number of columns or rows.
@@ -286,20 +288,27 @@ pub fn Screen.shift_cells(edit self, shift: Shift, count: u16) {
   }
 }
 
-// Drops whatever no longer fits, without reflowing it. Rows go from the bottom, and then from the
-// top if that's what keeps the cursor on the screen.
-pub fn Screen.resize(edit self, columns: Extent, rows: Extent) {
+// Rows go from the bottom, and then from the top if that's what keeps the cursor on the screen.
+fn Screen.set_height(edit self, rows: Extent) {
   scrolled = max(@cursor.row + 1 - rows, 0)
   @rows.remove_range(0, scrolled)
   @rows.truncate(rows)
   @rows[@rows.size - 1].wraps = false  // Any row that it ran on to has been dropped.
   @rows.grow_to(rows, Row {})
-  if columns != @columns {
-    for edit row in @rows { row.erase_from(columns) }
-  }
+  @cursor.row -= scrolled
+}
 
+fn Screen.set_width(edit self, columns: Extent) {
+  if columns == @columns { return }
+  for edit row in @rows { row.erase_from(columns) }
   @columns = columns
-  @cursor = Position { row: @cursor.row - scrolled, column: min(@cursor.column, columns) }
+  @cursor.column = min(@cursor.column, columns)
+}
+
+// Drops whatever no longer fits, without reflowing it.
+pub fn Screen.resize(edit self, columns: Extent, rows: Extent) {
+  @set_height(rows)
+  @set_width(columns)
 }
 
 // Returns a line for each row.

@@ -3,6 +3,8 @@
 import bytes { Bytes }
 import ./screen { Cell, Extent, Part, Position, Screen }
 
+part proofs/settling
+
 const tab_width = 8
 
 // The first three parameters of a CSI sequence, which are all that any supported one has, apart
@@ -33,6 +35,9 @@ pub type Controls = format_1 | format_2
 // The main screen, while the alternate one is showing. An excerpt stores it `is_settled`, just as
 // it'll come back, so the resizes until then have already been applied.
 data Aside { screen: Screen, is_settled: Bool }
+
+// What an excerpt stores in place of a main screen that never comes back.
+pub const no_screen = Screen(1, 1)
 
 pub type Terminal {
   pub readonly screen: Screen,  // the one that's showing
@@ -79,6 +84,9 @@ pub fn Terminal.main_screen(self) -> Screen? {
 
 // Forgets any main screen that's set aside, and has this one come back in its place.
 pub fn Terminal.settled(take self, main: Screen) -> Terminal {
+  claim result.screen == old @screen
+  claim if result.aside is some(aside) { aside.screen == main }
+
   if @is_alternate() { @aside = Aside { screen: main, is_settled: true } }
   self
 }
@@ -119,6 +127,8 @@ pub fn Terminal.write(edit self, text: Str) -> Bool {
 
 // The first main screen that's showing, now or after any of these characters.
 pub spec fn Terminal.first_main_screen(self, chars: [Char]) -> Screen? {
+  claim if result is none { @after(chars).is_alternate() }
+
   if chars.is_empty() { return @main_screen() }
   @first_main_screen(chars[..chars.size - 1]) else @after(chars).main_screen()
 }

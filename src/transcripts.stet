@@ -1,6 +1,7 @@
 // A whole session, which the program never has in memory. The claims on the commands compare what
 // they do, a block at a time, with this.
 import ./blocks { Block, Event, between, replayed }
+import ./screen { Screen }
 import ./terminal { Terminal }
 import ./times { Time }
 
@@ -23,17 +24,46 @@ pub spec fn Transcript.has_part(self, block: Block) -> Bool {
     and block.is_part_of(@initial, @events)
 }
 
-// All that an excerpt may hold: the terminal as it was at `from`, and what came after, up to `to`.
-pub spec fn Transcript.excerpt(self, from: Time, to: Time) -> Transcript {
+// The terminal as it was at `from`, and what came after, up to `to`.
+pub spec fn Transcript.span(self, from: Time, to: Time) -> Transcript {
   Transcript { start: from, end: to, initial: @state_at(from), events: between(@events, from, to) }
 }
 
-// An excerpt has the same terminal as the original at every time that it covers.
+// The main screen as it first came into view, if it had by this time.
+pub spec fn Transcript.main_screen_by(self, time: Int) -> Screen? {
+  blocks.first_main_screen(@initial, @events, time)
+}
+
+pub spec fn Transcript.returning_screen(self) -> Screen {
+  @main_screen_by(@end) else terminal.no_screen
+}
+
+pub spec fn Transcript.settled(self) -> Transcript {
+  Transcript { ..self, initial: @initial.settled(@returning_screen()) }
+}
+
+// All that an excerpt may hold: its span, with no more of a hidden main screen than comes back.
+pub spec fn Transcript.excerpt(self, from: Time, to: Time) -> Transcript {
+  @span(from, to).settled()
+}
+
+// An excerpt has the same screen as the original at every time that it covers, and the same
+// terminal once the main screen has been in view.
 pub proof fn an_excerpt_agrees(session: Transcript, from: Time, to: Time, time: Time) {
   require session.is_valid(), from <= time <= to
-  claim session.excerpt(from, to).state_at(time) == session.state_at(time)
+  claim session.excerpt(from, to).state_at(time).screen == session.state_at(time).screen
+  claim session.excerpt(from, to).state_at(time)
+    == if session.span(from, to).main_screen_by(time) is none {
+      session.state_at(time).settled(session.span(from, to).returning_screen())
+    } else {
+      session.state_at(time)
+    }
 
+  span = session.span(from, to)
   blocks.resumes(session.initial, session.events, from, to, time)
+  blocks.a_span_is_in_order(session.events, from, to)
+  blocks.search_resumes(span.initial, span.events, time, to)
+  blocks.replaying_settled(span.initial, span.returning_screen(), span.events, time)
 }
 
 // Cutting an excerpt again gives what cutting the original would.
@@ -41,17 +71,60 @@ pub proof fn cutting_twice(session: Transcript, start: Time, end: Time, from: Ti
   require session.is_valid(), start <= from <= to <= end
   claim session.excerpt(start, end).excerpt(from, to) == session.excerpt(from, to)
 
+  (wide, narrow) = (session.span(start, end), session.span(from, to))
   an_excerpt_agrees(session, start, end, from)
   blocks.spans_overlap(session.events, start, end, from, to)
+  if wide.main_screen_by(from) is none {
+    blocks.resumes(session.initial, session.events, start, end, from)
+    blocks.a_span_is_in_order(session.events, start, end)
+    blocks.search_resumes(wide.initial, wide.events, from, to)
+    blocks.search_resumes(wide.initial, wide.events, to, end)
+    blocks.replaying_settled(narrow.initial, wide.returning_screen(), narrow.events, to)
+  }
 }
 
 pub proof fn clipping_gives_a_part(block: Block, from: Time, to: Time) {
   require from <= to, from <= block.end, block.start <= to
   claim every session: Transcript {
-    if session.has_part(block) { session.excerpt(from, to).has_part(block.clipped(from, to)) }
+    if session.has_part(block) { session.span(from, to).has_part(block.clipped(from, to)) }
   } by {
     blocks.an_excerpt_stands_alone(block, session.initial, session.events, from, to)
     blocks.a_span_is_in_order(session.events, from, to)
+  }
+}
+
+// The main screen can be looked for a block at a time.
+pub proof fn looks_on(block: Block) {
+  claim every session: Transcript {
+    if session.has_part(block) {
+      (earlier, found) =
+        (session.main_screen_by(block.start - 1), session.main_screen_by(block.end))
+      found == (earlier else blocks.first_main_screen(block.snapshot, block.events, block.end))
+        and (found is none or found == session.returning_screen())
+        and (block.start > session.start or earlier == block.snapshot.main_screen())
+    }
+  } by {
+    blocks.search_resumes(session.initial, session.events, block.start - 1, block.end)
+    blocks.search_resumes(session.initial, session.events, block.end, session.end)
+  }
+}
+
+// Only the blocks that begin before the main screen has come back have to be settled.
+pub proof fn settling_gives_a_part(block: Block) {
+  claim every session: Transcript {
+    if session.has_part(block) {
+      is_hidden = session.main_screen_by(block.start - 1) is none
+      session.settled()
+        .has_part(if is_hidden { block.settled(session.returning_screen()) } else { block })
+    }
+  } by {
+    blocks.search_resumes(session.initial, session.events, block.start - 1, session.end)
+    blocks.replaying_settled(
+      session.initial,
+      session.returning_screen(),
+      session.events,
+      block.start - 1,
+    )
   }
 }
 

@@ -1,0 +1,60 @@
+// A main screen that's set aside affects nothing until it comes back.
+part of terminal
+
+// To compare two replays, a proof has to know that each step of both returns.
+proof fn resizing_returns(state: Terminal, columns: Extent, rows: Extent) {
+  claim state.resized(columns, rows) returns _
+
+  screen.resizing_returns(state.screen, columns, rows)
+  if state.aside is some(aside) { screen.resizing_returns(aside.screen, columns, rows) }
+}
+
+proof fn feeding_returns(state: Terminal, char: Char) {
+  claim state.fed(char) returns _
+
+  if state.parser is :in_csi(parameters) and char == 't' {
+    [_, rows, columns] = parameters.values
+    new_columns = if columns == 0 { state.screen.columns } else { Int(columns) }
+    new_rows = if rows == 0 { state.screen.rows.size } else { Int(rows) }
+    if new_columns <= screen.max_extent and new_rows <= screen.max_extent {
+      resizing_returns(Terminal { ..state, parser: :ground }, new_columns, new_rows)
+    }
+  }
+}
+
+pub proof fn resizing_settled(state: Terminal, main: Screen, columns: Extent, rows: Extent) {
+  claim state.resized(columns, rows) returns _
+  claim state.settled(main).resized(columns, rows) returns _
+  claim state.settled(main).resized(columns, rows) == state.resized(columns, rows).settled(main)
+
+  resizing_returns(state, columns, rows)
+  resizing_returns(state.settled(main), columns, rows)
+}
+
+proof fn feeding_settled(state: Terminal, main: Screen, char: Char) {
+  require state.is_alternate()
+  claim if state.fed(char).is_alternate() or state.fed(char).screen == main {
+    state.settled(main).fed(char) == state.fed(char).settled(main)
+  }
+}
+
+pub proof fn writing_settled(state: Terminal, main: Screen, chars: [Char]) {
+  require (state.first_main_screen(chars) else main) == main
+  claim state.settled(main).first_main_screen(chars) == state.first_main_screen(chars)
+  claim state.settled(main).after(chars)
+    == if state.first_main_screen(chars) is none {
+      state.after(chars).settled(main)
+    } else {
+      state.after(chars)
+    }
+
+  if chars.last() is some(last) {
+    earlier = chars[..chars.size - 1]
+    writing_settled(state, main, earlier)
+    feeding_returns(state.after(earlier), last)
+    feeding_returns(state.settled(main).after(earlier), last)
+    if state.first_main_screen(earlier) is none {
+      feeding_settled(state.after(earlier), main, last)
+    }
+  }
+}
