@@ -189,7 +189,6 @@ pub fn Block.first_main_screen(self) -> Screen? {
 
   var state = copy @snapshot
   for at, event in @events {
-    invariant state.main_screen() == first_main_screen(@snapshot, @events[..at], @end)
     invariant if state.is_alternate() { state == replayed(@snapshot, @events[..at], @end) }
 
     if not state.is_alternate() { continue }

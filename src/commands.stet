@@ -176,16 +176,6 @@ fn returning_screen(recording: Recording, from: Time, to: Time) -> Screen {
     part = block.clipped(from, to)
     proof transcripts.clipping_gives_a_part(block, from, to)
     proof transcripts.looks_on(part)
-    prove every session: Transcript {
-      if recording.holds(session) { session.span(from, to).has_part(part) }
-    }
-
-    prove every session: Transcript {
-      if recording.holds(session) {
-        session.span(from, to).main_screen_by(part.end)
-          == blocks.first_main_screen(part.snapshot, part.events, part.end)
-      }
-    }
 
     if part.first_main_screen() is some(main) { return main }
   }

@@ -25,5 +25,5 @@ pub proof fn resizing_returns(view: Screen, columns: Extent, rows: Extent) {
   claim view.resized(columns, rows) returns _
 
   halves_return(view, rows)
-  halves_return(view.with_height(rows), columns)
+  halves_return(view.with_height(rows), columns)  // The width is set second.
 }

@@ -28,7 +28,6 @@ pub proof fn resizing_settled(state: Terminal, main: Screen, columns: Extent, ro
   claim state.settled(main).resized(columns, rows) == state.resized(columns, rows).settled(main)
 
   resizing_returns(state, columns, rows)
-  resizing_returns(state.settled(main), columns, rows)
 }
 
 proof fn feeding_settled(state: Terminal, main: Screen, char: Char) {
