@@ -111,10 +111,13 @@ for `show`, `find` and `cut` suppose that the blocks which are read are the ones
   proofs take these from the code. They're compared with a separate plain model, on generated
   sessions that are split at any character.
 - Reading the command line, asciicasts and times, and printing the times that `find` found.
-- That the blocks which are saved are the ones read back, and that a file from the first build reads.
+- That the blocks which are saved are the ones read back, and that recordings in format 1 answer
+  as they did.
+- Which skipped controls an import warns of, and the time that it gives.
+- The permissions of new, unfinished and replaced files.
 - That an excerpt's bytes are the same whatever text was outside it, and whether it's cut from the
   original or from another excerpt, on generated sessions. Only these tests say that the terminal at
-  its start remembers no text but the screen's.
+  its start remembers no text but that of its two screens.
 - Noticing damage, and which blocks `reindex` finds, with each byte of a sample changed and the
   sample cut at each length.
 - That `reindex` doesn't take other data for an index, on generated files.

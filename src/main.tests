@@ -377,6 +377,29 @@ test "an excerpt is the same, whatever never comes back from the main screen" wi
   })
 }
 
+test "a night with deletions, insertions and a pager" with scenarios {
+  lines: List<Text> = [
+    `{"version": 2, "width": 30, "height": 3}`,
+    `[1, "o", "login hunter2 admin"]`,
+    `[2, "o", "\b\b\b\b\b\b\b\b\b\b\b\b\b\u001b[8P"]`,
+    `[3, "o", "\r\nvlan 10\b\b\u001b[@2"]`,
+    `[4, "o", "\r\n\u001b[?10"]`,
+    `[5, "o", "49h\u001b[Henable secret s3cret"]`,
+    `[7, "o", "\u001b[?1049lcore-1#"]`,
+    `[9, "o", "\u001b[H\u001b[25@\u001b[25P"]`,
+  ]
+  with_tool(() => {
+    write_file("lines", lines.join("\n"))
+    expect run_command("import lines -o made --snapshot-every 0") == CommandResult {}
+    expect run_command("find made 'vlan 210'")
+      == printed("0:00:03.000 until 0:00:05.000\n0:00:07.000 until the end\n")
+    expect run_command("show made end") == printed("login\nvlan 210\ncore-1#\n")
+    expect run_command("cut made 6 8 -o part") == CommandResult {}
+    expect run_command("show part end") == printed("login admin\nvlan 210\ncore-1#\n")
+    expect run_command("find part s3cret") == printed("0:00:06.000 until 0:00:07.000\n")
+  })
+}
+
 test "a bad cut is refused" with scenarios {
   with_tool(() => {
     expect run_command("cut night 5 4 -o part")

@@ -34,3 +34,13 @@ check '2:00:00.000 until 2:00:24.000'
 
 session 1000 1000 30000 980 | "$PROGRAM" import - -o big.rec
 check '2:00:00.000 until 2:16:40.000'
+
+# A pager opens over a full screen at 2000, and closes after the last line.
+{
+  session 1000 1000 30000 980 | sed '2001s/>"/>\\u001b[?1049h"/'
+  printf '%s\n' '[30001, "o", "\u001b[?1049l"]'
+} | "$PROGRAM" import - -o big.rec
+"$PROGRAM" cut big.rec 2000 30000 -o part.rec
+if grep -q '<1999>' part.rec; then exit 1; fi
+"$PROGRAM" cut big.rec 2000 end -o part.rec
+test "$("$PROGRAM" find part.rec '<1999>')" = '8:20:01.000 until the end'
