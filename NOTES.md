@@ -3,8 +3,8 @@
 ## Open questions about the spec
 - **Has a main screen "come back into view" if it's gone again within one timestamp?** That happens
   when one pager closes and another opens, or the screen is cleared, in one piece of output. `find`
-  reports its text "in passing", so an excerpt keeps it, and answers as the original does. But `show`
-  never prints it, so someone who checks the excerpt only with `show` won't know that it's there.
+  reports its text "in passing", so an excerpt keeps it, and answers as the original does. But
+  `show` never prints it, so someone who checks the excerpt only with `show` won't know of it.
 - **Should more controls be warned of?** Only those that README.md lists are. Insert mode in a list
   (`ESC [ 4 ; 20 h`), a selective erase (`ESC [ ? 2 J`), turning wrapping off (`ESC [ ? 7 l`) and
   concealed text (`ESC [ 8 m`) can also leave a wrong screen, and are skipped in silence.
@@ -22,8 +22,8 @@
 6. Rebuilding an index never loses or changes what was recorded, and a command that fails leaves no
    half-written recording.
 7. Printing a screen never sends the router's control characters to my own terminal.
-8. Every new file is its owner's alone from its first byte, whatever the input. A replaced file keeps
-   its permissions.
+8. Every new file is its owner's alone from its first byte, whatever the input. A replaced file
+   keeps its permissions.
 
 ## Other rules
 - A screen has at most 1,000 columns and 1,000 rows.
@@ -44,7 +44,8 @@
   from the bottom, or from the top if that keeps the cursor on the screen.
 - `ESC [ n P` deletes n characters at the cursor, and `ESC [ n @` inserts n blanks, where a missing
   or zero n is 1. What passes the right edge is gone for good. Both cancel a pending wrap, as
-  `ESC [ X` does. Wraps stay, unless the row loses all its text, which ends those into and out of it.
+  `ESC [ X` does. Wraps stay, unless the row loses all its text, which ends those into and out of
+  it.
 - The alternate screen starts blank, with the cursor unmoved, and is dropped for good when the main
   one comes back with its wraps and its cursor. `show` and `find` see only the one that's showing,
   and a switch to that one does nothing. The two share the cursor that `ESC 7` saved.

@@ -100,7 +100,7 @@ for `show`, `find` and `cut` suppose that the blocks which are read are the ones
 - **Files.** A block decodes to what was encoded. `reindex` in place writes only after the end frame
   and every block, and `reindex -o` copies the blocks that it found, unchanged and with none left
   out. Every other write goes through Stet's all-or-nothing save, under the handler for Ctrl-C.
-  Whatever size a frame says it has, no more is asked for than the file holds.
+  Whatever size a frame says it has, its contents are only read if they end within the file.
 
 ## What's checked as it runs
 - Each frame's checksum, that each block is well formed and is the one that the index names, and
