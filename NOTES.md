@@ -1,13 +1,11 @@
 # Notes
 
 ## Open questions about the spec
-- **Has a main screen "come back into view" if it's gone again within one timestamp?** That happens
-  when one pager closes and another opens, or the screen is cleared, in one piece of output. `find`
-  reports its text "in passing", so an excerpt keeps it, and answers as the original does. But
-  `show` never prints it, so someone who checks the excerpt only with `show` won't know of it.
-- **Should more controls be warned of?** Only those that README.md lists are. Insert mode in a list
-  (`ESC [ 4 ; 20 h`), a selective erase (`ESC [ ? 2 J`), turning wrapping off (`ESC [ ? 7 l`) and
-  concealed text (`ESC [ 8 m`) can also leave a wrong screen, and are skipped in silence.
+- **Should a logged line be logged again if it's erased and redrawn the same?** It is, since its row
+  changed twice, even if that was within one timestamp. So a prompt that a shell redraws after a
+  resize appears twice.
+- **Is it a change when rows are joined or parted, and their text stays the same?** It isn't. So two
+  rows that were logged apart aren't logged again as one line when they're retyped with a wrap.
 
 ## Rules that must always hold
 1. Jumping to a moment shows exactly the screen that replaying from the start does, even if the
@@ -20,10 +18,16 @@
    and no other time.
 5. A damaged recording is reported, and never shown as a wrong screen.
 6. Rebuilding an index never loses or changes what was recorded, and a command that fails leaves no
-   half-written recording.
-7. Printing a screen never sends the router's control characters to my own terminal.
+   half-written recording or log.
+7. Printing a screen never sends the router's control characters to my own terminal, and a log never
+   holds them.
 8. Every new file is its owner's alone from its first byte, whatever the input. A replaced file
    keeps its permissions.
+9. Every line of text that scrolled off, or was on a screen that was cleared, is in the log as it
+   last stood, and is never repeated unless it changed, however the output was split.
+10. The log of a span is exactly the log of the excerpt cut for that span, wherever snapshots fall.
+    So it has nothing that had left the screen for good before the span, and nothing from after it.
+11. What `log` has printed when it meets damage is whole lines from the start of the true log.
 
 ## Other rules
 - A screen has at most 1,000 columns and 1,000 rows.
@@ -50,6 +54,10 @@
   one comes back with its wraps and its cursor. `show` and `find` see only the one that's showing,
   and a switch to that one does nothing. The two share the cursor that `ESC 7` saved.
 - A resize applies to both screens, each by its own cursor. `ESC c` returns to a blank main screen.
+- A main screen has come back into view even if it's gone again within one timestamp. So an excerpt
+  keeps it, `find` reports it "in passing" and `log` has its lines, though `show` never prints it.
+- An import warns only of the controls that README.md lists. `ESC [ 4 ; 20 h`, `ESC [ ? 2 J`,
+  `ESC [ ? 7 l` and `ESC [ 8 m` can also leave a wrong screen, and are skipped in silence.
 - A size over the limit fails an import if it's in the header or an `"r"` event. In a control
   sequence it's ignored, since line noise could produce one.
 - A search is exact, including case and spaces. A phrase can run over the right edge where text
@@ -66,14 +74,27 @@
 - An excerpt keeps the output within its span as it arrived, including sequences that display
   nothing, such as a window title.
 - An excerpt keeps the times of the original's snapshots, and the cursor that `ESC 7` saved.
-- Every file is written in format 2, which earlier builds refuse. That includes an excerpt or a copy
-  of an old recording, though it keeps the old controls. `reindex` in place keeps a file's format.
+- A log's line is a row with the rows that it wraps on to, without trailing blanks. Blank lines are
+  left out. Its time is when the text of any of its rows last changed, which moving the cursor,
+  scrolling and writing a character over the same one don't do.
+- A line is logged when its last row scrolls off. The whole screen that's showing is logged at the
+  log's end, and just before `ESC c`, an `ESC [ J` that leaves it blank (even if it already was), a
+  switch to the other screen and a change of size. A resize to the same size isn't one.
+- A line that has partly scrolled off stays joined to the top row, whatever is done to that row,
+  until the line or the whole screen is logged. That goes for a screen of one row too.
+- A line isn't logged again unless one of its rows has changed since. Coming back from behind the
+  alternate screen isn't a change, and nor is being cut by a resize.
+- With `--from`, a log begins from the screen at that time. Its lines count as not yet logged, and
+  have that time until they change. So do those of a hidden main screen, as it comes back into view.
+  `--from start` thus leaves out what scrolled by at time 0, which a log without `--from` has.
+- Every recording is written in format 2, which earlier builds refuse. That includes an excerpt or a
+  copy of an old one, though it keeps the old controls. `reindex` in place keeps a file's format.
 - `-o` replaces an existing file, but never the command's input, whether that's named or redirected
   with `<`. It can't tell which file a pipe comes from.
 - Ctrl-C, SIGTERM or SIGHUP during a save removes the unfinished file. After `kill -9` or a power
   cut, it stays as a hidden file beside the output, until that output is next saved.
-- Damage to one block leaves the others usable by `show` and `cut`, as long as the index is whole.
-  `find` needs them all.
+- Damage to one block leaves the others usable by `show`, `cut` and `log`, as long as the index is
+  whole. `find` needs them all.
 - `reindex` in place refuses a file that's damaged, cut short before its index, or followed by other
   data, and leaves it as it was. What follows the blocks is taken for a damaged index if it's the
   index's start or zeros, or if it has the index's exact size and no recording begins in it. So an
