@@ -311,6 +311,52 @@ pub fn Screen.resize(edit self, columns: Extent, rows: Extent) {
   @set_width(columns)
 }
 
+// What's about to happen to a screen's text, for a reader that has to see it before it goes.
+pub type Forecast =
+  | stays
+  | changes(row: Size)
+  | may_change(from: Size, to: Size)  // the rows in `from..to`
+  | scrolls(wraps: Bool)  // whether the row that leaves runs on to the next
+  | ends  // The screen is cleared, reset, switched or given another size.
+
+pub fn Screen.forecast_line_feed(self) -> Forecast {
+  if @cursor.row == @rows.size - 1 { :scrolls(@rows[0].wraps) } else { :stays }
+}
+
+pub fn Screen.forecast_put(self, cell: Cell) -> Forecast {
+  (row, column) = if @cursor.column == @columns {
+    (@cursor.row + 1, 0)
+  } else {
+    (@cursor.row, @cursor.column)
+  }
+
+  // A screen's only row leaves just as it wraps, so it never stores that it does.
+  if row == @rows.size { return :scrolls(@rows.size == 1 or @rows[0].wraps) }
+  if @rows[row].cell(column) == cell { :stays } else { :changes(row) }
+}
+
+fn are_blank(rows: [Row]) -> Bool { rows.all(row => row.cells.is_empty()) }
+
+pub fn Screen.forecast_erase(self, part: Part) -> Forecast {
+  row = @cursor.row
+  cells = @rows[row].cells
+  match part {
+    :to_end => {
+      clears = are_blank(@rows[..row]) and cells.first_items(@column()).all(cell => cell == ' ')
+      if clears { :ends } else { :may_change(row, @rows.size) }
+    }
+    :from_start => {
+      clears = are_blank(@rows[row + 1..]) and cells.size <= @column() + 1
+      if clears { :ends } else { :may_change(0, row + 1) }
+    }
+    :whole => :ends
+  }
+}
+
+pub fn Screen.forecast_resize(self, columns: Extent, rows: Extent) -> Forecast {
+  if columns == @columns and rows == @rows.size { :stays } else { :ends }
+}
+
 // Returns a line for each row.
 pub fn Screen.text(self) -> Text {
   // Nothing in it can start a control sequence, or move the reader's cursor other than to a new

@@ -1,7 +1,7 @@
 // Interprets a console's output, one character at a time. A Terminal holds everything that later
 // output depends on, including a half-read control sequence, so a copy of it is a full snapshot.
 import bytes { Bytes }
-import ./screen { Cell, Extent, Part, Position, Screen }
+import ./screen { Cell, Extent, Forecast, Part, Position, Screen }
 
 part proofs/settling
 
@@ -319,7 +319,7 @@ fn Terminal.run_csi(edit self, values: [u16; 3], final: Char) -> Effect {
     'X' => @screen.erase_cells(count)
     'P' => if @controls != :format_1 { @screen.shift_cells(:left, count) }
     '@' => if @controls != :format_1 { @screen.shift_cells(:right, count) }
-    't' => if values[0] == 8 { @request_size(columns: values[2], rows: values[1]) }
+    't' => if @requested_size(values) is some((columns, rows)) { @resize(columns, rows) }
     else => {}
   }
 
@@ -333,8 +333,36 @@ fn Terminal.run_csi(edit self, values: [u16; 3], final: Char) -> Effect {
 }
 
 // A 0 keeps the current size. A terminal may refuse the request, and this one does if it's too big.
-fn Terminal.request_size(edit self, columns: u16, rows: u16) {
-  new_columns = Extent.of(if columns == 0 { @screen.columns } else { Int(columns) }) else return
-  new_rows = Extent.of(if rows == 0 { @screen.rows.size } else { Int(rows) }) else return
-  @resize(new_columns, new_rows)
+fn Terminal.requested_size(self, values: [u16; 3]) -> (Extent, Extent)? {
+  [8, rows, columns] = values else return none
+  new_columns = try Extent.of(if columns == 0 { @screen.columns } else { Int(columns) })
+  new_rows = try Extent.of(if rows == 0 { @screen.rows.size } else { Int(rows) })
+  (new_columns, new_rows)
+}
+
+// What feeding this character would do to the text on the screen.
+pub fn Terminal.forecast(self, char: Char) -> Forecast {
+  match @parser {
+    :in_string => :stays
+    _ if char is '\n' | '\x0b' | '\x0c' => @screen.forecast_line_feed()
+    :ground if Cell.of(char) is some(cell) => @screen.forecast_put(cell)
+    :after_escape if char == 'c' => :ends
+    :after_bracket => @forecast_csi([0; 3], char)
+    :in_csi(parameters) => @forecast_csi(parameters.values, char)
+    :in_modes(modes) if modes.has_alternate() => {
+      switch = if @is_alternate() { 'l' } else { 'h' }
+      if char == switch { :ends } else { :stays }
+    }
+    else => :stays
+  }
+}
+
+fn Terminal.forecast_csi(self, values: [u16; 3], final: Char) -> Forecast {
+  match final {
+    'J' if erased_part(values[0]) is some(part) => @screen.forecast_erase(part)
+    'K' | 'X' | 'P' | '@' => :may_change(@screen.cursor.row, @screen.cursor.row + 1)
+    't' if @requested_size(values) is some((columns, rows)) =>
+      @screen.forecast_resize(columns, rows)
+    else => :stays
+  }
 }

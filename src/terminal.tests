@@ -123,3 +123,35 @@ test "saving and loading after every character changes nothing" (steps: List<Ste
 
   expect reloaded == direct
 }
+
+// The forecast for the last character of this output, on a screen of 3 by 2.
+fn last_forecast(output: Str) -> Forecast {
+  var terminal = Terminal.new(3, 2)
+  _ = terminal.write(output[..output.size - 1])
+  terminal.forecast(Char(output[output.size - 1]))
+}
+
+test "a character changes its row, unless it's there already" {
+  expect last_forecast("a\rb") == :changes(0)
+  expect last_forecast("abcd") == :changes(1)
+  expect last_forecast(each("a\ra", "a ", "abc ", "\x1b]a", "\x1b[m")) == :stays
+}
+
+test "a scroll is foreseen, with whether the row that leaves runs on" {
+  expect last_forecast(each("a\n\n", "a\n\x0b", "a\n\x1b[1\x0c", "\nabcd")) == :scrolls(false)
+  expect last_forecast(each("abcd\n", "abcdefg", "\x1b[8;1tabcd")) == :scrolls(true)
+  expect last_forecast(each("a\n", "a\n\x1b]\n")) == :stays
+}
+
+test "an erase ends a screen only if it leaves it blank" {
+  expect last_forecast(each("\x1b[J", "a\x1b[2J", "\n a\x08\x1b[J", "a\r\nb\r\x1b[1J")) == :ends
+  expect last_forecast(each("a\r\n\x1b[J", "\na\x1b[J", "\na\x1b[2K")) == :may_change(1, 2)
+  expect last_forecast(each("ab\r\x1b[1J", "\na\x1b[H\x1b[1J")) == :may_change(0, 1)
+  expect last_forecast(each("\x1b[3J", "\x1b[?2J")) == :stays
+}
+
+test "a reset ends a screen, and so does a switch or a resize that has an effect" {
+  expect last_forecast(each("\x1bc", "\x1b[?47h", "\x1b[?47h\x1b[?47l", "\x1b[8;;4t")) == :ends
+  expect last_forecast(each("\x1b[?47l", "\x1b[?47h\x1b[?47h", "\x1b[?25h")) == :stays
+  expect last_forecast(each("\x1b[8;2;3t", "\x1b[8t", "\x1b[8;1001t", "\x1b[4;1;1t")) == :stays
+}
