@@ -1,0 +1,67 @@
+// Logs these pieces of output, which come at times 1, 2 and so on. Each line is "TIME TEXT|".
+fn log_from(state: Terminal, pieces: [Text]) -> Text {
+  var logger = Logger(state, 0), log = ""
+  for at, piece in pieces {
+    event = Event { time: at + 1, change: :output(piece) }
+    logger.add(event, line => log.add("{line.time} {line.text}|"))
+  }
+
+  logger.finish(line => log.add("{line.time} {line.text}|"))
+  log
+}
+
+// The same, on a blank screen of 4 by 2.
+fn logged(pieces: [Text]) -> Text { log_from(Terminal(4, 2), pieces) }
+
+test "lines are logged as they scroll off and at the end, apart from blank ones" {
+  expect logged(["a\r\n\n b \r\nc\r\n", "d"]) == "1 a|1  b|1 c|2 d|"
+  expect logged(["\n\n", " ".repeat(20)]) == ""
+}
+
+test "a line is logged as it last stood, with the time of its last change" {
+  expect logged(["rnu", "\x08\x08\x1b[Kun", "\r\nmore", "\r\x1b[K"]) == "2 run|"
+  expect logged(["abc", "\x08\x1b[{each("K", "J", "X", "P", "2@")}", "\x1b[J"]) == "2 ab|"
+  expect logged(["ab", "\rab ", "\n\n\n"]) == "1 ab|"
+  expect logged(["a\r\nb", "\x1b[Hc"]) == "2 c|1 b|"
+}
+
+test "a line has all the rows that it wraps on to, even more than fit the screen" {
+  rows = each(1, 2, 9)
+  expect log_from(Terminal(4, rows), ["abcdef      gh", "ijk\r\nl"]) == "2 abcdef      ghijk|2 l|"
+  expect log_from(Terminal(4, rows), ["abcd", " ".repeat(9)]) == "1 abcd|"
+}
+
+test "a change to any row of a line gives it a new time" {
+  expect logged(["abcdef", "\x1b[Hx", "\x1b[2H\n\n"]) == "2 xbcdef|"
+}
+
+test "a line that has partly scrolled off stays joined to the top row until it's logged" {
+  expect logged(["abcdefghi", "\x1b[H\x1b[Kx"]) == "2 abcdx|1 i|"
+  expect logged(["abcdefghi", "\x1b[H\x1b[K"]) == "2 abcd|1 i|"
+  expect logged(["abcde\n\x1b[H\x1b[K", "\x1b[Jx"]) == "1 abcd|2 x|"
+  expect logged(["abcdefghi", "\x1b[?47h\x1b[?47lj"]) == "1 abcdefghi|2 efghij|"
+}
+
+test "a screen is logged before it's cleared, but not before part of it is erased" {
+  expect logged(["a\r\nb", each("\x1bc", "\x1b[2J", "\x1b[1J", "\x1b[H\x1b[J"), "\ra"])
+    == "1 a|1 b|3 a|"
+  expect logged(["a\r\nb", "\r\x1b[Jc"]) == "1 a|2 c|"
+}
+
+test "a main screen that comes back is logged again only where it changes" {
+  expect logged(["a\r\nb", "\x1b[?47h\rp", "\x1b[?47l", "c\n\n"]) == "1 a|1 b|2 p|4 bc|"
+}
+
+test "a screen is logged before its size changes, and being cut isn't a change" {
+  expect logged(["abc\r\ndef", "\x1b[8;1;2t"]) == "1 abc|1 def|"
+  expect logged(["abc\r\ndef", "\x1b[8;1;2t", "\rx"]) == "1 abc|1 def|3 xe|"
+  expect logged(["a", "\x1b[8;2;4t", "b"]) == "3 ab|"
+}
+
+test "a main screen that's hidden at the start is logged once, and only as it comes back" {
+  var paging = Terminal(4, 2)
+  _ = paging.write("main\x1b[?47h\rp")
+  expect log_from(paging, [each("", "\x1bc\x1b[?47l")]) == "0 p|"
+  expect log_from(paging, ["\x1b[?47l\x1b[?47h", "\x1b[?47l"]) == "0 p|0 main|"
+  expect log_from(paging, ["\x1b[8;2;2t", "\x1b[?47l"]) == "0 p|0 ma|"
+}
