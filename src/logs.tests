@@ -1,13 +1,20 @@
-// Logs these pieces of output, which come at times 1, 2 and so on. Each line is "TIME TEXT|".
-fn log_from(state: Terminal, pieces: [Text]) -> Text {
-  var logger = Logger(state, 0), log = ""
-  for at, piece in pieces {
-    event = Event { time: at + 1, change: :output(piece) }
-    logger.add(event, line => log.add("{line.time} {line.text}|"))
+import ./log_model { expected_log }
+import ./sessions { Session, Visit }
+
+fn lines_from(state: Terminal, events: [Event]) -> List<(Int, Text)> {
+  var logger = Logger(state, 0), lines = List<(Int, Text)>()
+  for event in events {
+    logger.add(event, line => lines.push((line.time, line.text)))
   }
 
-  logger.finish(line => log.add("{line.time} {line.text}|"))
-  log
+  logger.finish(line => lines.push((line.time, line.text)))
+  lines
+}
+
+// Logs these pieces of output, which come at times 1, 2 and so on. Each line is "TIME TEXT|".
+fn log_from(state: Terminal, pieces: [Text]) -> Text {
+  events = List.filled_by(pieces.size, at => Event { time: at + 1, change: :output(pieces[at]) })
+  lines_from(state, events).map(((time, text)) => "{time} {text}|").join("")
 }
 
 // The same, on a blank screen of 4 by 2.
@@ -64,4 +71,11 @@ test "a main screen that's hidden at the start is logged once, and only as it co
   expect log_from(paging, [each("", "\x1bc\x1b[?47l")]) == "0 p|"
   expect log_from(paging, ["\x1b[?47l\x1b[?47h", "\x1b[?47l"]) == "0 p|0 main|"
   expect log_from(paging, ["\x1b[8;2;2t", "\x1b[?47l"]) == "0 p|0 ma|"
+}
+
+test "the log matches the model, however the output is split" (drawn: Session, visit: Visit) {
+  for session in [drawn, drawn.crowded(), visit.session(), visit.session().crowded()] {
+    expect lines_from(session.initial(), session.events())
+      == expected_log(session, none, session.end())
+  }
 }

@@ -103,10 +103,11 @@ pub fn Step.output(self) -> Text {
 // `grid` has the characters by (row, column), and `wrapped` has the rows that run on to the next.
 // While the alternate screen is showing, `aside` has one item, which is the main screen.
 pub type Model {
-  columns: Int,
-  rows: Int,
+  pub readonly columns: Int,
+  pub readonly rows: Int,
   grid: Map<(Int, Int), Char> = Map(),
-  wrapped: Set<Int> = Set(),
+  pub readonly wrapped: Set<Int> = Set(),
+  pub readonly scroll_count: Int = 0,
   row: Int = 0,
   column: Int = 0,
   is_wrap_pending: Bool = false,
@@ -127,6 +128,7 @@ fn Model.go(edit self, row: Int, column: Int) {
 fn Model.scroll(edit self) {
   @grid = Map.of_pairs(@grid.map(((row, column), char) => ((row - 1, column), char)))
   @wrapped = Set.of(@wrapped.map(row => row - 1))
+  @scroll_count += 1
 }
 
 fn Model.next_row(edit self, column: Int) {
@@ -237,7 +239,7 @@ pub fn Model.apply(edit self, step: Step) {
   }
 }
 
-fn Model.full_row(self, row: Int) -> Text {
+pub fn Model.full_row(self, row: Int) -> Text {
   var text = ""
   for column in 0..@columns { text.push_char(@grid.get((row, column)) else ' ') }
   text

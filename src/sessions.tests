@@ -48,11 +48,20 @@ pub fn Session.blocks_with(self, events: [Event], spacing: Size) -> List<Block> 
   closed + [recorder.finish(@end())]
 }
 
-// Calls `see` after each thing that the model does, with the time at which it's done. A character
-// is printed when it arrives, and a control sequence takes effect when its last piece does.
-pub fn Session.watch(self, see: fn(Int, Model)) {
-  var expected = Model(@columns, @rows), time = 0
-  see(0, expected)
+// One thing that a model does.
+pub type Action = print(Char) | apply(Step)
+
+pub fn Action.apply_to(self, edit expected: Model) {
+  match self {
+    :print(char) => expected.print(char)
+    :apply(step) => expected.apply(step)
+  }
+}
+
+// Each action, with its time. A character is printed when it arrives, and a control sequence takes
+// effect when its last piece does.
+pub fn Session.actions(self) -> List<(Int, Action)> {
+  var actions = List<(Int, Action)>(), time = 0
   for timed in @steps {
     first_time = time + timed.before
     time = first_time + timed.inside
@@ -61,13 +70,23 @@ pub fn Session.watch(self, see: fn(Int, Model)) {
       var arrived = 0
       for char in output.chars {
         arrived += char.utf8_size()
-        expected.print(char)
-        see(if arrived <= timed.cut { first_time } else { time }, expected)
+        actions.push((if arrived <= timed.cut { first_time } else { time }, :print(char)))
       }
     } else {
-      expected.apply(timed.step)
-      see(if output.size <= timed.cut { first_time } else { time }, expected)
+      actions.push((if output.size <= timed.cut { first_time } else { time }, :apply(timed.step)))
     }
+  }
+
+  actions
+}
+
+// Calls `see` at the start, and after each thing that the model does, with the time of that.
+pub fn Session.watch(self, see: fn(Int, Model)) {
+  var expected = Model(@columns, @rows)
+  see(0, expected)
+  for (time, action) in @actions() {
+    action.apply_to(edit expected)
+    see(time, expected)
   }
 }
 
@@ -125,4 +144,14 @@ pub fn Visit.opened(self) -> Session {
 pub fn Visit.session(self) -> Session {
   closing = TimedStep { ..@closing, step: :to_main(@switch) }
   Session { ..@before, steps: @opened().steps + @during + [closing] + @after }
+}
+
+// A session with a word before each of its steps, so that its screens fill, wrap and scroll.
+pub fn Session.crowded(self) -> Session {
+  steps = @steps.flat_map(timed => {
+    word = model.Word.all[(timed.cut + timed.inside) % model.Word.all.size]
+    [TimedStep { ..timed, step: :print(word) }, timed]
+  })
+
+  Session { ..self, steps }
 }
