@@ -3,6 +3,7 @@ import io
 import time
 import ./blocks { Block, Event, Recorder }
 import ./cast
+import ./logs { Line, Logger }
 import ./recordings { Header, Recording }
 import ./screen { Screen }
 import ./search { Phrase, Search }
@@ -267,6 +268,10 @@ fn sightings_of(recording: Recording, phrase: Phrase) -> List<Sighting> {
   searcher.finish()
 }
 
+fn clock_start(recording: Recording, uses_clock: Bool) -> Moment? {
+  if uses_clock { recording.header.began else fail Refusal.no_clock } else { none }
+}
+
 fn time_text(began: Moment?, elapsed: Time) -> Text {
   if began is some(moment) { clock_text(moment, elapsed) } else { times.format(elapsed) }
 }
@@ -274,7 +279,7 @@ fn time_text(began: Moment?, elapsed: Time) -> Text {
 // Returns a line for each time that the phrase was on the screen.
 pub fn find(recording: Recording, text: Str, uses_clock: Bool) -> Text {
   phrase = Phrase.parse(text) else fail Refusal.not_a_phrase
-  began: Moment? = if uses_clock { recording.header.began else fail Refusal.no_clock } else { none }
+  began = clock_start(recording, uses_clock)
   var lines = ""
   for sighting in sightings_of(recording, phrase) {
     lines.add(match sighting {
@@ -285,6 +290,30 @@ pub fn find(recording: Recording, text: Str, uses_clock: Bool) -> Text {
   }
 
   lines
+}
+
+fn add_log(recording: Recording, emit: fn(Line) fails io.Error) {
+  start = recording.start()
+  var logger = Logger(recording.block_at(start).snapshot, start)
+  var reader = recording.read_span(start, recording.end())
+  while reader.next() is some(block) {
+    for event in block.events { logger.add(event, emit) }
+  }
+
+  logger.finish(emit)
+}
+
+// What comes before the text of each line in a log.
+pub type Stamp = elapsed | clock | omitted
+
+fn line_text(line: Line, stamp: Stamp, began: Moment?) -> Text {
+  if stamp == :omitted { "{line.text}\n" } else { "{time_text(began, line.time)} {line.text}\n" }
+}
+
+// Passes the log to `write` a whole line at a time.
+pub fn log(recording: Recording, stamp: Stamp, write: fn([u8]) fails io.Error) {
+  began = clock_start(recording, stamp == :clock)
+  add_log(recording, line => write(line_text(line, stamp, began)))
 }
 
 fn add_copy(recording: Recording, add: fn(Block) fails io.Error) {

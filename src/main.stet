@@ -4,7 +4,7 @@ import io
 import sockets
 import system
 import ./times
-import ./commands { Refusal }
+import ./commands { Refusal, Stamp }
 import ./recordings { Damage }
 
 // Stores router console sessions, and shows their screen at any moment. A TIME is start, end,
@@ -14,6 +14,7 @@ type Command =
   | info(recording: cli.File)  // print what times a recording covers
   | show(recording: cli.File, time: Text, Show)  // print the screen at a time
   | find(recording: cli.File, phrase: Text, Find)  // print when a phrase was on the screen
+  | log(recording: cli.File, Logging)  // print a session's lines, with their times
   | cut(recording: cli.File, from: Text, to: Text, Cut)  // save a span as a recording of its own
   | reindex(recording: cli.File, Reindex)  // rebuild a missing or damaged index
 
@@ -29,6 +30,11 @@ data Show {
 data Find {
   clock: Bool,  // print dates and times in UTC
 }
+
+data Logging {
+  clock: Bool,  // print dates and times in UTC
+  plain: Bool,  // print only the text
+} where not (clock and plain), "--clock and --plain can't be used together"
 
 data Cut {
   out: cli.File,  // the excerpt to write
@@ -82,6 +88,12 @@ fn until_stopped<R, E>(work: fn() -> R fails E) -> R {
   outcome
 }
 
+fn log(file: cli.File, options: Logging) {
+  recording = recordings.open(file.path())
+  stamp: Stamp = if options.plain { :omitted } else if options.clock { :clock } else { :elapsed }
+  io.with_stdout(write => commands.log(recording, stamp, write))
+}
+
 fn run(command: Command) -> u8 {
   match command {
     :import_cast(cast, options) => {
@@ -106,6 +118,7 @@ fn run(command: Command) -> u8 {
       if lines.is_empty() { return exit_not_found }
       print(lines)
     }
+    :log(file, options) => log(file, options)
     :cut(file, from, to, options) => {
       check_separate(file.path(), options.out)
       recording = recordings.open(file.path())

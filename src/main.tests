@@ -103,8 +103,10 @@ test "a session with no events and no clock, from standard input" with scenarios
     header = `{"version": 2, "width": 5, "height": 1}`
     expect run_command("import - -o empty", input: header) == CommandResult {}
     expect run_command("show empty end") == printed("\n")
-    expect run_command(each("show empty 2027-01-07T02:00:05Z", "find empty a --clock"))
-      == failed(2, "the recording doesn't say at what date and time it began")
+    expect run_command("log empty") == printed("")
+    expect run_command(
+      each("show empty 2027-01-07T02:00:05Z", "find empty a --clock", "log empty --clock")
+    ) == failed(2, "the recording doesn't say at what date and time it began")
   })
 }
 
@@ -490,6 +492,74 @@ test "find sees an excerpt's first screen, and nothing before it" with scenarios
   })
 }
 
+const work_lines: List<Text> = [
+  `{"version": 2, "width": 20, "height": 3, "timestamp": 1799287200}`,
+  `[1, "o", "r1#show rnu"]`,
+  `[2, "o", "\b\b\u001b[Kun"]`,
+  `[3, "o", "\r\nsecret hunter2\r\n\r\nvlan 10\r\n description uplink to core-2\r\n --More-- "]`,
+  `[4, "o", "\r\u001b[Kend\r\nr1#"]`,
+  `[4.5, "o", "\rr1#"]`,
+  `[5, "o", "\u001b[?1049h\u001b[Hpage one"]`,
+  `[7, "o", "\u001b[?1049l"]`,
+  `[8, "o", "clear"]`,
+  `[9, "o", "\r\n\u001b[H\u001b[Jr1#ping 10.0.0.1\r\n"]`,
+  `[10, "r", "8x3"]`,
+  `[11, "o", "\u001b[1m!!!!!"]`,
+]
+
+const work_log = """
+  0:00:02.000 r1#show run
+  0:00:03.000 secret hunter2
+  0:00:03.000 vlan 10
+  0:00:03.000  description uplink to core-2
+  0:00:04.000 end
+  0:00:04.000 r1#
+  0:00:05.000 page one
+  0:00:08.000 r1#clear
+  0:00:09.000 r1#ping 10.0.0.1
+  0:00:11.000 !!!!!
+
+  """
+
+// Like `with_tool`, with the recording `work` as well.
+fn with_work(scene: fn()) {
+  with_tool(() => {
+    expect run_command("import - -o work --snapshot-every 0", input: work_lines.join("\n"))
+      == CommandResult {}
+    scene()
+  })
+}
+
+test "log prints each line of a session as it last stood" with scenarios {
+  with_work(() => { expect run_command("log work") == printed(work_log) })
+}
+
+test "a log has dates, or no times at all, but not both" with scenarios {
+  with_tool(() => {
+    expect run_command("import - -o made", input: work_lines[..3].join("\n")) == CommandResult {}
+    expect run_command("log made --clock") == printed("2027-01-07T02:00:02.000Z r1#show run\n")
+    expect run_command("log made --plain") == printed("r1#show run\n")
+    refused = run_command("log made --clock --plain")
+    expect refused.exit_code == 2 and refused.stdout == ""
+    expect refused.stderr.contains("--clock and --plain can't be used together")
+  })
+}
+
+test "an old recording is logged by its own controls" with scenarios {
+  with_tool(() => {
+    write_file("old", skipping_recording)
+    expect run_command("log old")
+      == printed("0:00:01.000 abcd\n0:00:04.000 pager!\n0:00:05.000 reset\n")
+  })
+}
+
+test "a log holds no control character" with scenarios {
+  with_tool(() => {
+    expect import_output("\x1bc\x1b]0;title\x07a\u{9b}\u{202e}\x07\x7f\tb") == CommandResult {}
+    expect run_command("log made --plain").stdout.ends_with("\nr1#\na       b\n")
+  })
+}
+
 // Drops the footer and the last of the index.
 fn lose_index() {
   whole = contents("night")
@@ -617,7 +687,7 @@ test "two commands at once act as if one ran after the other" with scenarios {
 
 test "a reader that goes away ends the command quietly" with scenarios {
   with_tool(() => {
-    process = start_command("show night 2")
+    process = start_command(each("show night 2", "log night"))
     process.close_output()
     expect process.wait_for_exit(1m) == 141
   })
