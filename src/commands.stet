@@ -292,12 +292,16 @@ pub fn find(recording: Recording, text: Str, uses_clock: Bool) -> Text {
   lines
 }
 
-fn add_log(recording: Recording, emit: fn(Line) fails io.Error) {
-  start = recording.start()
-  var logger = Logger(recording.block_at(start).snapshot, start)
-  var reader = recording.read_span(start, recording.end())
+// Without `from`, the log has even the events at the recording's start. With it, those at that
+// time only make the first screen, as they do in an excerpt.
+fn add_log(recording: Recording, from: Time?, to: Time, emit: fn(Line) fails io.Error) {
+  start = from else recording.start()
+  initial = if from is none { recording.block_at(start).snapshot } else { jump(recording, start) }
+  var logger = Logger(initial, start), reader = recording.read_span(start, to)
   while reader.next() is some(block) {
-    for event in block.events { logger.add(event, emit) }
+    for event in block.events {
+      if (from else start - 1) < event.time <= to { logger.add(event, emit) }
+    }
   }
 
   logger.finish(emit)
@@ -311,9 +315,16 @@ fn line_text(line: Line, stamp: Stamp, began: Moment?) -> Text {
 }
 
 // Passes the log to `write` a whole line at a time.
-pub fn log(recording: Recording, stamp: Stamp, write: fn([u8]) fails io.Error) {
+pub fn log(
+  recording: Recording,
+  from: Time?,
+  to: Time,
+  stamp: Stamp,
+  write: fn([u8]) fails io.Error,
+) {
+  if from is some(start) and start > to { fail Refusal.ends_before_start }
   began = clock_start(recording, stamp == :clock)
-  add_log(recording, line => write(line_text(line, stamp, began)))
+  add_log(recording, from, to, line => write(line_text(line, stamp, began)))
 }
 
 fn add_copy(recording: Recording, add: fn(Block) fails io.Error) {

@@ -1,5 +1,6 @@
 // These tests compare the files that commands write, on generated sessions.
 import system { FakeDisk }
+import ./log_model { expected_log }
 import ./model { Model }
 import ./sessions { Session, Visit }
 
@@ -98,4 +99,28 @@ test "an excerpt of an excerpt is the same, byte for byte, as one of the origina
   for at in from..=to {
     expect show(excerpt, at, false) == screens[at] and show(excerpt, at, true) == screens[at]
   }
+}
+
+fn log_of(path: Path, from: Time?, to: Time) -> List<(Int, Text)> {
+  var lines = List<(Int, Text)>()
+  add_log(recordings.open(path), from, to, line => lines.push((line.time, line.text)))
+  lines
+}
+
+test "the log of a span is the model's, and that of its excerpt" (
+  drawn: Session,
+  visit: Visit,
+  a: u16,
+  b: u16,
+) {
+  session = each(drawn, visit.session()).crowded()
+  from = pick(a, 0, session.end())
+  to = pick(b, from, session.end())
+  save("night", session.blocks())
+  expect log_of("night", none, to) == expected_log(session, none, to)
+
+  expected = expected_log(session, from, to)
+  expect log_of("night", from, to) == expected
+  _ = cut_down("night", from, to)
+  expect log_of("night", none, to) == expected
 }

@@ -3,7 +3,7 @@ import cli
 import io
 import sockets
 import system
-import ./times
+import ./times { Time }
 import ./commands { Refusal, Stamp }
 import ./recordings { Damage }
 
@@ -32,8 +32,10 @@ data Find {
 }
 
 data Logging {
-  clock: Bool,  // print dates and times in UTC
-  plain: Bool,  // print only the text
+  from: Text?,       // begin from the screen at this time
+  to: Text = "end",  // stop at this time
+  clock: Bool,       // print dates and times in UTC
+  plain: Bool,       // print only the text
 } where not (clock and plain), "--clock and --plain can't be used together"
 
 data Cut {
@@ -50,6 +52,7 @@ Import is cli.Cli {
   out as "-o --out FILE", snapshot_every as "--snapshot-every BYTES"
 }
 
+Logging is cli.Cli { from as "--from TIME", to as "--to TIME" }
 Cut is cli.Cli { out as "-o --out FILE" }
 Reindex is cli.Cli { out as "-o --out FILE" }
 
@@ -90,8 +93,10 @@ fn until_stopped<R, E>(work: fn() -> R fails E) -> R {
 
 fn log(file: cli.File, options: Logging) {
   recording = recordings.open(file.path())
+  from: Time? = if options.from is some(text) { commands.resolve(recording, text) } else { none }
+  to = commands.resolve(recording, options.to)
   stamp: Stamp = if options.plain { :omitted } else if options.clock { :clock } else { :elapsed }
-  io.with_stdout(write => commands.log(recording, stamp, write))
+  io.with_stdout(write => commands.log(recording, from, to, stamp, write))
 }
 
 fn run(command: Command) -> u8 {

@@ -545,6 +545,63 @@ test "a log has dates, or no times at all, but not both" with scenarios {
   })
 }
 
+test "a log ends with the screen at its last time" with scenarios {
+  with_work(() => {
+    expect run_command("log work --to 3 --plain")
+      == printed("r1#show run\nsecret hunter2\nvlan 10\n description uplink to core-2\n --More--\n")
+  })
+}
+
+test "the log of a span has a hidden main screen only if that comes back" with scenarios {
+  with_work(() => {
+    expect run_command("log work --from 5 --to 6 --clock")
+      == printed("2027-01-07T02:00:05.000Z page one\n")
+    returned =
+      "0:00:06.000 page one\n0:00:06.000 to core-2\n0:00:06.000 end\n0:00:08.000 r1#clear\n"
+    expect run_command("log work --from 6 --to 8") == printed(returned)
+    expect run_command("cut work 6 8 -o part") == CommandResult {}
+    expect run_command("log part") == printed(returned)
+  })
+}
+
+test "what scrolled by at time 0 is logged only without --from" with scenarios {
+  input = work_lines[0] + "\n" + `[0, "o", "banner\r\n\n\nr1#"]`
+  with_tool(() => {
+    expect run_command("import - -o made", input: input) == CommandResult {}
+    expect run_command("log made --plain{each("", " --to 0")}") == printed("banner\nr1#\n")
+    expect run_command("log made --plain --from start") == printed("r1#\n")
+  })
+}
+
+test "log refuses the times that cut does" with scenarios {
+  with_work(() => {
+    expect run_command("log work --from 12")
+      == failed(2, "the recording only covers 0:00:00.000 to 0:00:11.000")
+    for (from, to) in [("5", "4"), ("1", "12"), ("noon", "end"), ("start", "noon")] {
+      refused = run_command("log work --from {from} --to {to}")
+      expect refused.exit_code == 2 and refused == run_command("cut work {from} {to} -o part")
+    }
+  })
+}
+
+test "damage stops a log after whole lines, and only where it would stop a cut" with scenarios {
+  with_work(() => {
+    write_file("broken", contents("work").replace("\r\x1b[Kend", "\r\x1b[Kand"))
+    expect run_command("log broken --plain") == CommandResult {
+      ..failed(3, "the recording is damaged from 0:00:04.000 to 0:00:04.499999"),
+      stdout: "r1#show run\nsecret hunter2\nvlan 10\n",
+    }
+
+    for span in ["--to 4", "--from 4.499999"] {
+      expect run_command("log broken {span}").exit_code == 3
+    }
+
+    for span in ["--to 3.999999", "--from 4.5"] {
+      expect run_command("log broken {span}") == printed(run_command("log work {span}").stdout)
+    }
+  })
+}
+
 test "an old recording is logged by its own controls" with scenarios {
   with_tool(() => {
     write_file("old", skipping_recording)
