@@ -300,6 +300,7 @@ fn add_log(recording: Recording, from: Time?, to: Time, emit: fn(Line) fails io.
   var logger = Logger(initial, start), reader = recording.read_span(start, to)
   while reader.next() is some(block) {
     for event in block.events {
+      recording.check_canceled()
       if (from else start - 1) < event.time <= to { logger.add(event, emit) }
     }
   }
@@ -324,7 +325,10 @@ pub fn log(
 ) {
   if from is some(start) and start > to { fail Refusal.ends_before_start }
   began = clock_start(recording, stamp == :clock)
-  add_log(recording, from, to, line => write(line_text(line, stamp, began)))
+  add_log(recording, from, to, line => {
+    recording.check_canceled()  // One event can make a long log.
+    write(line_text(line, stamp, began))
+  })
 }
 
 fn add_copy(recording: Recording, add: fn(Block) fails io.Error) {

@@ -36,6 +36,7 @@ data Logging {
   to: Text = "end",  // stop at this time
   clock: Bool,       // print dates and times in UTC
   plain: Bool,       // print only the text
+  out: cli.File?,    // save the log here, and print nothing
 } where not (clock and plain), "--clock and --plain can't be used together"
 
 data Cut {
@@ -52,7 +53,10 @@ Import is cli.Cli {
   out as "-o --out FILE", snapshot_every as "--snapshot-every BYTES"
 }
 
-Logging is cli.Cli { from as "--from TIME", to as "--to TIME" }
+Logging is cli.Cli {
+  from as "--from TIME", to as "--to TIME", out as "-o --out FILE"
+}
+
 Cut is cli.Cli { out as "-o --out FILE" }
 Reindex is cli.Cli { out as "-o --out FILE" }
 
@@ -92,11 +96,17 @@ fn until_stopped<R, E>(work: fn() -> R fails E) -> R {
 }
 
 fn log(file: cli.File, options: Logging) {
+  if options.out is some(out) { check_separate(file.path(), out) }
   recording = recordings.open(file.path())
   from: Time? = if options.from is some(text) { commands.resolve(recording, text) } else { none }
   to = commands.resolve(recording, options.to)
   stamp: Stamp = if options.plain { :omitted } else if options.clock { :clock } else { :elapsed }
-  io.with_stdout(write => commands.log(recording, from, to, stamp, write))
+  match options.out {
+    none => io.with_stdout(write => commands.log(recording, from, to, stamp, write))
+    some(out) => until_stopped(() => {
+      io.save_with(out.path(), write => commands.log(recording, from, to, stamp, write))
+    })
+  }
 }
 
 fn run(command: Command) -> u8 {

@@ -219,7 +219,8 @@ test "Ctrl-C during an import leaves no half-written recording" with scenarios {
 }
 
 test "a save that's asked to stop leaves the old file or the new one, and no other" with scenarios {
-  arguments = each("import cast -o out", "cut night 2 5 -o out", "reindex night -o out")
+  arguments =
+    each("import cast -o out", "cut night 2 5 -o out", "reindex night -o out", "log night -o out")
   (signal, exit_code) = each((unix.SignalKind.int, 130), (:term, 143), (:hup, 129))
   with_tool(() => {
     expect run_command(arguments) == CommandResult {}
@@ -602,6 +603,33 @@ test "damage stops a log after whole lines, and only where it would stop a cut" 
   })
 }
 
+test "log -o saves the log, and prints nothing" with scenarios {
+  with_work(() => {
+    expect run_command("log work -o text") == CommandResult {}
+    expect contents("text") == work_log.bytes
+    expect run_command("log work --to 0 -o text") == CommandResult {}
+    expect contents("text").is_empty()
+  })
+}
+
+test "a failed log leaves the output and the input as they were" with scenarios {
+  with_work(() => {
+    before = contents("work")
+    write_file("broken", before.replace("!!!!!", "....."))
+    write_file("text", "old")
+    names = file_names()
+    expect run_command("log work -o work") == failed(2, "the output would overwrite the input")
+    expect run_command("log work --from 5 --to 4 -o text").exit_code == 2
+    expect run_command("log broken -o text")
+      == failed(3, "the recording is damaged from 0:00:11.000 to 0:00:11.000")
+    expect file_names() == names and contents("work") == before and contents("text") == "old".bytes
+  })
+}
+
+test "saving a log is all or nothing" with scenarios {
+  with_tool(() => check_all_or_nothing("log night -o text"))
+}
+
 test "an old recording is logged by its own controls" with scenarios {
   with_tool(() => {
     write_file("old", skipping_recording)
@@ -727,6 +755,7 @@ table Concurrent | arguments: Str {
   import_cast    | "import cast -o night"
   show           | "show night 4"
   cut            | "cut night 2 5 -o part"
+  log            | "log night -o text"
   reindex        | "reindex night"
 }
 

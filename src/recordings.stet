@@ -110,6 +110,11 @@ pub fn Recording.start(self) -> Time { @index.entries[0].start }
 pub fn Recording.end(self) -> Time { @index.end() }
 pub fn Recording.block_count(self) -> Size { @index.entries.size }
 
+// Replaying never waits, so a long replay calls this to notice Ctrl-C.
+pub fn Recording.check_canceled(self) {
+  if not tasks.yield_now() { fail @file.error(:canceled) }
+}
+
 fn Recording.read_block(self, entry: Entry) -> Block {
   if frames.read(@file, entry.offset) is some(frame)
       and decode_block(frame) is some(block)

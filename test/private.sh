@@ -11,7 +11,8 @@ echo '{"version": 2, "width": 20, "height": 2}' > night.cast
 
 for input_mode in 600 666; do
   chmod "$input_mode" night.cast night.rec
-  for command in 'import night.cast' 'import -' 'cut night.rec start end' 'reindex night.rec'; do
+  for command in 'import night.cast' 'import -' 'cut night.rec start end' 'reindex night.rec' \
+    'log night.rec'; do
     "$PROGRAM" $command -o out.rec < night.cast
     has_mode out.rec rw-------
 
