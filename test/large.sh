@@ -11,7 +11,7 @@ session() {
   }'
 }
 
-# Usage: check EXPECTED, where that's when line 7200 is on the screen.
+# Usage: check EXPECTED LINES, where EXPECTED is when line 7200 is on the screen.
 check() {
   test "$("$PROGRAM" find big.rec 'line <7200>')" = "$1"
 
@@ -24,16 +24,32 @@ check() {
   "$PROGRAM" show part.rec 20000 | cmp - jumped
   if grep -q '<18999>' part.rec; then exit 1; fi
 
+  # Each line is in the log once, and in order.
+  "$PROGRAM" log big.rec -o big.txt
+  awk -F '[<>]' -v lines="$2" '$2 != NR { exit 1 } END { if (NR != lines) exit 1 }' big.txt
+  "$PROGRAM" log big.rec --from 19999 -o part.txt
+  "$PROGRAM" log part.rec | cmp - part.txt
+  "$PROGRAM" log big.rec 2> error | head -n 1 | grep -q '^0:00:01.000 log line .*<1>$'
+  test ! -s error
+
+  # What's printed before damage is whole lines from the start of the log.
+  LC_ALL=C sed 's/<20000>/<20001>/' big.rec > broken.rec
+  status=0
+  "$PROGRAM" log broken.rec > printed 2> error || status=$?
+  test "$status" = 3
+  test -s printed
+  head -n "$(wc -l < printed)" big.txt | cmp - printed
+
   head -c "$(($(wc -c < big.rec) - 20))" big.rec > broken.rec
   "$PROGRAM" reindex broken.rec
   cmp big.rec broken.rec
 }
 
 session 80 24 500000 60 | "$PROGRAM" import - -o big.rec
-check '2:00:00.000 until 2:00:24.000'
+check '2:00:00.000 until 2:00:24.000' 500000
 
 session 1000 1000 30000 980 | "$PROGRAM" import - -o big.rec
-check '2:00:00.000 until 2:16:40.000'
+check '2:00:00.000 until 2:16:40.000' 30000
 
 # A pager opens over a full screen at 2000, and closes after the last line.
 {
@@ -44,3 +60,12 @@ check '2:00:00.000 until 2:16:40.000'
 if grep -q '<1999>' part.rec; then exit 1; fi
 "$PROGRAM" cut big.rec 2000 end -o part.rec
 test "$("$PROGRAM" find part.rec '<1999>')" = '8:20:01.000 until the end'
+"$PROGRAM" log big.rec --from 2000 -o part.txt
+"$PROGRAM" log part.rec | cmp - part.txt
+grep -q '^0:33:20.000 .*<1999>$' part.txt
+
+# A whole session with no line break is one line of the log.
+session 80 24 100000 60 | sed 's/\\r\\n\\u001b\[K//' | "$PROGRAM" import - -o big.rec
+"$PROGRAM" log big.rec -o big.txt
+test "$(wc -l < big.txt)" -eq 1
+test "$(tr -cd '<' < big.txt | wc -c)" -eq 100000
