@@ -61,6 +61,7 @@ fn drop_trailing_blanks(edit cells: List<Cell>) {
 fn Row.put(edit self, column: Size, cell: Cell) {
   // A row that's overwritten with blanks is as good as new.
   claim if @cells.is_empty() { self == Row {} }
+  claim (@cells == old @cells) == ((old self).cell(column) == cell)
 
   if cell == ' ' { return @blank_out(column, column + 1) }
   @cells.grow_to(column + 1, ' ')
@@ -178,6 +179,7 @@ pub fn Screen.line_feed(edit self) {
 pub fn Screen.put(edit self, cell: Cell) -> Position {
   claim result.row < @rows.size and result.column < @columns
   claim @is_new_only_in(one_cell(result), old self)
+  claim (old self).forecast_put(cell).comes_true(old self, self)
 
   if @cursor.column == @columns {
     @line_feed()
@@ -202,6 +204,8 @@ spec fn Screen.keeps_empty_continuation(self, before: Screen) -> Bool {
 fn Screen.erase_columns(edit self, from: Size, to: Size) {
   require from <= to
   claim @is_scrolled_from(old self, 0, whole_row(old @cursor.row))
+  claim @rows[@cursor.row].cells.is_empty()
+    == every at, cell in (old @rows)[@cursor.row].cells { cell == ' ' or from <= at < to }
 
   edit row = @rows[@cursor.row]
   had_text = not row.cells.is_empty()
@@ -248,6 +252,8 @@ pub fn Screen.erase(edit self, part: Part) {
 
   claim if part == :whole { @is_wiped(@cursor.row) }
   claim if part == :to_end { @keeps_empty_continuation(old self) }
+  claim (old self).forecast_erase(part).comes_true(old self, self)
+  claim ((old self).forecast_erase(part) is :ends) == @is_blank()
 
   @erase_in_row(part)
   (from, to) = match part {
@@ -318,6 +324,28 @@ pub type Forecast =
   | may_change(from: Size, to: Size)  // the rows in `from..to`
   | scrolls(wraps: Bool)  // whether the row that leaves runs on to the next
   | ends  // The screen is cleared, reset, switched or given another size.
+
+// Whether a forecast tells the truth about the change from `before` to `view`.
+pub spec fn Forecast.comes_true(self, before: Screen, view: Screen) -> Bool {
+  size = before.rows.size
+  if view.columns != before.columns or view.rows.size != size { return self is :ends }
+  match self {
+    :stays => every at in 0..size { view.rows[at].cells == before.rows[at].cells }
+    :changes(row) => row < size and every at in 0..size {
+      (view.rows[at].cells != before.rows[at].cells) == (at == row)
+    }
+    :may_change(from, to) => from <= to <= size and every at in 0..size {
+      from <= at < to or view.rows[at].cells == before.rows[at].cells
+    }
+    :scrolls(wraps) => (size == 1 or wraps == before.rows[0].wraps)
+      and every at in 1..size { view.rows[at - 1].cells == before.rows[at].cells }
+    :ends => true
+  }
+}
+
+pub spec fn Screen.is_blank(self) -> Bool {
+  every row in @rows { row.cells.is_empty() }
+}
 
 pub fn Screen.forecast_line_feed(self) -> Forecast {
   if @cursor.row == @rows.size - 1 { :scrolls(@rows[0].wraps) } else { :stays }
