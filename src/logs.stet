@@ -1,11 +1,16 @@
 // Turns a session into the lines of a log, as they leave the screen. It looks at the screen around
 // each character, so it doesn't matter how the output was split.
 import ./blocks { Event }
-import ./screen { Extent, Row, Screen }
+import ./logbooks { Entry, Logbook, Run }
+import ./screen { Cell, Extent, Row, Screen }
 import ./terminal { Terminal }
 import ./times { Time }
 
 pub type Line { pub readonly time: Time, pub readonly text: Text }
+
+pub spec fn entries_of(lines: [Line]) -> [Entry] {
+  lines.map(line => Entry { time: line.time, text: line.text.char_list() })
+}
 
 // When some text last changed, or none if it has been logged since. That time is no longer needed,
 // because a line is only logged again for a later change.
@@ -17,13 +22,43 @@ fn later(a: Mark, b: Mark) -> Mark {
 
 // The first rows of a line. The `blanks` that follow `text` are only written if more text comes.
 type Draft { text: Text = "", blanks: Size = 0, mark: Mark = none }
+  claim @text.char_list().last() != ' '
+
+spec fn Draft.run(self) -> Run {
+  Run { chars: @text.char_list() + logbooks.blanks(@blanks), changed: @mark }
+}
+
+proof fn trims(chars: [Char], count: Int) {
+  require chars.last() != ' '
+  claim logbooks.trimmed(chars + logbooks.blanks(count)) == chars
+
+  if count > 0 { trims(chars, count - 1) }
+}
+
+fn append(edit text: Text, blanks: Size, cells: [Cell]) {
+  claim text.char_list()
+    == (old text).char_list() + logbooks.blanks(blanks) + cells.map(cell => Char(cell))
+
+  for done in 0..blanks {
+    invariant text.char_list() == (old text).char_list() + logbooks.blanks(done)
+
+    text.push_char(' ')
+  }
+
+  spec start = text.char_list()
+  for at, cell in cells {
+    invariant text.char_list() == start + cells[..at].map(done => Char(done))
+
+    text.push_char(cell)
+  }
+}
 
 fn Draft.extend(edit self, row: Row, columns: Extent) {
   require row.cells.size <= columns
+  claim @run().chars == (old self).run().chars + logbooks.padded(row, columns)
 
   if not row.cells.is_empty() {
-    for _ in 0..@blanks { @text.push_char(' ') }
-    for cell in row.cells { @text.push_char(cell) }
+    append(edit @text, @blanks, row.cells)
     @blanks = 0
   }
 
@@ -32,18 +67,32 @@ fn Draft.extend(edit self, row: Row, columns: Extent) {
 
 // Returns the line that this row ends, unless that's blank or has been logged as it is.
 fn Draft.add(edit self, row: Row, columns: Extent, mark: Mark, wraps: Bool) -> Line? {
+  spec joined = (old self).run().joined(row, columns, mark)
+  claim @run() == if wraps { joined } else { Run {} }
+  claim match result {
+    some(line) => not wraps and joined.entries() == entries_of([line])
+    none => wraps or joined.entries().is_empty()
+  }
+
   @extend(row, columns)
   @mark = later(@mark, mark)
   if wraps { return none }
 
+  proof trims(@text.char_list(), @blanks)
   whole = replace(edit self, Draft {})
   if whole.text.is_empty() { none } else { Line { time: try whole.mark, text: whole.text } }
 }
 
 // The lines to log for a whole screen, whose top row carries on from `head`.
 fn lines_of(take head: Draft, view: Screen, marks: [Mark]) -> List<Line> {
+  claim entries_of(result) == logbooks.read_down((old head).run(), view, marks, view.rows.size).0
+
   var lines = List<Line>()
   for at, row in view.rows {
+    invariant at <= marks.size
+    invariant (entries_of(lines), head.run())
+      == logbooks.read_down((old head).run(), view, marks, at)
+
     if head.add(row, view.columns, marks[at], row.wraps) is some(line) { lines.push(line) }
   }
 
@@ -51,14 +100,23 @@ fn lines_of(take head: Draft, view: Screen, marks: [Mark]) -> List<Line> {
 }
 
 pub type Logger {
-  state: Terminal,
+  pub readonly state: Terminal,
   marks: List<Mark>,       // one for each row that's showing
   hidden_mark: Mark,       // for every row of the main screen, while that's set aside
   head: Draft = Draft {},  // the part of the top line that has scrolled off
+  pub readonly logged: ProofOnly<List<Line>> = proof_only([]),
+}
+  claim @marks.size == @state.screen.rows.size
+
+pub spec fn Logger.book(self) -> Logbook {
+  Logbook { entries: entries_of(@logged), head: @head.run(), changed: @marks, hidden: @hidden_mark }
 }
 
 // Whatever is on the terminal's screens counts as having changed at `start`.
 pub fn Logger.new(state: Terminal, start: Time) -> Logger {
+  claim result.state == state and result.book() == logbooks.begun(state, start)
+  claim result.logged.is_empty()
+
   Logger {
     state,
     marks: List.filled(state.screen.rows.size, some(start)),
@@ -73,6 +131,10 @@ fn fresh_marks(state: Terminal, edit hidden_mark: Mark) -> List<Mark> {
 }
 
 fn Logger.feed(edit self, char: Char, now: Time) -> List<Line> {
+  claim @state == (old @state).fed(char) and @logged == old @logged + result
+  claim @book() == (old self).book().fed(old @state, char, now)
+
+  proof terminal.a_forecast_comes_true(@state, char)
   var lines = List<Line>()
   match @state.forecast(char) {
     :stays => _ = @state.feed(char)
@@ -100,14 +162,26 @@ fn Logger.feed(edit self, char: Char, now: Time) -> List<Line> {
     }
   }
 
+  @logged = proof_only(@logged + lines)
   lines
 }
 
 fn Logger.resize(edit self, columns: Extent, rows: Extent) -> List<Line> {
-  if @state.screen.forecast_resize(columns, rows) is :stays { return [] }
+  claim @state == (old @state).resized(columns, rows) and @logged == old @logged + result
+  claim every time: Time {
+    @book()
+      == (old self).book().with_event(old @state, Event { time, change: :resize(columns, rows) })
+  }
+
+  if @state.screen.forecast_resize(columns, rows) is :stays {
+    @state.resize(columns, rows)
+    return []
+  }
+
   lines = lines_of(replace(edit @head, Draft {}), @state.screen, @marks)
   @state.resize(columns, rows)
   @marks = fresh_marks(@state, edit @hidden_mark)
+  @logged = proof_only(@logged + lines)
   lines
 }
 
