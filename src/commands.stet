@@ -3,6 +3,7 @@ import io
 import time
 import ./blocks { Block, Event, Recorder }
 import ./cast
+import ./logbooks
 import ./logs { Line, Logger }
 import ./recordings { Header, Recording }
 import ./screen { Screen }
@@ -292,17 +293,63 @@ pub fn find(recording: Recording, text: Str, uses_clock: Bool) -> Text {
   lines
 }
 
+// Logs those of the events that are later than `after`, up to and including `to`.
+fn log_events(
+  recording: Recording,
+  edit logger: Logger,
+  events: [Event],
+  after: Int,
+  to: Time,
+  emit: fn(Line) fails io.Error,
+) {
+  claim if succeeds { logger.logged == old logger.logged + logs.lines_given() }
+  claim if succeeds {
+    logger.progress() == (old logger).progress().after(blocks.between(events, after, to))
+  }
+
+  for at, event in events {
+    invariant logger.logged == old logger.logged + logs.lines_given()
+    invariant logger.progress()
+      == (old logger).progress().after(blocks.between(events[..at], after, to))
+
+    recording.check_canceled()
+    if after < event.time <= to { logger.add(event, emit) }
+  }
+}
+
 // Without `from`, the log has even the events at the recording's start. With it, those at that
 // time only make the first screen, as they do in an excerpt.
 fn add_log(recording: Recording, from: Time?, to: Time, emit: fn(Line) fails io.Error) {
+  claim every session: Transcript {
+    if succeeds and recording.holds(session) {
+      logs.entries_of(logs.lines_given()) == logbooks.log_of(session.logged_span(from, to))
+    }
+  }
+
+  // Damage stops it somewhere in that same log.
+  claim every session: Transcript {
+    if recordings.has_read_failed() and recording.holds(session) {
+      logs.entries_of(logs.lines_given())
+        .is_prefix_of(logbooks.log_of(session.logged_span(from, to)))
+    }
+  }
+
   start = from else recording.start()
   initial = if from is none { recording.block_at(start).snapshot } else { jump(recording, start) }
   var logger = Logger(initial, start), reader = recording.read_span(start, to)
   while reader.next() is some(block) {
-    for event in block.events {
-      recording.check_canceled()
-      if (from else start - 1) < event.time <= to { logger.add(event, emit) }
+    invariant logger.logged == logs.lines_given() and not recordings.has_read_failed()
+    invariant every session: Transcript {
+      if recording.holds(session) {
+        span = session.logged_span(from, to)
+        logger.progress() == logbooks.progress_by(span, reader.unread - 1)
+          and logger.book().entries.is_prefix_of(logbooks.log_of(span))
+      }
     }
+
+    log_events(recording, edit logger, block.events, from else -1, to, emit)
+    proof logbooks.carries_on(block, from, to)
+    proof logbooks.a_log_only_grows(from, to, block.end)
   }
 
   logger.finish(emit)

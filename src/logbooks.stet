@@ -4,6 +4,9 @@ import ./blocks { Event }
 import ./screen { Forecast, Row, Screen }
 import ./terminal { Terminal }
 import ./times { Time }
+import ./transcripts { Transcript }
+
+part proofs/logging
 
 pub spec data Entry { time: Time, text: List<Char> }
 
@@ -101,6 +104,8 @@ pub spec fn Logbook.stepped(
 }
 
 pub spec fn Logbook.fed(self, state: Terminal, char: Char, now: Time) -> Logbook {
+  opaque
+
   @stepped(state.forecast(char), state.screen, state.fed(char), now)
 }
 
@@ -120,14 +125,29 @@ pub spec fn Logbook.with_event(self, state: Terminal, event: Event) -> Logbook {
   }
 }
 
-// Takes in each event that has happened by `time`, on a terminal that began as `initial`.
-pub spec fn Logbook.replayed(self, initial: Terminal, events: [Event], time: Int) -> Logbook {
+// The terminal and its log, at some point in a session.
+pub spec data Progress { state: Terminal, book: Logbook }
+
+pub spec fn Progress.with_event(self, event: Event) -> Progress {
+  opaque
+
+  Progress { state: blocks.changed(@state, event.change), book: @book.with_event(@state, event) }
+}
+
+pub spec fn Progress.after(self, events: [Event]) -> Progress {
   last = events.last() else return self
-  earlier = events[..events.size - 1]
-  book = @replayed(initial, earlier, time)
-  if last.time <= time {
-    book.with_event(blocks.replayed(initial, earlier, time), last)
-  } else {
-    book
-  }
+  @after(events[..events.size - 1]).with_event(last)
+}
+
+pub spec fn outset(session: Transcript) -> Progress {
+  Progress { state: session.initial, book: begun(session.initial, session.start) }
+}
+
+pub spec fn progress_by(session: Transcript, time: Int) -> Progress {
+  outset(session).after(session.events_until(time))
+}
+
+pub spec fn log_of(session: Transcript) -> [Entry] {
+  final = outset(session).after(session.events)
+  final.book.closed(final.state.screen)
 }

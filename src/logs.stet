@@ -1,10 +1,12 @@
 // Turns a session into the lines of a log, as they leave the screen. It looks at the screen around
 // each character, so it doesn't matter how the output was split.
+import io
 import ./blocks { Event }
-import ./logbooks { Entry, Logbook, Run }
+import ./logbooks { Entry, Logbook, Progress, Run }
 import ./screen { Cell, Extent, Row, Screen }
 import ./terminal { Terminal }
 import ./times { Time }
+import ./transcripts { Transcript }
 
 pub type Line { pub readonly time: Time, pub readonly text: Text }
 
@@ -112,6 +114,8 @@ pub spec fn Logger.book(self) -> Logbook {
   Logbook { entries: entries_of(@logged), head: @head.run(), changed: @marks, hidden: @hidden_mark }
 }
 
+pub spec fn Logger.progress(self) -> Progress { Progress { state: @state, book: @book() } }
+
 // Whatever is on the terminal's screens counts as having changed at `start`.
 pub fn Logger.new(state: Terminal, start: Time) -> Logger {
   claim result.state == state and result.book() == logbooks.begun(state, start)
@@ -131,6 +135,8 @@ fn fresh_marks(state: Terminal, edit hidden_mark: Mark) -> List<Mark> {
 }
 
 fn Logger.feed(edit self, char: Char, now: Time) -> List<Line> {
+  claim (old @state).fed(char) returns _
+  claim (old @state).forecast(char) returns _
   claim @state == (old @state).fed(char) and @logged == old @logged + result
   claim @book() == (old self).book().fed(old @state, char, now)
 
@@ -185,16 +191,59 @@ fn Logger.resize(edit self, columns: Extent, rows: Extent) -> List<Line> {
   lines
 }
 
+// Each line that's logged goes through this, which returns it so that claims can list them.
+fn give(line: Line, emit: fn(Line) fails io.Error) -> ProofOnly<Line> {
+  emit(line)
+  proof_only(line)
+}
+
+pub spec fn lines_given() -> [Line] {
+  give.calls.flat_map(call => if call.result is some(line) { [line] } else { [] })
+}
+
+fn give_all(lines: [Line], emit: fn(Line) fails io.Error) {
+  claim if succeeds { lines_given() == lines }
+
+  for line in lines { _ = give(line, emit) }
+}
+
+fn Logger.write(edit self, text: Str, now: Time, emit: fn(Line) fails io.Error) {
+  claim if succeeds { @state == (old @state).after(text.char_list()) }
+  claim if succeeds {
+    @book() == (old self).book().written(old @state, text.char_list(), now)
+  }
+
+  claim if succeeds { @logged == old @logged + lines_given() }
+
+  spec var done: [Char] = []
+  for char in text.chars {
+    invariant done + _rest.char_list() == text.char_list()
+    invariant @state == (old @state).after(done)
+    invariant @book() == (old self).book().written(old @state, done, now)
+    invariant @logged == old @logged + lines_given()
+
+    give_all(@feed(char, now), emit)
+    spec done = done + [char]
+  }
+
+  prove done == text.char_list()
+}
+
 // Gives each line to `emit` as soon as it's logged, since one event can make a log of any length.
-pub fn Logger.add<E>(edit self, event: Event, emit: fn(Line) fails E) {
+pub fn Logger.add(edit self, event: Event, emit: fn(Line) fails io.Error) {
+  claim if succeeds { @progress() == (old self).progress().with_event(event) }
+  claim if succeeds { @logged == old @logged + lines_given() }
+
   match event.change {
-    :output(text) => for char in text.chars {
-      for line in @feed(char, event.time) { emit(line) }
-    }
-    :resize(columns, rows) => for line in @resize(columns, rows) { emit(line) }
+    :output(text) => @write(text, event.time, emit)
+    :resize(columns, rows) => give_all(@resize(columns, rows), emit)
   }
 }
 
-pub fn Logger.finish<E>(take self, emit: fn(Line) fails E) {
-  for line in lines_of(take @head, @state.screen, @marks) { emit(line) }
+pub fn Logger.finish(take self, emit: fn(Line) fails io.Error) {
+  claim if succeeds {
+    entries_of(old @logged + lines_given()) == (old self).book().closed(old @state.screen)
+  }
+
+  give_all(lines_of(take @head, @state.screen, @marks), emit)
 }

@@ -29,6 +29,12 @@ pub spec fn Transcript.span(self, from: Time, to: Time) -> Transcript {
   Transcript { start: from, end: to, initial: @state_at(from), events: between(@events, from, to) }
 }
 
+// What a log covers. Without `from`, that includes the events at the session's start.
+pub spec fn Transcript.logged_span(self, from: Time?, to: Time) -> Transcript {
+  if from is some(start) { return @span(start, to) }
+  Transcript { ..self, end: to, events: @events_until(to) }
+}
+
 // The main screen as it first came into view, if it had by this time.
 pub spec fn Transcript.main_screen_by(self, time: Int) -> Screen? {
   blocks.first_main_screen(@initial, @events, time)
@@ -156,5 +162,24 @@ pub proof fn carries_on(block: Block, time: Time) {
     )
     blocks.stays_still(block.snapshot, block.events, min(block.end, time), time)
     blocks.spans_join(session.events, session.start - 1, block.start - 1, block.end)
+  }
+}
+
+// A block has the next of the events that a log covers.
+pub proof fn logs_on(block: Block, from: Time?, to: Time) {
+  require (from else 0) <= min(block.end, to), block.start <= to
+  claim every session: Transcript {
+    if session.has_part(block) {
+      span = session.logged_span(from, to)
+      span.events_until(max(block.start, span.start) - 1) + between(block.events, from else -1, to)
+        == span.events_until(block.end)
+    }
+  } by {
+    span = session.logged_span(from, to)
+    after = from else session.start - 1
+    blocks.a_span_is_in_order(session.events, after, to)
+    blocks.spans_join(span.events, span.start - 1, max(block.start, span.start) - 1, block.end)
+    blocks.spans_overlap(session.events, after, to, max(block.start, span.start) - 1, block.end)
+    blocks.spans_overlap(session.events, block.start - 1, block.end, from else -1, to)
   }
 }
