@@ -136,7 +136,6 @@ fn fresh_marks(state: Terminal, edit hidden_mark: Mark) -> List<Mark> {
 
 fn Logger.feed(edit self, char: Char, now: Time) -> List<Line> {
   claim (old @state).fed(char) returns _
-  claim (old @state).forecast(char) returns _
   claim @state == (old @state).fed(char) and @logged == old @logged + result
   claim @book() == (old self).book().fed(old @state, char, now)
 

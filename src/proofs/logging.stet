@@ -67,3 +67,75 @@ pub proof fn a_log_only_grows(from: Time?, to: Time, time: Time) {
     }
   }
 }
+
+// Whether two terminals differ only in a main screen that's set aside.
+spec fn looks_like(twin: Terminal, state: Terminal, main: Screen) -> Bool {
+  twin == state or twin == state.settled(main)
+}
+
+proof fn feeding_settled(
+  book: Logbook,
+  twin: Terminal,
+  state: Terminal,
+  main: Screen,
+  char: Char,
+  now: Time,
+) {
+  require looks_like(twin, state, main), looks_like(twin.fed(char), state.fed(char), main)
+  claim book.fed(twin, char, now) == book.fed(state, char, now)
+
+  terminal.forecasting_settled(state, main, char)
+}
+
+proof fn writing_settled(book: Logbook, state: Terminal, main: Screen, chars: [Char], now: Time) {
+  require (state.first_main_screen(chars) else main) == main
+  claim book.written(state.settled(main), chars, now) == book.written(state, chars, now)
+
+  if chars.last() is some(last) {
+    earlier = chars[..chars.size - 1]
+    writing_settled(book, state, main, earlier, now)
+    terminal.writing_settled(state, main, earlier)
+    terminal.writing_settled(state, main, chars)
+    twin = state.settled(main).after(earlier)
+    terminal.feeding_returns(twin, last)
+    terminal.feeding_returns(state.after(earlier), last)
+    feeding_settled(book.written(state, earlier, now), twin, state.after(earlier), main, last, now)
+  }
+}
+
+proof fn logging_settled(first: Progress, main: Screen, events: [Event], end: Time) {
+  require every event in events { event.time <= end }
+  require (blocks.first_main_screen(first.state, events, end) else main) == main
+
+  spec twin = Progress { ..first, state: first.state.settled(main) }
+  claim first.after(events).state == blocks.replayed(first.state, events, end)
+  claim twin.after(events).state == blocks.replayed(twin.state, events, end)
+  claim twin.after(events).book == first.after(events).book
+
+  if events.last() is some(last) {
+    earlier = events[..events.size - 1]
+    logging_settled(first, main, earlier, end)
+    blocks.replaying_settled(first.state, main, earlier, end)
+    Progress { state, book } = first.after(earlier)
+    if blocks.first_main_screen(first.state, earlier, end) is none {
+      match last.change {
+        :output(text) => writing_settled(book, state, main, text.char_list(), last.time)
+        :resize(columns, rows) => terminal.resizing_settled(state, main, columns, rows)
+      }
+    }
+  }
+}
+
+// The log of a span is the log of the whole excerpt that's cut for it.
+pub proof fn an_excerpt_has_the_same_log(session: Transcript, from: Time, to: Time) {
+  require session.is_valid(), from <= to
+  claim log_of(session.excerpt(from, to).logged_span(none, to))
+    == log_of(session.logged_span(from, to))
+
+  span = session.span(from, to)
+  blocks.spans_overlap(session.events, from, to, from - 1, to)
+  logging_settled(outset(span), span.returning_screen(), span.events, to)
+  blocks.replaying_settled(span.initial, span.returning_screen(), span.events, to)
+  prove session.excerpt(from, to).logged_span(none, to) == span.settled()
+  prove outset(span.settled()).book == outset(span).book
+}

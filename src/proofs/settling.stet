@@ -9,7 +9,7 @@ proof fn resizing_returns(state: Terminal, columns: Extent, rows: Extent) {
   if state.aside is some(aside) { screen.resizing_returns(aside.screen, columns, rows) }
 }
 
-proof fn feeding_returns(state: Terminal, char: Char) {
+pub proof fn feeding_returns(state: Terminal, char: Char) {
   claim state.fed(char) returns _
 
   if state.parser is :in_csi(parameters) and char == 't' {
@@ -56,4 +56,10 @@ pub proof fn writing_settled(state: Terminal, main: Screen, chars: [Char]) {
       feeding_settled(state.after(earlier), main, last)
     }
   }
+}
+
+pub proof fn forecasting_settled(state: Terminal, main: Screen, char: Char) {
+  claim state.forecast(char) returns _
+  claim state.settled(main).forecast(char) returns _
+  claim state.settled(main).forecast(char) == state.forecast(char)
 }
