@@ -359,6 +359,10 @@ fn add_log(recording: Recording, from: Time?, to: Time, emit: fn(Line) fails io.
 pub type Stamp = elapsed | clock | omitted
 
 fn line_text(line: Line, stamp: Stamp, began: Moment?) -> Text {
+  // It has no control character but the newline that ends it.
+  spec chars = result.char_list()
+  claim chars.last() == '\n' and logs.is_printable(chars[..chars.size - 1])
+
   if stamp == :omitted { "{line.text}\n" } else { "{time_text(began, line.time)} {line.text}\n" }
 }
 

@@ -6,7 +6,7 @@ import ./terminal { Terminal }
 import ./times { Time }
 import ./transcripts { Transcript }
 
-part proofs/logging
+part proofs/logging, proofs/keeping
 
 pub spec data Entry { time: Time, text: List<Char> }
 

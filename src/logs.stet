@@ -8,7 +8,13 @@ import ./terminal { Terminal }
 import ./times { Time }
 import ./transcripts { Transcript }
 
+// Whether nothing in this can start a control sequence, or move the reader's cursor.
+pub spec fn is_printable(chars: [Char]) -> Bool {
+  every char in chars { char >= ' ' and not char.is_unsafe_to_print() }
+}
+
 pub type Line { pub readonly time: Time, pub readonly text: Text }
+  claim is_printable(@text.char_list())
 
 pub spec fn entries_of(lines: [Line]) -> [Entry] {
   lines.map(line => Entry { time: line.time, text: line.text.char_list() })
@@ -24,7 +30,7 @@ fn later(a: Mark, b: Mark) -> Mark {
 
 // The first rows of a line. The `blanks` that follow `text` are only written if more text comes.
 type Draft { text: Text = "", blanks: Size = 0, mark: Mark = none }
-  claim @text.char_list().last() != ' '
+  claim is_printable(@text.char_list()) and @text.char_list().last() != ' '
 
 spec fn Draft.run(self) -> Run {
   Run { chars: @text.char_list() + logbooks.blanks(@blanks), changed: @mark }
