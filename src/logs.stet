@@ -209,7 +209,11 @@ pub spec fn lines_given() -> [Line] {
 fn give_all(lines: [Line], emit: fn(Line) fails io.Error) {
   claim if succeeds { lines_given() == lines }
 
-  for line in lines { _ = give(line, emit) }
+  for at, line in lines {
+    invariant lines_given() == lines[..at]
+
+    _ = give(line, emit)
+  }
 }
 
 fn Logger.write(edit self, text: Str, now: Time, emit: fn(Line) fails io.Error) {
