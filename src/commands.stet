@@ -307,11 +307,7 @@ fn log_events(
     logger.progress() == (old logger).progress().after(blocks.between(events, after, to))
   }
 
-  for at, event in events {
-    invariant logger.logged == old logger.logged + logs.lines_given()
-    invariant logger.progress()
-      == (old logger).progress().after(blocks.between(events[..at], after, to))
-
+  for event in events {
     recording.check_canceled()
     if after < event.time <= to { logger.add(event, emit) }
   }

@@ -6,7 +6,6 @@ import ./logbooks { Entry, Logbook, Progress, Run }
 import ./screen { Cell, Extent, Row, Screen }
 import ./terminal { Terminal }
 import ./times { Time }
-import ./transcripts { Transcript }
 
 // Whether nothing in this can start a control sequence, or move the reader's cursor.
 pub spec fn is_printable(chars: [Char]) -> Bool {
@@ -97,7 +96,6 @@ fn lines_of(take head: Draft, view: Screen, marks: [Mark]) -> List<Line> {
 
   var lines = List<Line>()
   for at, row in view.rows {
-    invariant at <= marks.size
     invariant (entries_of(lines), head.run())
       == logbooks.read_down((old head).run(), view, marks, at)
 
@@ -227,15 +225,13 @@ fn Logger.write(edit self, text: Str, now: Time, emit: fn(Line) fails io.Error) 
   spec var done: [Char] = []
   for char in text.chars {
     invariant done + _rest.char_list() == text.char_list()
-    invariant @state == (old @state).after(done)
+
+    // This is why `done` is kept.
     invariant @book() == (old self).book().written(old @state, done, now)
-    invariant @logged == old @logged + lines_given()
 
     give_all(@feed(char, now), emit)
     spec done = done + [char]
   }
-
-  prove done == text.char_list()
 }
 
 // Gives each line to `emit` as soon as it's logged, since one event can make a log of any length.

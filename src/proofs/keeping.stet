@@ -43,10 +43,6 @@ proof fn joining_keeps(
   claim is_kept(text, entries, run) and is_kept(text, entries + run.entries(), Run {})
 
   prove is_at(text_of(row), run.chars, above.chars.size)
-  prove every at in 0..above.chars.size {
-    if is_at(text, above.chars, at) { is_at(text, run.chars, at) }
-  }
-
   trimming_keeps(text, run.chars)
 }
 

@@ -136,6 +136,5 @@ pub proof fn an_excerpt_has_the_same_log(session: Transcript, from: Time, to: Ti
   blocks.spans_overlap(session.events, from, to, from - 1, to)
   logging_settled(outset(span), span.returning_screen(), span.events, to)
   blocks.replaying_settled(span.initial, span.returning_screen(), span.events, to)
-  prove session.excerpt(from, to).logged_span(none, to) == span.settled()
   prove outset(span.settled()).book == outset(span).book
 }
