@@ -1,8 +1,8 @@
 # conrec
 
 Stores a router's console session as a binary recording, with periodic snapshots of the screen and
-an index. It prints the screen at any moment, finds when a phrase was visible, and cuts excerpts
-that leave out what had already left the screen.
+an index. It prints the screen at any moment, finds when a phrase was visible, prints the session as
+a timed text log, and cuts excerpts that leave out what had already left the screen.
 
 Build it with `stet release -o out/conrec`, and put out/ on your PATH. The input is an asciicast
 (version 2 or 3), such as `asciinema rec` writes.
@@ -16,6 +16,10 @@ Build it with `stet release -o out/conrec`, and put out/ on your PATH. The input
     core-1#
     %LINK-3-UPDOWN: Gi0/2, changed state to down
     core-1#
+    $ conrec log night.rec --to 1:00
+    0:00:00.500 core-1(config)#snmp-server community hunter2 RO
+    0:00:04.000 core-1(config)#end
+    0:00:04.000 core-1#
     $ conrec cut night.rec 13:00 14:00 -o outage.rec
     $ conrec info outage.rec
     start: 0:13:00.000 (2027-01-07T02:13:00.000Z)
@@ -28,6 +32,7 @@ Build it with `stet release -o out/conrec`, and put out/ on your PATH. The input
 | `info FILE` | Prints the times that it covers. |
 | `show FILE TIME` | Prints the screen. `--replay` plays it from the start instead of jumping. |
 | `find FILE PHRASE` | Prints each span in which the phrase was on the screen. `--clock` prints dates and times. Put `--` before a phrase such as `--More--`. |
+| `log FILE` | Prints the session's lines, each after its time. `--from TIME` and `--to TIME` limit it to a span, `--clock` prints dates and times, `--plain` prints only the text, and `-o FILE` saves it. |
 | `cut FILE FROM TO -o FILE` | Saves an excerpt, which is a recording of its own and keeps the session's times. |
 | `reindex FILE` | Rebuilds a missing index in place. If more than the index is lost, `-o FILE` saves everything before the damage. |
 
@@ -39,6 +44,16 @@ replaces keeps its permissions.
 
 The exit code is 1 if `find` found nothing, 2 for a bad argument, input or file operation, 3 for a
 damaged recording, and 4 if `reindex -o` saved only part of one.
+
+## Logs
+A log has each line as it last stood, with its wrapped rows joined and the time of its last change.
+Lines come in the order that they scrolled off, whatever their times. The whole screen is logged at
+the end, and just before it's cleared, switched or resized. Blank lines are left out, and a line
+isn't repeated unless it changed. With `--from`, the log begins from the screen at that time, and is
+the same as the log of that span's excerpt. NOTES.md has the exact rules.
+
+**An excerpt can hold overwritten text that its log leaves out,** such as a password that was typed
+and then erased. So a clean log doesn't mean that the excerpt is safe to pass on.
 
 ## Controls
 | Kind | Understood |
@@ -72,10 +87,13 @@ The file's layout is described at the top of src/recordings.stet.
   snapshots depend on how many bytes had arrived, unless the import had `--snapshot-every 0`, and it
   keeps the cursor that `ESC 7` saved.
 - `reindex` can't notice a first or last block that was removed whole.
+- `log` holds each line in memory until it ends, since its time is printed first. So output that
+  wraps all night with no line break takes about twice its size in memory.
 
 ## What's proved
 The proofs are about calls that return, so they don't rule out a panic. They stop at the disk: those
-for `show`, `find` and `cut` suppose that the blocks which are read are the ones that were saved.
+for `show`, `find`, `log` and `cut` suppose that the blocks which are read are the ones that were
+saved.
 
 - **Import.** Its blocks cover the session with no gap or overlap. Each has exactly the events of
   its span, and the terminal as it was before them, including a half-read control sequence.
@@ -89,14 +107,20 @@ for `show`, `find` and `cut` suppose that the blocks which are read are the ones
 - **Find.** Its spans cover exactly the times at which the phrase was on the screen, in order and
   each in one piece. It says "in passing" exactly when the phrase came and went within one
   timestamp. Each shortcut answers as a look at the whole screen would.
-- **Pieces.** Output that's split in two at any character leaves the same terminal as in one piece.
+- **Log.** Its lines and their times are those that the rules in src/logbooks.stet give for the
+  span, wherever snapshots fall. With `--from`, they're the same as for that span's excerpt. If a
+  block can't be read, the lines so far are the first of them. A row whose text has changed is kept
+  for the log when it scrolls off, or its screen is cleared, switched or resized. Once all has been
+  logged, nothing more is until some text changes.
+- **Pieces.** Output that's split in two at any character leaves the same terminal as in one piece,
+  and the same log if both pieces have the same time.
 - **The screen.** It stores no text beyond its edges. A row stores only what it displays, and
   whether it wraps. A line feed ends a wrap, and so does erasing the upper row whole, or a lower row
   that has text. Erasing just a blank lower row keeps it. So if that row's text was overwritten with
   spaces, an excerpt can show that a row once ran on. A deletion or an insertion changes no other
   row's text, and ends wraps only into and out of a row that loses all its text.
 - **Printing.** A printed screen has no control character but the newline, and no mark that changes
-  the direction of text.
+  the direction of text. The same goes for each line of a log.
 - **Files.** A block decodes to what was encoded. `reindex` in place writes only after the end frame
   and every block, and `reindex -o` copies the blocks that it found, unchanged and with none left
   out. Every other write goes through Stet's all-or-nothing save, under the handler for Ctrl-C.
@@ -110,6 +134,9 @@ for `show`, `find` and `cut` suppose that the blocks which are read are the ones
 - What each control does, which rows are joined by a wrap, and how a screen is laid out as text. The
   proofs take these from the code. They're compared with a separate plain model, on generated
   sessions that are split at any character.
+- That the rules in src/logbooks.stet are the right ones. Logs are compared with another plain
+  model, on generated sessions and spans.
+- Writing a log's lines out, whole and with their times, and that it reads only its span's blocks.
 - Reading the command line, asciicasts and times, and printing the times that `find` found.
 - That the blocks which are saved are the ones read back, and that recordings in format 1 answer
   as they did.
