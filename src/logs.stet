@@ -225,8 +225,10 @@ fn Logger.write(edit self, text: Str, now: Time, emit: fn(Line) fails io.Error) 
   spec var done: [Char] = []
   for char in text.chars {
     invariant done + _rest.char_list() == text.char_list()
+    invariant @logged == old @logged + lines_given()
 
-    // This is why `done` is kept.
+    // These are why `done` is kept.
+    invariant @state == (old @state).after(done)
     invariant @book() == (old self).book().written(old @state, done, now)
 
     give_all(@feed(char, now), emit)
