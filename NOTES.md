@@ -1,11 +1,9 @@
 # Notes
 
 ## Open questions about the spec
-- **Should a logged line be logged again if it's erased and redrawn the same?** It is, since its row
-  changed twice, even if that was within one timestamp. So a prompt that a shell redraws after a
-  resize appears twice.
-- **Is it a change when rows are joined or parted, and their text stays the same?** It isn't. So two
-  rows that were logged apart aren't logged again as one line when they're retyped with a wrap.
+- **Does the log keep a row that `ESC M` drops off the bottom?** It does, since rule 9 covers every
+  line that scrolled off. So lines that a pager draws again, as it pages back or forward, are logged
+  again, and those that drop off come out bottom first.
 
 ## Rules that must always hold
 1. Jumping to a moment shows exactly the screen that replaying from the start does, even if the
@@ -28,6 +26,7 @@
 10. The log of a span is exactly the log of the excerpt cut for that span, wherever snapshots fall.
     So it has nothing that had left the screen for good before the span, and nothing from after it.
 11. What `log` has printed when it meets damage is whole lines from the start of the true log.
+12. `ESC M` never changes the text within a row, or the order of the rows that stay on the screen.
 
 ## Other rules
 - A screen has at most 1,000 columns and 1,000 rows.
@@ -50,6 +49,9 @@
   or zero n is 1. What passes the right edge is gone for good. Both cancel a pending wrap, as
   `ESC [ X` does. Wraps stay, unless the row loses all its text, which ends those into and out of
   it.
+- `ESC M` moves the cursor up a row. On the top row it scrolls the screen down instead: a blank row
+  comes in, and the bottom row is gone for good. Rows keep their wraps, but the new top and bottom
+  rows don't wrap. Either way the cursor keeps its column, and a pending wrap is canceled.
 - The alternate screen starts blank, with the cursor unmoved, and is dropped for good when the main
   one comes back with its wraps and its cursor. `show` and `find` see only the one that's showing,
   and a switch to that one does nothing. The two share the cursor that `ESC 7` saved.
@@ -76,18 +78,26 @@
 - An excerpt keeps the times of the original's snapshots, and the cursor that `ESC 7` saved.
 - A log's line is a row with the rows that it wraps on to, without trailing blanks. Blank lines are
   left out. Its time is when the text of any of its rows last changed, which moving the cursor,
-  scrolling and writing a character over the same one don't do.
-- A line is logged when its last row scrolls off. The whole screen that's showing is logged at the
-  log's end, and just before `ESC c`, an `ESC [ J` that leaves it blank (even if it already was), a
-  switch to the other screen and a change of size. A resize to the same size isn't one.
+  scrolling either way and writing a character over the same one don't do.
+- A line is logged whole when its last row scrolls off the top or drops off the bottom. Any of its
+  rows that are still on the screen then count as logged.
+- The whole screen that's showing is logged at the log's end, and just before `ESC c`, an `ESC [ J`
+  that leaves it blank (even if it already was), a switch to the other screen and a change of size.
+  A resize to the same size isn't one.
 - A line that has partly scrolled off stays joined to the top row, whatever is done to that row,
-  until the line or the whole screen is logged. That goes for a screen of one row too.
+  until the line or the whole screen is logged. That goes for a screen of one row too. If `ESC M`
+  moves the row down, the line stays joined to it. But if the row above has come to wrap on to it by
+  the time it's logged, the part that scrolled off is logged as a line of its own.
 - A line isn't logged again unless one of its rows has changed since. Coming back from behind the
-  alternate screen isn't a change, and nor is being cut by a resize.
+  alternate screen isn't a change, and nor is being cut by a resize or by `ESC M`.
+- A row that's erased and redrawn the same has changed, even within one timestamp. So a prompt that
+  a shell redraws after a resize is logged twice.
+- Joining or parting rows isn't a change if their text stays the same. So two rows that were logged
+  apart aren't logged again as one line when they're retyped with a wrap.
 - With `--from`, a log begins from the screen at that time. Its lines count as not yet logged, and
   have that time until they change. So do those of a hidden main screen, as it comes back into view.
   `--from start` thus leaves out what scrolled by at time 0, which a log without `--from` has.
-- Every recording is written in format 2, which earlier builds refuse. That includes an excerpt or a
+- Every recording is written in format 3, which earlier builds refuse. That includes an excerpt or a
   copy of an old one, though it keeps the old controls. `reindex` in place keeps a file's format.
 - `-o` replaces an existing file, but never the command's input, whether that's named or redirected
   with `<`. It can't tell which file a pipe comes from.
