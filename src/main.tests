@@ -73,24 +73,46 @@ test "a recording that an earlier build made still reads" with scenarios {
 //     "abcd\r\e[2"  "P\e[@\r\n\e[?10"  "49hpager\e["  "?1049l!"  "\ecreset\r\e[P\e[?47h"
 const skipping_recording: [u8] = embed "golden/skipping.rec"
 
-test "an old recording and its copies go on skipping what its import did" with scenarios {
-  screens = ["abcd\n\n", "abcd\n\n", "abcd\npager\n", "abcd\npager!\n", "reset\n\n"]
+// Calls `check` with the name of an old recording, of its mended copy and of its excerpt, after
+// seeing that each has these screens at times 1, 2 and so on.
+fn with_copies(recording: [u8], screens: [Str], check: fn(Str)) {
   with_tool(() => {
-    write_file("old", skipping_recording)
-    write_file("mended", skipping_recording[..skipping_recording.size - 20])
+    write_file("old", recording)
+    write_file("mended", recording[..recording.size - 20])
     for command in ["reindex mended -o copy", "reindex mended", "cut old 1 end -o part"] {
       expect run_command(command) == CommandResult {}
     }
 
-    expect contents("mended") == skipping_recording
+    expect contents("mended") == recording
     for file in ["old", "copy", "part"] {
       for at, expected in screens {
         expect run_command("show {file} {at + 1}") == printed(expected)
         expect run_command("show {file} {at + 1} --replay") == printed(expected)
       }
 
-      expect run_command("find {file} abcd") == printed("0:00:01.000 until 0:00:05.000\n")
+      check(file)
     }
+  })
+}
+
+test "an old recording and its copies go on skipping what its import did" with scenarios {
+  screens = ["abcd\n\n", "abcd\n\n", "abcd\npager\n", "abcd\npager!\n", "reset\n\n"]
+  with_copies(skipping_recording, screens, file => {
+    expect run_command("find {file} abcd") == printed("0:00:01.000 until 0:00:05.000\n")
+  })
+}
+
+// A build of format 2 made this, with a snapshot before each of these, at times 1 to 5:
+//
+//     "one\r\ntwo\e[H\e"  "Mup"  "\e[P!"  "\ecreset\r\eM"  "R"
+const paging_recording: [u8] = embed "golden/paging.rec"
+
+test "a recording in format 2 and its copies go on skipping ESC M" with scenarios {
+  screens = ["one\ntwo\n", "upe\ntwo\n", "up!\ntwo\n", "reset\n\n", "Reset\n\n"]
+  with_copies(paging_recording, screens, file => {
+    expect run_command("find {file} two") == printed("0:00:01.000 until 0:00:04.000\n")
+    expect run_command("log {file}")
+      == printed("0:00:03.000 up!\n0:00:01.000 two\n0:00:05.000 Reset\n")
   })
 }
 
