@@ -1,6 +1,7 @@
 // What a session's log should hold, with all of it in one value. The claims on the log compare what
 // it gives out, a line at a time, with this.
 import ./blocks { Event }
+import ./logs { Mark }
 import ./screen { Forecast, Row, Screen }
 import ./terminal { Terminal }
 import ./times { Time }
@@ -10,9 +11,11 @@ part proofs/logging, proofs/keeping
 
 pub spec data Entry { time: Time, text: List<Char> }
 
-// Some rows of one line, each padded to the right edge. `changed` is the latest time at which any
-// of them changed, unless it has been logged since.
-pub spec data Run { chars: List<Char> = [], changed: Time? = none }
+// Some rows of one line, each padded to the right edge. `mark` has the latest time at which any of
+// them changed, and whether they've all been logged since.
+pub spec data Run { chars: List<Char> = [], mark: Mark = Mark {} }
+
+spec fn unlogged(time: Time) -> Mark { Mark { time, is_logged: false } }
 
 pub spec fn blanks(count: Int) -> [Char] {
   claim result.size == max(count, 0) and every char in result { char == ' ' }
@@ -28,44 +31,47 @@ pub spec fn padded(row: Row, columns: Int) -> [Char] {
   row.cells.map(cell => Char(cell)) + blanks(columns - row.cells.size)
 }
 
-pub spec fn Run.joined(self, row: Row, columns: Int, changed: Time?) -> Run {
+pub spec fn Run.joined(self, row: Row, columns: Int, mark: Mark) -> Run {
   Run {
     chars: @chars + padded(row, columns),
-    changed: if (changed else -1) > (@changed else -1) { changed } else { @changed },
+    mark: Mark {
+      time: if mark.time > @mark.time { mark.time } else { @mark.time },
+      is_logged: if mark.is_logged { @mark.is_logged } else { false },
+    },
   }
 }
 
 // What's logged for a whole line.
 pub spec fn Run.entries(self) -> [Entry] {
   text = trimmed(@chars)
-  if @changed is some(time) and not text.is_empty() { [Entry { time, text }] } else { [] }
+  if @mark.is_logged or text.is_empty() { [] } else { [Entry { time: @mark.time, text }] }
 }
 
-// `head` is the part of the top line that has scrolled off. `changed` has an item for each row
+// `head` is the part of the top line that has scrolled off. `marks` has an item for each row
 // that's showing, and `hidden` is for those of a main screen that's set aside.
-pub spec data Logbook { entries: List<Entry>, head: Run, changed: List<Time?>, hidden: Time? }
+pub spec data Logbook { entries: List<Entry>, head: Run, marks: List<Mark>, hidden: Mark }
 
 pub spec fn begun(state: Terminal, start: Time) -> Logbook {
   Logbook {
     entries: [],
     head: Run {},
-    changed: state.screen.rows.map(_ => some(start)),
-    hidden: if state.is_alternate() { start } else { none },
+    marks: state.screen.rows.map(_ => unlogged(start)),
+    hidden: if state.is_alternate() { unlogged(start) } else { Mark {} },
   }
 }
 
 // The lines that end in a screen's first `count` rows, and the start of one that runs on from them.
-pub spec fn read_down(head: Run, view: Screen, changed: [Time?], count: Int) -> ([Entry], Run) {
-  if not (0 < count <= min(view.rows.size, changed.size)) { return ([], head) }
-  (entries, above) = read_down(head, view, changed, count - 1)
+pub spec fn read_down(head: Run, view: Screen, marks: [Mark], count: Int) -> ([Entry], Run) {
+  if not (0 < count <= min(view.rows.size, marks.size)) { return ([], head) }
+  (entries, above) = read_down(head, view, marks, count - 1)
   row = view.rows[count - 1]
-  run = above.joined(row, view.columns, changed[count - 1])
+  run = above.joined(row, view.columns, marks[count - 1])
   if row.wraps { (entries, run) } else { (entries + run.entries(), Run {}) }
 }
 
 // All the entries, once the whole screen has been logged.
 pub spec fn Logbook.closed(self, view: Screen) -> [Entry] {
-  @entries + read_down(@head, view, @changed, view.rows.size).0
+  @entries + read_down(@head, view, @marks, view.rows.size).0
 }
 
 // One character or resize, which takes the screen `before` to that of `next`.
@@ -77,27 +83,28 @@ pub spec fn Logbook.stepped(
   now: Time,
 ) -> Logbook {
   rows = next.screen.rows
-  if @changed.size != before.rows.size { return self }
+  if @marks.size != before.rows.size { return self }
   match kind {
     :ends => Logbook {
       entries: @closed(before),
       head: Run {},
-      changed: rows.map(_ => if next.is_alternate() { none } else { @hidden }),
-      hidden: if next.is_alternate() { @hidden } else { none },
+      marks: rows.map(_ => if next.is_alternate() { Mark {} } else { @hidden }),
+      hidden: if next.is_alternate() { @hidden } else { Mark {} },
     }
     :scrolls(wraps) => {
-      run = @head.joined(before.rows[0], before.columns, @changed[0])
+      run = @head.joined(before.rows[0], before.columns, @marks[0])
       Logbook {
         entries: if wraps { @entries } else { @entries + run.entries() },
         head: if wraps { run } else { Run {} },
-        changed: @changed[1..] + [if rows[rows.size - 1].cells.is_empty() { none } else { now }],
+        marks: @marks[1..]
+          + [if rows[rows.size - 1].cells.is_empty() { Mark {} } else { unlogged(now) }],
         hidden: @hidden,
       }
     }
     else => Logbook {
       ..self,
-      changed: range_list(0, @changed.size).map(at => {
-        if rows.get(at)?.cells == before.rows[at].cells { @changed[at] } else { some(now) }
+      marks: range_list(0, @marks.size).map(at => {
+        if rows.get(at)?.cells == before.rows[at].cells { @marks[at] } else { unlogged(now) }
       }),
     }
   }

@@ -19,20 +19,22 @@ pub spec fn entries_of(lines: [Line]) -> [Entry] {
   lines.map(line => Entry { time: line.time, text: line.text.char_list() })
 }
 
-// When some text last changed, or none if it has been logged since. That time is no longer needed,
-// because a line is only logged again for a later change.
-type Mark = Time?
+// When some text last changed, and whether it has been logged since. Once a whole screen has been
+// logged, its times go back to 0, because a line is then only logged for a later change.
+pub data Mark { time: Time = 0, is_logged: Bool = true }
 
-fn later(a: Mark, b: Mark) -> Mark {
-  if a is some(first) and b is some(second) { max(first, second) } else { a else b }
+pub fn changed_at(time: Time) -> Mark { Mark { time, is_logged: false } }
+
+fn combined(a: Mark, b: Mark) -> Mark {
+  Mark { time: max(a.time, b.time), is_logged: a.is_logged and b.is_logged }
 }
 
 // The first rows of a line. The `blanks` that follow `text` are only written if more text comes.
-type Draft { text: Text = "", blanks: Size = 0, mark: Mark = none }
+type Draft { text: Text = "", blanks: Size = 0, mark: Mark = Mark {} }
   claim is_printable(@text.char_list()) and @text.char_list().last() != ' '
 
 spec fn Draft.run(self) -> Run {
-  Run { chars: @text.char_list() + logbooks.blanks(@blanks), changed: @mark }
+  Run { chars: @text.char_list() + logbooks.blanks(@blanks), mark: @mark }
 }
 
 proof fn trims(chars: [Char], count: Int) {
@@ -82,12 +84,13 @@ fn Draft.add(edit self, row: Row, columns: Extent, mark: Mark, wraps: Bool) -> L
   }
 
   @extend(row, columns)
-  @mark = later(@mark, mark)
+  @mark = combined(@mark, mark)
   if wraps { return none }
 
   proof trims(@text.char_list(), @blanks)
   whole = replace(edit self, Draft {})
-  if whole.text.is_empty() { none } else { Line { time: try whole.mark, text: whole.text } }
+  if whole.text.is_empty() or whole.mark.is_logged { return none }
+  Line { time: whole.mark.time, text: whole.text }
 }
 
 // The lines to log for a whole screen, whose top row carries on from `head`.
@@ -115,7 +118,7 @@ pub type Logger {
   claim @marks.size == @state.screen.rows.size
 
 pub spec fn Logger.book(self) -> Logbook {
-  Logbook { entries: entries_of(@logged), head: @head.run(), changed: @marks, hidden: @hidden_mark }
+  Logbook { entries: entries_of(@logged), head: @head.run(), marks: @marks, hidden: @hidden_mark }
 }
 
 pub spec fn Logger.progress(self) -> Progress { Progress { state: @state, book: @book() } }
@@ -127,15 +130,16 @@ pub fn Logger.new(state: Terminal, start: Time) -> Logger {
 
   Logger {
     state,
-    marks: List.filled(state.screen.rows.size, some(start)),
-    hidden_mark: if state.is_alternate() { start } else { none },
+    marks: List.filled(state.screen.rows.size, changed_at(start)),
+    hidden_mark: if state.is_alternate() { changed_at(start) } else { Mark {} },
   }
 }
 
 // Each row of a screen that has just begun is blank or has been logged, unless it's a main screen
 // that has been hidden since the log's start.
 fn fresh_marks(state: Terminal, edit hidden_mark: Mark) -> List<Mark> {
-  List.filled(state.screen.rows.size, if state.is_alternate() { none } else { hidden_mark.take() })
+  mark = if state.is_alternate() { Mark {} } else { replace(edit hidden_mark, Mark {}) }
+  List.filled(state.screen.rows.size, mark)
 }
 
 fn Logger.feed(edit self, char: Char, now: Time) -> List<Line> {
@@ -149,20 +153,23 @@ fn Logger.feed(edit self, char: Char, now: Time) -> List<Line> {
     :stays => _ = @state.feed(char)
     :changes(row) => {
       _ = @state.feed(char)
-      @marks[row] = now
+      @marks[row] = changed_at(now)
     }
     :may_change(from, to) => {
       before = copy @state.screen.rows[from..to]
       _ = @state.feed(char)
       for row in from..to {
-        if @state.screen.rows[row].cells != before[row - from].cells { @marks[row] = now }
+        if @state.screen.rows[row].cells != before[row - from].cells {
+          @marks[row] = changed_at(now)
+        }
       }
     }
     :scrolls(wraps) => {
       ended = @head.add(@state.screen.rows[0], @state.screen.columns, @marks.remove(0), wraps)
       if ended is some(line) { lines.push(line) }
       _ = @state.feed(char)
-      @marks.push(if @state.screen.rows[@marks.size].cells.is_empty() { none } else { now })
+      is_blank = @state.screen.rows[@marks.size].cells.is_empty()
+      @marks.push(if is_blank { Mark {} } else { changed_at(now) })
     }
     :ends => {
       lines = lines_of(replace(edit @head, Draft {}), @state.screen, @marks)

@@ -16,7 +16,7 @@ spec fn text_of(row: Row) -> [Char] { row.cells.map(cell => Char(cell)) }
 // Whether some text has been logged, or is in the start of a line that's bound to be.
 spec fn is_kept(text: [Char], entries: [Entry], run: Run) -> Bool {
   (any entry in entries { is_within(text, entry.text) })
-    or (run.changed is not none and is_within(text, run.chars))
+    or (not run.mark.is_logged and is_within(text, run.chars))
 }
 
 proof fn trimming_keeps(text: [Char], whole: [Char]) {
@@ -34,12 +34,12 @@ proof fn joining_keeps(
   above: Run,
   row: Row,
   columns: Int,
-  changed: Time?,
+  mark: Mark,
 ) {
   require is_trimmed_text(text)
-  require is_kept(text, entries, above) or (changed is not none and text == text_of(row))
+  require is_kept(text, entries, above) or (not mark.is_logged and text == text_of(row))
 
-  spec run = above.joined(row, columns, changed)
+  spec run = above.joined(row, columns, mark)
   claim is_kept(text, entries, run) and is_kept(text, entries + run.entries(), Run {})
 
   prove is_at(text_of(row), run.chars, above.chars.size)
@@ -47,26 +47,26 @@ proof fn joining_keeps(
 }
 
 // Whether one of a screen's first `count` rows has this text, and has changed since it was logged.
-spec fn is_unlogged(text: [Char], view: Screen, changed: [Time?], count: Int) -> Bool {
-  any at in 0..min(count, min(view.rows.size, changed.size)) {
-    changed[at] is not none and text == text_of(view.rows[at])
+spec fn is_unlogged(text: [Char], view: Screen, marks: [Mark], count: Int) -> Bool {
+  any at in 0..min(count, min(view.rows.size, marks.size)) {
+    not marks[at].is_logged and text == text_of(view.rows[at])
   }
 }
 
 proof fn reading_keeps(text: [Char], book: Logbook, view: Screen, count: Int) {
-  require is_trimmed_text(text), 0 <= count <= view.rows.size, book.changed.size == view.rows.size
+  require is_trimmed_text(text), 0 <= count <= view.rows.size, book.marks.size == view.rows.size
 
-  spec found = read_down(book.head, view, book.changed, count)
-  claim if is_kept(text, [], book.head) or is_unlogged(text, view, book.changed, count) {
+  spec found = read_down(book.head, view, book.marks, count)
+  claim if is_kept(text, [], book.head) or is_unlogged(text, view, book.marks, count) {
     is_kept(text, found.0, found.1)
   }
 
   if count > 0 {
     reading_keeps(text, book, view, count - 1)
-    (entries, above) = read_down(book.head, view, book.changed, count - 1)
-    (row, changed) = (view.rows[count - 1], book.changed[count - 1])
-    if is_kept(text, entries, above) or (changed is not none and text == text_of(row)) {
-      joining_keeps(text, entries, above, row, view.columns, changed)
+    (entries, above) = read_down(book.head, view, book.marks, count - 1)
+    (row, mark) = (view.rows[count - 1], book.marks[count - 1])
+    if is_kept(text, entries, above) or (not mark.is_logged and text == text_of(row)) {
+      joining_keeps(text, entries, above, row, view.columns, mark)
     }
   }
 }
@@ -80,12 +80,12 @@ pub proof fn no_row_is_lost(
   next: Terminal,
   now: Time,
 ) {
-  require is_trimmed_text(text), book.changed.size == before.rows.size
+  require is_trimmed_text(text), book.marks.size == before.rows.size
 
   spec leaving = if kind is :ends { before.rows.size } else if kind is :scrolls(_) { 1 } else { 0 }
   spec later = book.stepped(kind, before, next, now)
   claim if is_kept(text, book.entries, book.head)
-      or is_unlogged(text, before, book.changed, leaving) {
+      or is_unlogged(text, before, book.marks, leaving) {
     is_kept(text, later.entries, later.head)
   }
 
@@ -93,7 +93,7 @@ pub proof fn no_row_is_lost(
 }
 
 spec fn Logbook.is_up_to_date(self) -> Bool {
-  @head.changed is none and @hidden is none and every time in @changed { time is none }
+  @head.mark.is_logged and @hidden.is_logged and every mark in @marks { mark.is_logged }
 }
 
 spec fn has_no_new_text(kind: Forecast, before: Screen, view: Screen) -> Bool {
@@ -112,10 +112,10 @@ pub proof fn nothing_is_repeated(
   next: Terminal,
   now: Time,
 ) {
-  require book.changed.size == before.rows.size
+  require book.marks.size == before.rows.size
 
   spec later = book.stepped(kind, before, next, now)
-  claim if kind is :ends and book.hidden is none { later.is_up_to_date() }
+  claim if kind is :ends and book.hidden.is_logged { later.is_up_to_date() }
   claim if book.is_up_to_date() and has_no_new_text(kind, before, next.screen) {
     later.is_up_to_date() and later.entries == book.entries
   }
@@ -126,8 +126,8 @@ pub proof fn nothing_is_repeated(
 proof fn reads_nothing(book: Logbook, view: Screen, count: Int) {
   require book.is_up_to_date()
 
-  spec found = read_down(book.head, view, book.changed, count)
-  claim found.0.is_empty() and found.1.changed is none
+  spec found = read_down(book.head, view, book.marks, count)
+  claim found.0.is_empty() and found.1.mark.is_logged
 
   if count > 0 { reads_nothing(book, view, count - 1) }
 }
