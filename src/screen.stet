@@ -175,6 +175,32 @@ pub fn Screen.line_feed(edit self) {
   @set_continuation(false)
 }
 
+// Moves the cursor up. In the top row, the screen scrolls down, and its last row is gone for good.
+pub fn Screen.reverse_line_feed(edit self) {
+  claim @cursor == Position { row: max(old @cursor.row - 1, 0), column: (old self).column() }
+  claim if old @cursor.row > 0 { @rows == old @rows } else { @is_moved_down_from(old self) }
+
+  if @cursor.row == 0 {
+    _ = @rows.pop()
+    @rows.insert(0, Row {})
+    @rows[@rows.size - 1].wraps = false  // Any row that it ran on to has been dropped.
+  }
+
+  @move_to(@cursor.row - 1, @cursor.column)
+}
+
+// Whether this is the screen `before` below a new blank row, and without its last one. Each row has
+// the same text, and the same wrap unless it's now at the bottom.
+pub spec fn Screen.is_moved_down_from(self, before: Screen) -> Bool {
+  @columns == before.columns
+    and @rows.size == before.rows.size
+    and @rows[0] == Row {}
+    and every at in 1..@rows.size {
+      @rows[at].cells == before.rows[at - 1].cells
+        and @rows[at].wraps == (before.rows[at - 1].wraps and at < @rows.size - 1)
+    }
+}
+
 // Writes a character at the cursor, and returns where it went.
 pub fn Screen.put(edit self, cell: Cell) -> Position {
   claim result.row < @rows.size and result.column < @columns

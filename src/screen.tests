@@ -17,6 +17,29 @@ test "the cursor stops at the edges" {
   expect screen.cursor == Position { row: 0, column: 2 }
 }
 
+test "a reverse line feed below the top row only moves the cursor, and cancels a pending wrap" {
+  var screen = filled("abcdefghi")
+  screen.reverse_line_feed()
+  expect screen.rows == filled("abcdefghi").rows
+  expect screen.cursor == Position { row: 1, column: 2 }
+}
+
+test "a reverse line feed in the top row moves the rows down, with their wraps" {
+  var screen = filled("abcdefghi")
+  screen.move_to(0, 1)
+  screen.reverse_line_feed()
+  expect screen.text() == "\nabc\ndef\n"
+  expect screen.rows.map(row => row.wraps) == [false, true, false]
+  expect screen.cursor == Position { row: 0, column: 1 }
+}
+
+test "a reverse line feed leaves a screen of one row blank" {
+  var screen = Screen.new(1, 1)
+  _ = screen.put('a')
+  screen.reverse_line_feed()
+  expect screen == Screen.new(1, 1)
+}
+
 test "erasing includes the cell under the cursor" {
   (part, in_row, in_screen) = each(
     (Part.to_end, "abc\nd\nghi\n", "abc\nd\n\n"),
