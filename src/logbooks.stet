@@ -47,31 +47,46 @@ pub spec fn Run.entries(self) -> [Entry] {
   if @mark.is_logged or text.is_empty() { [] } else { [Entry { time: @mark.time, text }] }
 }
 
-// `head` is the part of the top line that has scrolled off. `marks` has an item for each row
-// that's showing, and `hidden` is for those of a main screen that's set aside.
-pub spec data Logbook { entries: List<Entry>, head: Run, marks: List<Mark>, hidden: Mark }
+// `heads` has, for each of the first few rows, the part of its line that has scrolled off. `marks`
+// has an item for each row that's showing, and `hidden` is for those of a main screen that's set
+// aside.
+pub spec data Logbook { entries: List<Entry>, heads: List<Run>, marks: List<Mark>, hidden: Mark }
 
 pub spec fn begun(state: Terminal, start: Time) -> Logbook {
   Logbook {
     entries: [],
-    head: Run {},
+    heads: [],
     marks: state.screen.rows.map(_ => unlogged(start)),
     hidden: if state.is_alternate() { unlogged(start) } else { Mark {} },
   }
 }
 
-// The lines that end in a screen's first `count` rows, and the start of one that runs on from them.
-pub spec fn read_down(head: Run, view: Screen, marks: [Mark], count: Int) -> ([Entry], Run) {
-  if not (0 < count <= min(view.rows.size, marks.size)) { return ([], head) }
-  (entries, above) = read_down(head, view, marks, count - 1)
-  row = view.rows[count - 1]
-  run = above.joined(row, view.columns, marks[count - 1])
+spec fn head_of(heads: [Run], row: Int) -> Run { heads.get(row) else Run {} }
+
+spec fn heads_from(heads: [Run], row: Size) -> [Run] { heads[min(row, heads.size)..] }
+
+// The lines that end in the rows `from..to`, and the start of one that runs on from them. A row
+// carries on from its head. But if the row above wraps on to it, its head is a line of its own.
+pub spec fn read_down(
+  heads: [Run],
+  view: Screen,
+  marks: [Mark],
+  from: Int,
+  to: Int,
+) -> ([Entry], Run) {
+  if not (0 <= from < to <= min(view.rows.size, marks.size)) { return ([], Run {}) }
+  at = to - 1
+  (earlier, above) = read_down(heads, view, marks, from, at)
+  (head, row) = (head_of(heads, at), view.rows[at])
+  continues = at > from and view.is_continuation(at)
+  entries = if continues { earlier + head.entries() } else { earlier }
+  run = (if continues { above } else { head }).joined(row, view.columns, marks[at])
   if row.wraps { (entries, run) } else { (entries + run.entries(), Run {}) }
 }
 
 // All the entries, once the whole screen has been logged.
 pub spec fn Logbook.closed(self, view: Screen) -> [Entry] {
-  @entries + read_down(@head, view, @marks, view.rows.size).0
+  @entries + read_down(@heads, view, @marks, 0, view.rows.size).0
 }
 
 // One character or resize, which takes the screen `before` to that of `next`.
@@ -87,15 +102,15 @@ pub spec fn Logbook.stepped(
   match kind {
     :ends => Logbook {
       entries: @closed(before),
-      head: Run {},
+      heads: [],
       marks: rows.map(_ => if next.is_alternate() { Mark {} } else { @hidden }),
       hidden: if next.is_alternate() { @hidden } else { Mark {} },
     }
     :scrolls(wraps) => {
-      run = @head.joined(before.rows[0], before.columns, @marks[0])
+      run = head_of(@heads, 0).joined(before.rows[0], before.columns, @marks[0])
       Logbook {
-        entries: if wraps { @entries } else { @entries + run.entries() },
-        head: if wraps { run } else { Run {} },
+        entries: @entries + if wraps { head_of(@heads, 1).entries() } else { run.entries() },
+        heads: if wraps { [run] + heads_from(@heads, 2) } else { heads_from(@heads, 1) },
         marks: @marks[1..]
           + [if rows[rows.size - 1].cells.is_empty() { Mark {} } else { unlogged(now) }],
         hidden: @hidden,

@@ -74,6 +74,14 @@ fn Draft.extend(edit self, row: Row, columns: Extent) {
   @blanks += columns - row.cells.size
 }
 
+// Returns none if the line is blank, or has been logged as it is.
+fn Draft.finish(take self) -> Line? {
+  claim (old self).run().entries() == entries_of(if result is some(line) { [line] } else { [] })
+
+  proof trims(@text.char_list(), @blanks)
+  if @text.is_empty() or @mark.is_logged { none } else { Line { time: @mark.time, text: @text } }
+}
+
 // Returns the line that this row ends, unless that's blank or has been logged as it is.
 fn Draft.add(edit self, row: Row, columns: Extent, mark: Mark, wraps: Bool) -> Line? {
   spec joined = (old self).run().joined(row, columns, mark)
@@ -85,40 +93,70 @@ fn Draft.add(edit self, row: Row, columns: Extent, mark: Mark, wraps: Bool) -> L
 
   @extend(row, columns)
   @mark = combined(@mark, mark)
-  if wraps { return none }
-
-  proof trims(@text.char_list(), @blanks)
-  whole = replace(edit self, Draft {})
-  if whole.text.is_empty() or whole.mark.is_logged { return none }
-  Line { time: whole.mark.time, text: whole.text }
+  if wraps { none } else { replace(edit self, Draft {}).finish() }
 }
 
-// The lines to log for a whole screen, whose top row carries on from `head`.
-fn lines_of(take head: Draft, view: Screen, marks: [Mark]) -> List<Line> {
-  claim entries_of(result) == logbooks.read_down((old head).run(), view, marks, view.rows.size).0
+spec fn runs_of(heads: [Draft]) -> [Run] { heads.map(head => head.run()) }
 
-  var lines = List<Line>()
-  for at, row in view.rows {
-    invariant (entries_of(lines), head.run())
-      == logbooks.read_down((old head).run(), view, marks, at)
+fn take_first(edit heads: List<Draft>) -> Draft {
+  if heads.is_empty() { Draft {} } else { heads.remove(0) }
+}
 
-    if head.add(row, view.columns, marks[at], row.wraps) is some(line) { lines.push(line) }
+// Moves `heads` up as the top row leaves, and returns any line that's then to be logged.
+fn scroll_off(edit heads: List<Draft>, view: Screen, mark: Mark, wraps: Bool) -> Line? {
+  var draft = take_first(edit heads)
+  ended = draft.add(view.rows[0], view.columns, mark, wraps)
+  if not wraps { return ended }
+  displaced = take_first(edit heads)
+  heads.insert(0, draft)
+  displaced.finish()
+}
+
+// The lines to log for the rows from `from` down, whose heads are taken out of `heads`.
+fn lines_of(edit heads: List<Draft>, view: Screen, marks: [Mark], from: Size) -> List<Line> {
+  require from < view.rows.size
+  claim runs_of(heads) == runs_of(old heads).first_items(from)
+  claim entries_of(result)
+    == logbooks.read_down(runs_of(old heads), view, marks, from, view.rows.size).0
+
+  var lines = List<Line>(), draft = Draft {}
+  for at in from..view.rows.size {
+    invariant (entries_of(lines), draft.run())
+      == logbooks.read_down(runs_of(old heads), view, marks, from, at)
+
+    head = if at < heads.size { replace(edit heads[at], Draft {}) } else { Draft {} }
+    if at == from or not view.rows[at - 1].wraps {
+      draft = head
+    } else if head.finish() is some(line) {
+      lines.push(line)
+    }
+
+    row = view.rows[at]
+    if draft.add(row, view.columns, marks[at], row.wraps) is some(line) { lines.push(line) }
   }
 
+  heads.truncate(from)
   lines
 }
 
+// A row's head is the part of its line that has scrolled off. `heads` has one for each row from the
+// top, and may leave out the empty ones at its end. Only ESC M takes a head below the top row.
 pub type Logger {
   pub readonly state: Terminal,
-  marks: List<Mark>,       // one for each row that's showing
-  hidden_mark: Mark,       // for every row of the main screen, while that's set aside
-  head: Draft = Draft {},  // the part of the top line that has scrolled off
+  marks: List<Mark>,  // one for each row that's showing
+  hidden_mark: Mark,  // for every row of the main screen, while that's set aside
+  heads: List<Draft> = [],
   pub readonly logged: ProofOnly<List<Line>> = proof_only([]),
 }
   claim @marks.size == @state.screen.rows.size
 
 pub spec fn Logger.book(self) -> Logbook {
-  Logbook { entries: entries_of(@logged), head: @head.run(), marks: @marks, hidden: @hidden_mark }
+  Logbook {
+    entries: entries_of(@logged),
+    heads: runs_of(@heads),
+    marks: @marks,
+    hidden: @hidden_mark,
+  }
 }
 
 pub spec fn Logger.progress(self) -> Progress { Progress { state: @state, book: @book() } }
@@ -165,14 +203,14 @@ fn Logger.feed(edit self, char: Char, now: Time) -> List<Line> {
       }
     }
     :scrolls(wraps) => {
-      ended = @head.add(@state.screen.rows[0], @state.screen.columns, @marks.remove(0), wraps)
+      ended = scroll_off(edit @heads, @state.screen, @marks.remove(0), wraps)
       if ended is some(line) { lines.push(line) }
       _ = @state.feed(char)
       is_blank = @state.screen.rows[@marks.size].cells.is_empty()
       @marks.push(if is_blank { Mark {} } else { changed_at(now) })
     }
     :ends => {
-      lines = lines_of(replace(edit @head, Draft {}), @state.screen, @marks)
+      lines = lines_of(edit @heads, @state.screen, @marks, 0)
       _ = @state.feed(char)
       @marks = fresh_marks(@state, edit @hidden_mark)
     }
@@ -194,7 +232,7 @@ fn Logger.resize(edit self, columns: Extent, rows: Extent) -> List<Line> {
     return []
   }
 
-  lines = lines_of(replace(edit @head, Draft {}), @state.screen, @marks)
+  lines = lines_of(edit @heads, @state.screen, @marks, 0)
   @state.resize(columns, rows)
   @marks = fresh_marks(@state, edit @hidden_mark)
   @logged = proof_only(@logged + lines)
@@ -259,5 +297,5 @@ pub fn Logger.finish(take self, emit: fn(Line) fails io.Error) {
     entries_of(old @logged + lines_given()) == (old self).book().closed(old @state.screen)
   }
 
-  give_all(lines_of(take @head, @state.screen, @marks), emit)
+  give_all(lines_of(edit @heads, @state.screen, @marks, 0), emit)
 }

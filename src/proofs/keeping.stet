@@ -19,6 +19,15 @@ spec fn is_kept(text: [Char], entries: [Entry], run: Run) -> Bool {
     or (not run.mark.is_logged and is_within(text, run.chars))
 }
 
+// The same, for the heads of the rows `from..to`.
+spec fn is_in_heads(text: [Char], heads: [Run], from: Int, to: Int) -> Bool {
+  any at in from..to { is_kept(text, [], head_of(heads, at)) }
+}
+
+spec fn Logbook.keeps(self, text: [Char]) -> Bool {
+  is_kept(text, @entries, Run {}) or is_in_heads(text, @heads, 0, @heads.size)
+}
+
 proof fn trimming_keeps(text: [Char], whole: [Char]) {
   require is_trimmed_text(text)
   claim every at in 0..whole.size {
@@ -46,27 +55,34 @@ proof fn joining_keeps(
   trimming_keeps(text, run.chars)
 }
 
-// Whether one of a screen's first `count` rows has this text, and has changed since it was logged.
-spec fn is_unlogged(text: [Char], view: Screen, marks: [Mark], count: Int) -> Bool {
-  any at in 0..min(count, min(view.rows.size, marks.size)) {
+// Whether one of the rows `from..to` has this text, and has changed since it was logged.
+spec fn is_unlogged(text: [Char], view: Screen, marks: [Mark], from: Int, to: Int) -> Bool {
+  any at in max(from, 0)..min(to, min(view.rows.size, marks.size)) {
     not marks[at].is_logged and text == text_of(view.rows[at])
   }
 }
 
-proof fn reading_keeps(text: [Char], book: Logbook, view: Screen, count: Int) {
-  require is_trimmed_text(text), 0 <= count <= view.rows.size, book.marks.size == view.rows.size
+proof fn reading_keeps(text: [Char], book: Logbook, view: Screen, from: Int, to: Int) {
+  require is_trimmed_text(text), 0 <= from <= to <= view.rows.size
+  require book.marks.size == view.rows.size
 
-  spec found = read_down(book.head, view, book.marks, count)
-  claim if is_kept(text, [], book.head) or is_unlogged(text, view, book.marks, count) {
+  spec found = read_down(book.heads, view, book.marks, from, to)
+  claim if is_in_heads(text, book.heads, from, to)
+      or is_unlogged(text, view, book.marks, from, to) {
     is_kept(text, found.0, found.1)
   }
 
-  if count > 0 {
-    reading_keeps(text, book, view, count - 1)
-    (entries, above) = read_down(book.head, view, book.marks, count - 1)
-    (row, mark) = (view.rows[count - 1], book.marks[count - 1])
-    if is_kept(text, entries, above) or (not mark.is_logged and text == text_of(row)) {
-      joining_keeps(text, entries, above, row, view.columns, mark)
+  if to > from {
+    at = to - 1
+    reading_keeps(text, book, view, from, at)
+    (earlier, above) = read_down(book.heads, view, book.marks, from, at)
+    (head, row, mark) = (head_of(book.heads, at), view.rows[at], book.marks[at])
+    trimming_keeps(text, head.chars)
+    continues = at > from and view.is_continuation(at)
+    entries = if continues { earlier + head.entries() } else { earlier }
+    start = if continues { above } else { head }
+    if is_kept(text, entries, start) or (not mark.is_logged and text == text_of(row)) {
+      joining_keeps(text, entries, start, row, view.columns, mark)
     }
   }
 }
@@ -84,16 +100,17 @@ pub proof fn no_row_is_lost(
 
   spec leaving = if kind is :ends { before.rows.size } else if kind is :scrolls(_) { 1 } else { 0 }
   spec later = book.stepped(kind, before, next, now)
-  claim if is_kept(text, book.entries, book.head)
-      or is_unlogged(text, before, book.marks, leaving) {
-    is_kept(text, later.entries, later.head)
+  claim if book.keeps(text) or is_unlogged(text, before, book.marks, 0, leaving) {
+    later.keeps(text)
   }
 
-  reading_keeps(text, book, before, leaving)
+  reading_keeps(text, book, before, 0, leaving)
 }
 
 spec fn Logbook.is_up_to_date(self) -> Bool {
-  @head.mark.is_logged and @hidden.is_logged and every mark in @marks { mark.is_logged }
+  @hidden.is_logged
+    and (every head in @heads { head.mark.is_logged })
+    and every mark in @marks { mark.is_logged }
 }
 
 spec fn has_no_new_text(kind: Forecast, before: Screen, view: Screen) -> Bool {
@@ -120,16 +137,16 @@ pub proof fn nothing_is_repeated(
     later.is_up_to_date() and later.entries == book.entries
   }
 
-  if book.is_up_to_date() { reads_nothing(book, before, before.rows.size) }
+  if book.is_up_to_date() { reads_nothing(book, before, 0, before.rows.size) }
 }
 
-proof fn reads_nothing(book: Logbook, view: Screen, count: Int) {
+proof fn reads_nothing(book: Logbook, view: Screen, from: Int, to: Int) {
   require book.is_up_to_date()
 
-  spec found = read_down(book.head, view, book.marks, count)
+  spec found = read_down(book.heads, view, book.marks, from, to)
   claim found.0.is_empty() and found.1.mark.is_logged
 
-  if count > 0 { reads_nothing(book, view, count - 1) }
+  if to > from { reads_nothing(book, view, from, to - 1) }
 }
 
 // Output that's split in two within one timestamp, at any character, is logged as in one piece.
