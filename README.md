@@ -59,24 +59,26 @@ and then erased. So a clean log doesn't mean that the excerpt is safe to pass on
 | Kind | Understood |
 |-|-|
 | Cursor | BS, HT, LF, VT, FF, CR, `ESC 7`, `ESC 8`, and `ESC [` with `A B C D E F G H d f s u` |
+| Scroll back | `ESC M`, which moves up a row, or on the top row scrolls the screen down |
 | Erase | `ESC c`, and `ESC [` with `J K X` |
 | Delete and insert | `ESC [` with `P @` |
 | Alternate screen | `ESC [ ? 1049 h` and `l`, or the same with 47 or 1047, alone or in a list |
 | Resize | `ESC [ 8 ; ROWS ; COLUMNS t`, and asciicast's `"r"` event |
 
-Other sequences are skipped, which suits colors and titles. But `ESC D`, `ESC E`, `ESC M`,
-`ESC [ 4 h` and `ESC [` with `L M S T b r` change a console's screen, so text that they removed can
-stay on the recorded one. An import that met any says when the first was complete, on standard
-error, and still exits with 0:
+Other sequences are skipped, which suits colors and titles. But `ESC D`, `ESC E`, `ESC [ 4 h` and
+`ESC [` with `L M S T b r` change a console's screen, so text that they removed can stay on the
+recorded one. An import that met any says when the first was complete, on standard error, and still
+exits with 0:
 
     conrec: screens may be wrong from 0:00:02.000, where a control was skipped
 
 The rest are skipped in silence, even one that conceals text. Use `show` and `find` on an excerpt to
 see what you're passing on.
 
-**Import again** any session that an earlier version recorded, in format 1. Such a recording still
-opens, but it goes on skipping deletions, insertions and the alternate screen, so it can show a
-password that had been removed. The same goes for its excerpts and mended copies.
+**Import again** any session that an earlier version recorded, in format 1 or 2. Such a recording
+still opens, but it goes on skipping `ESC M`, and in format 1 also deletions, insertions and the
+alternate screen. So it can show a screen that you never saw, or a password that had been removed.
+The same goes for its excerpts and mended copies.
 
 The file's layout is described at the top of src/recordings.stet.
 

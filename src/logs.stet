@@ -139,6 +139,19 @@ fn lines_of(edit heads: List<Draft>, view: Screen, marks: [Mark], from: Size) ->
   lines
 }
 
+// Moves `heads` and `marks` down as the bottom row leaves. Its whole line is logged now, since the
+// rows that stay will no longer wrap on to it.
+fn drop_off(edit heads: List<Draft>, view: Screen, edit marks: List<Mark>) -> List<Line> {
+  var from: Size = view.rows.size - 1
+  while from > 0 and view.rows[from - 1].wraps { from -= 1 }
+  lines = lines_of(edit heads, view, marks, from)
+  for edit mark in marks[from..] { mark.is_logged = true }
+  _ = marks.pop()
+  marks.insert(0, Mark {})
+  heads.insert(0, Draft {})
+  lines
+}
+
 // A row's head is the part of its line that has scrolled off. `heads` has one for each row from the
 // top, and may leave out the empty ones at its end. Only ESC M takes a head below the top row.
 pub type Logger {
@@ -208,6 +221,10 @@ fn Logger.feed(edit self, char: Char, now: Time) -> List<Line> {
       _ = @state.feed(char)
       is_blank = @state.screen.rows[@marks.size].cells.is_empty()
       @marks.push(if is_blank { Mark {} } else { changed_at(now) })
+    }
+    :scrolls_down => {
+      lines = drop_off(edit @heads, @state.screen, edit @marks)
+      _ = @state.feed(char)
     }
     :ends => {
       lines = lines_of(edit @heads, @state.screen, @marks, 0)

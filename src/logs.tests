@@ -49,6 +49,47 @@ test "a line that has partly scrolled off stays joined to the top row until it's
   expect logged(["abcdefghi", "\x1b[?47h\x1b[?47lj"]) == "1 abcdefghi|2 efghij|"
 }
 
+// Scrolls the screen down, and leaves the cursor at the top left.
+const back = "\x1b[H\x1bM"
+
+test "a line that moves down keeps its time, and isn't logged again" {
+  expect logged(["a", back, "b"]) == "3 b|1 a|"
+  expect logged(["a", back, "\n\n", back]) == "1 a|"
+  expect logged(["a\x1b[?47h\x1b[?47l", back, "b"]) == "1 a|3 b|"
+}
+
+test "a line is logged as it drops off the bottom" {
+  expect logged(["a\r\nb", back, "c", back]) == "1 b|1 a|3 c|"
+  expect logged(["\x1b[?47h\na", back]) == "1 a|"
+  expect log_from(Terminal(4, 1), ["abcdef", back, "g"]) == "1 abcdef|3 g|"
+}
+
+test "a line that loses its last row is logged whole, and the rest only if it changes" {
+  expect logged(["abcde", "f", back, each("", back, "\n\n\n")]) == "2 abcdef|"
+  expect logged(["abcdef", back, "\nx"]) == "1 abcdef|3 xbcd|"
+  expect logged(["abcdefghi", back, "x"]) == "1 abcdefghi|3 x|"
+}
+
+test "a row that was logged as its line dropped off still has its time" {
+  expect log_from(Terminal(4, 4), ["abcd\r\n", "efghijklm", back, "\x1b[2;4Hde"])
+    == "2 efghijklm|2 abcdefghijkl|"
+}
+
+// The same, on a screen of 4 by 4 that has only "ef", of the line "abcdef", at time 1.
+fn logged_after_head(pieces: [Text]) -> Text { log_from(Terminal(4, 4), ["abcdef\n\n\n"] + pieces) }
+
+test "a line that has partly scrolled off stays joined to its row as that moves down" {
+  expect logged_after_head([back, "x"]) == "3 x|1 abcdef|"
+  expect logged_after_head([back, "x", "\n\n\n\n\x1b[1;3Hg"]) == "3 x|4 abcdefg|"
+  expect logged_after_head([back.repeat(4), "x"]) == "1 abcdef|3 x|"
+  expect logged_after_head([back.repeat(2), "ghijk\n\n\n", back, "x"]) == "5 x|3 ghijk|1 abcdef|"
+}
+
+test "its start is logged alone if another line wraps on to that row" {
+  expect logged_after_head([back, "ghijk", each("", "\n".repeat(9), back.repeat(4))])
+    == "1 abcd|3 ghijkf|"
+}
+
 test "a screen is logged before it's cleared, but not before part of it is erased" {
   expect logged(["a\r\nb", each("\x1bc", "\x1b[2J", "\x1b[1J", "\x1b[H\x1b[J"), "\ra"])
     == "1 a|1 b|3 a|"

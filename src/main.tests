@@ -169,7 +169,7 @@ test "an import that succeeds warns once of the controls that it skipped" with s
     `[0.5, "o", "\u001b[1mone\u001b[m\r\ntwo"]`,
     `[1, "o", "\u001b[H\u001b["]`,
     `[2, "o", "M"]`,
-    `[3, "o", "\u001bM"]`,
+    `[3, "o", "\u001bD"]`,
   ]
   with_tool(() => {
     expect run_command("import - -o made", input: lines.join("\n")) == warned("0:00:02.000")

@@ -28,7 +28,6 @@ pub table Noise | text: Str {
 pub table Skipped | text: Str {
   index           | "\x1bD"
   next_line       | "\x1bE"
-  reverse_index   | "\x1bM"
   insert_mode     | "\x1b[4h"
   insert_lines    | "\x1b[L"
   delete_lines    | "\x1b[2M"
@@ -53,6 +52,7 @@ pub type Step =
   | skipped(Skipped)
   | carriage_return
   | line_feed
+  | reverse_line_feed
   | backspace
   | tab
   | up(Small)
@@ -79,6 +79,7 @@ pub fn Step.output(self) -> Text {
     :skipped(control) => control.text
     :carriage_return => "\r"
     :line_feed => "\n"
+    :reverse_line_feed => "\x1bM"
     :backspace => "\x08"
     :tab => "\t"
     :up(n) => "\x1b[{n}A"
@@ -107,7 +108,7 @@ pub type Model {
   pub readonly rows: Int,
   grid: Map<(Int, Int), Char> = Map(),
   pub readonly wrapped: Set<Int> = Set(),
-  pub readonly scroll_count: Int = 0,
+  pub readonly scroll_count: Int = 0,  // up, less down
   row: Int = 0,
   column: Int = 0,
   is_wrap_pending: Bool = false,
@@ -129,6 +130,14 @@ fn Model.scroll(edit self) {
   @grid = Map.of_pairs(@grid.map(((row, column), char) => ((row - 1, column), char)))
   @wrapped = Set.of(@wrapped.map(row => row - 1))
   @scroll_count += 1
+}
+
+fn Model.scroll_down(edit self) {
+  @grid.retain(((row, _), _) => 0 <= row < @rows - 1)
+  @grid = Map.of_pairs(@grid.map(((row, column), char) => ((row + 1, column), char)))
+  @wrapped = Set.of(@wrapped.map(row => row + 1))
+  @wrapped.retain(row => 0 < row < @rows - 1)
+  @scroll_count -= 1
 }
 
 fn Model.next_row(edit self, column: Int) {
@@ -215,6 +224,10 @@ pub fn Model.apply(edit self, step: Step) {
     :line_feed => {
       @end_wrap(@row)
       @next_row(@column)
+    }
+    :reverse_line_feed => {
+      if @row == 0 { @scroll_down() }
+      @go(@row - 1, @column)
     }
     :backspace => @go(@row, @column - 1)
     :tab => if not @is_wrap_pending { @go(@row, @column / 8 * 8 + 8) }

@@ -1,6 +1,6 @@
 // The recording file. It has these parts, in order:
 //
-//   signature      8 bytes, of which the last is the format's version
+//   signature      8 bytes, of which the last says which format it is
 //   header frame   when the session began
 //   block frames   one or more
 //   end frame      empty, and shows that the blocks weren't cut short
@@ -15,10 +15,13 @@ import ./frames
 import ./times { Time }
 import ./transcripts { Transcript }
 
-const signature = "CONREC\x00\x02"
+// Formats 1, 2 and 3 end their signatures with 1, 2 and 4. No checksum covers that byte, so a
+// flipped bit mustn't turn one into another.
+const signature = "CONREC\x00\x04"
 
-// Format 1 has the same layout. Each snapshot says which controls its recording understands.
-const readable_signatures = ["CONREC\x00\x01", signature]
+// Formats 1 and 2 have the same layout. Each snapshot says which controls its recording
+// understands.
+const readable_signatures = ["CONREC\x00\x01", "CONREC\x00\x02", signature]
 
 const footer_size = 8
 

@@ -71,6 +71,13 @@ test "a change to any byte is reported, or else changes nothing that's read" {
   expect harmless == frames.encode(:end, []).size
 }
 
+test "a flipped bit never makes one format's signature into another's" {
+  var damaged = copy each(readable_signatures).bytes
+  damaged[signature.size - 1] ^= 1 << each(0..8)
+  io.save("night", damaged)
+  expect open("night") fails Damage.not_a_recording
+}
+
 test "a file that's cut short anywhere is refused" {
   save_session(sample)
   whole = io.read("night")
@@ -170,11 +177,10 @@ test "however much of the index is left, no part of another recording is written
   session: Session,
   pick: u16,
   other_size: u16,
-  is_other_old: Bool,
 ) {
   first = with_index_cut(session, pick)
   var other = io.read("night")
-  if is_other_old { other[signature.size - 1] = 1 }
+  other[signature.size - 1] = each(1, 2, 4)
   lost = other.size - first.size
   for size in [other_size % other.size, lost - 1, lost, lost + 1] {
     both = concat([first, other.first_items(max(size, signature.size))])

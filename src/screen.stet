@@ -348,7 +348,8 @@ pub type Forecast =
   | stays
   | changes(row: Size)
   | may_change(from: Size, to: Size)  // the rows in `from..to`
-  | scrolls(wraps: Bool)  // whether the row that leaves runs on to the next
+  | scrolls(wraps: Bool)              // whether the row that leaves runs on to the next
+  | scrolls_down
   | ends  // The screen is cleared, reset, switched or given another size.
 
 // Whether a forecast tells the truth about the change from `before` to `view`.
@@ -365,6 +366,7 @@ pub spec fn Forecast.comes_true(self, before: Screen, view: Screen) -> Bool {
     }
     :scrolls(wraps) => (size == 1 or wraps == before.rows[0].wraps)
       and every at in 1..size { view.rows[at - 1].cells == before.rows[at].cells }
+    :scrolls_down => view.is_moved_down_from(before)
     :ends => true
   }
 }
@@ -375,6 +377,10 @@ pub spec fn Screen.is_blank(self) -> Bool {
 
 pub fn Screen.forecast_line_feed(self) -> Forecast {
   if @cursor.row == @rows.size - 1 { :scrolls(@rows[0].wraps) } else { :stays }
+}
+
+pub fn Screen.forecast_reverse_line_feed(self) -> Forecast {
+  if @cursor.row == 0 { :scrolls_down } else { :stays }
 }
 
 pub fn Screen.forecast_put(self, cell: Cell) -> Forecast {

@@ -139,7 +139,7 @@ fn Phrase.appeared(self, view: Screen, effect: Effect, before: ProofOnly<Screen>
 
   proof effect_is_enough(self, before, view, effect)
   match effect {
-    :nothing | :skipped => false
+    :nothing | :skipped | :moved_down => false
     :reshaped => @is_on(view)
     :edited_in(row) => {
       reach = @cells.size.ceil_div(view.columns)

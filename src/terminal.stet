@@ -29,8 +29,10 @@ pub type Parser =
 
 // Which controls are understood. A recording keeps those of the build that imported it, since its
 // snapshots would otherwise differ from a replay. Format 1 can't delete or insert characters, or
-// switch screens.
-pub type Controls = format_1 | format_2
+// switch screens, and neither it nor format 2 has ESC M.
+pub type Controls = format_1 | format_2 | format_3
+
+fn Controls.has_reverse_line_feed(self) -> Bool { self is not :format_1 | :format_2 }
 
 // The main screen, while the alternate one is showing. An excerpt stores it `is_settled`, just as
 // it'll come back, so the resizes until then have already been applied.
@@ -50,14 +52,15 @@ pub type Terminal {
 pub Terminal is Bytes
 
 // What a character did that could bring a phrase onto the screen. Moving the cursor and scrolling
-// can't, so they count as `nothing`. `skipped` ends a control that would have changed a console's
-// screen, and so may have left this one wrong.
-pub type Effect = nothing | skipped | wrote(Position) | edited_in(row: Size) | reshaped
+// up can't, so they count as `nothing`, and nor can `moved_down`. `skipped` ends a control that
+// would have changed a console's screen, and so may have left this one wrong.
+pub type Effect = nothing | skipped | moved_down | wrote(Position) | edited_in(row: Size) | reshaped
 
 // Whether an effect points to everything that's new on the screen.
 pub spec fn Effect.accounts_for(self, before: Screen, view: Screen) -> Bool {
   match self {
     :nothing | :skipped => view.is_new_only_in(screen.no_cells(), before)
+    :moved_down => view.is_scrolled_from(before, -1, screen.no_cells())
     :wrote(place) => place.row < view.rows.size
       and place.column < view.columns
       and view.is_new_only_in(screen.one_cell(place), before)
@@ -67,7 +70,7 @@ pub spec fn Effect.accounts_for(self, before: Screen, view: Screen) -> Bool {
 }
 
 pub fn Terminal.new(columns: Extent, rows: Extent) -> Terminal {
-  Terminal { screen: Screen.new(columns, rows), controls: :format_2 }
+  Terminal { screen: Screen.new(columns, rows), controls: :format_3 }
 }
 
 pub fn Terminal.resize(edit self, columns: Extent, rows: Extent) {
@@ -212,6 +215,11 @@ fn Terminal.run_escape(edit self, char: Char) -> Effect {
     ' '..='/' => @parser = :in_other_escape
     '7' => @saved_cursor = @screen.cursor
     '8' => @restore_cursor()
+    'M' if @controls.has_reverse_line_feed() => {
+      is_at_top = @screen.cursor.row == 0
+      @screen.reverse_line_feed()
+      if is_at_top { return :moved_down }
+    }
     'D' | 'E' | 'M' => return :skipped
     'c' => {
       self = Terminal {
@@ -347,6 +355,8 @@ pub fn Terminal.forecast(self, char: Char) -> Forecast {
     _ if char is '\n' | '\x0b' | '\x0c' => @screen.forecast_line_feed()
     :ground if Cell.of(char) is some(cell) => @screen.forecast_put(cell)
     :after_escape if char == 'c' => :ends
+    :after_escape if char == 'M' and @controls.has_reverse_line_feed() =>
+      @screen.forecast_reverse_line_feed()
     :after_bracket => @forecast_csi([0; 3], char)
     :in_csi(parameters) => @forecast_csi(parameters.values, char)
     :in_modes(modes) if modes.has_alternate() => {

@@ -30,6 +30,16 @@ test "characters are deleted and blanks inserted at the cursor" {
   expect shown("\x1b[19Gab\x1b[{each("P", "@")}c") == " ".repeat(18) + "ac\n\n\n"
 }
 
+test "ESC M moves up, or scrolls down the screen that's showing" {
+  expect shown("a\r\nbc\x1bMd") == "a d\nbc\n\n"
+  expect shown("a\r\nb\r\nc\x1b[H\x1bMd") == "d\na\nb\n"
+  expect shown("a\r\nb\r\nc\x1b[H\x1bM\n\n\n") == "a\nb\n\n"
+  expect shown("\x1b[20Ga\x1bMb") == "{" ".repeat(19)}b\n{" ".repeat(19)}a\n\n"
+  expect shown("a\x1b[?47hb\x1bMc") == "  c\n b\n\n"
+  expect shown("a\x1b[?47hb\x1bM\x1b[?47lc") == "ac\n\n\n"
+  expect shown("\x1bca\x1bM") == "\na\n\n"
+}
+
 test "the alternate screen starts blank, and the main one comes back with its cursor" {
   expect shown("ab\x1b[?1049hc") == "  c\n\n\n"
   expect shown("ab\x1b[?1049h\r\nc\x1b[?47ld") == "abd\n\n\n"
@@ -102,11 +112,18 @@ test "the screen matches the model" (columns: Side, rows: Side, steps: List<Step
   }
 }
 
-test "format 1 skips the controls that came later" (columns: Side, rows: Side, steps: List<Step>) {
-  var terminal = Terminal { screen: Screen(columns, rows) }, expected = Model(columns, rows)
+test "an old format skips the controls that came later" (
+  columns: Side,
+  rows: Side,
+  steps: List<Step>,
+) {
+  controls = each(Controls.format_1, :format_2)
+  var terminal = Terminal { screen: Screen(columns, rows), controls }
+  var expected = Model(columns, rows)
   for step in steps {
     _ = terminal.write(step.output())
-    is_later = step is :delete_cells(_) | :insert_blanks(_) | :to_alternate(_) | :to_main(_)
+    is_from_2 = step is :delete_cells(_) | :insert_blanks(_) | :to_alternate(_) | :to_main(_)
+    is_later = step is :reverse_line_feed or (is_from_2 and controls == :format_1)
     if not is_later { expected.apply(step) }
     expect terminal.screen.text() == expected.text()
   }
@@ -141,6 +158,11 @@ test "a scroll is foreseen, with whether the row that leaves runs on" {
   expect last_forecast(each("a\n\n", "a\n\x0b", "a\n\x1b[1\x0c", "\nabcd")) == :scrolls(false)
   expect last_forecast(each("abcd\n", "abcdefg", "\x1b[8;1tabcd")) == :scrolls(true)
   expect last_forecast(each("a\n", "a\n\x1b]\n")) == :stays
+}
+
+test "a scroll down is foreseen" {
+  expect last_forecast("a\x1bM") == :scrolls_down
+  expect last_forecast(each("a\n\x1bM", "a\x1b[M", "a\x1b(M")) == :stays
 }
 
 test "an erase ends a screen only if it leaves it blank" {
