@@ -113,7 +113,7 @@ test "the log of a span is the model's, and that of its excerpt" (
   a: u16,
   b: u16,
 ) {
-  session = each(drawn, visit.session()).crowded()
+  session = each(drawn.crowded(), visit.session().crowded(), visit.session().crowded().paged())
   from = pick(a, 0, session.end())
   to = pick(b, from, session.end())
   save("night", session.blocks())

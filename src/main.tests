@@ -296,6 +296,7 @@ table Exit  | before: Str | after: Str {
   narrowed  | "  "        | "\r\x1b[8;3;2t\x1b[8;3;20t"
   shortened | "\n"        | "\x1b[H\x1b[8;1;20t\x1b[8;3;20t"
   reset     | ""          | "\x1bc"
+  dropped   | "\n\n"      | "\x1b[H\x1bM"
   wrapped   | "\x1b[11G"  | "\x1b[2H\x1b[K\x1b[H" + " ".repeat(20)
   paged     | "\x1b[?47h" | "\x1b[?47l"
   title     | "\x1b]0;"   | ""
@@ -422,6 +423,49 @@ test "a night with deletions, insertions and a pager" with scenarios {
     expect run_command("cut made 6 8 -o part") == CommandResult {}
     expect run_command("show part end") == printed("login admin\nvlan 210\ncore-1#\n")
     expect run_command("find part s3cret") == printed("0:00:06.000 until 0:00:07.000\n")
+  })
+}
+
+test "a pager that scrolls back, on both screens" with scenarios {
+  lines: List<Text> = [
+    `{"version": 2, "width": 12, "height": 4}`,
+    `[1, "o", "vlan 30\r\nname uplink to core\r\n:"]`,
+    `[2, "o", "\r\u001b[K\u001b[H\u001b"]`,
+    `[3, "o", "Mvlan 20"]`,
+    `[4, "o", "\r\u001bMvlan 10"]`,
+    `[5, "o", "\u001b[?1049h\u001b[Hpage two\r\u001bMpage one"]`,
+    `[6, "o", "\u001b[?1049l\u001b[4;1H\nend"]`,
+  ]
+  with_tool(() => {
+    expect run_command("import - -o made --snapshot-every 0", input: lines.join("\n"))
+      == CommandResult {}
+    expect run_command("show made 3") == printed("vlan 20\nvlan 30\nname uplink\nto core\n")
+    expect run_command("find made 'uplink to'") == printed("0:00:01.000 until 0:00:04.000\n")
+    expect run_command("show made 5") == printed("page one\npage two\n\n\n")
+    expect run_command("show made end --replay") == printed("vlan 20\nvlan 30\nname uplink\nend\n")
+
+    // The row that dropped off is in the log, but not in a later excerpt.
+    expect run_command("log made --plain")
+      == printed("name uplink to core\nvlan 10\nvlan 20\nvlan 30\npage one\npage two\nend\n")
+    expect run_command("cut made 4 end -o part") == CommandResult {}
+    expect not contents("part").contains("core")
+  })
+}
+
+test "ESC M cancels a pending wrap, keeps a line's time, and isn't warned of" with scenarios {
+  lines: List<Text> = [
+    `{"version": 2, "width": 10, "height": 5}`,
+    `[1, "o", "one\r\ntwo\r\n0123456789"]`,
+    `[2, "o", "\u001bM!"]`,
+    `[3, "o", "\u001b[1;3H\u001bMtop"]`,
+    `[4, "o", "\u001b[r"]`,
+  ]
+  with_tool(() => {
+    expect run_command("import - -o made", input: lines.join("\n")) == warned("0:00:04.000")
+    expect run_command("show made 2") == printed("one\ntwo      !\n0123456789\n\n\n")
+    expect run_command("log made") == printed(
+      "0:00:03.000   top\n0:00:01.000 one\n0:00:02.000 two      !\n0:00:01.000 0123456789\n"
+    )
   })
 }
 

@@ -70,6 +70,12 @@ test "only the screen that's showing is searched, and the main one keeps its wra
   expect find("up", ["up", "\x1b[?47h", "\x1b[?47l\x1b[?47h"]) == [:shown(0, 1), :in_passing(2)]
 }
 
+test "a phrase that moves down stays in one span, until any of it drops off" {
+  expect find("up", ["up", "\x1bM", "\n\n", "\x1b[H\x1bM", "\x1bM"]) == [:shown(0, 4)]
+  expect find("is down", ["Gi0/1 is down", "\x1bM", "\x1bM", "\n\nown"]) == [:shown(0, 2)]
+  expect find(" up", ["up", "\x1bM"]) == []
+}
+
 test "output that was never displayed isn't found" {
   expect find("down", ["\x1b]0;down\x07", "do\rwn"]) == []
 }
@@ -105,7 +111,7 @@ fn expected_sightings(session: Session, text: Str) -> List<Sighting> {
 }
 
 test "a search finds exactly what the model does" (drawn: Session, visit: Visit) {
-  session = each(drawn, visit.session())
+  session = each(drawn, visit.session(), drawn.crowded().paged())
   for text in ["a", "ab", "ba", " a", "b ", "a b", "b  a", "aé", "bab a"] {
     expect find_in(session.initial(), session.events(), text) == expected_sightings(session, text)
   }

@@ -155,3 +155,18 @@ pub fn Session.crowded(self) -> Session {
 
   Session { ..self, steps }
 }
+
+// A session that also scrolls back, by one row or two, before some of its steps.
+pub fn Session.paged(self) -> Session {
+  steps = @steps.flat_map(timed => {
+    back: List<Step> = match (timed.cut + timed.before) % 6 {
+      0 => [:go_to(1, 1), :reverse_line_feed]
+      1 => [:save, :go_to(1, 1), :reverse_line_feed, :reverse_line_feed, :restore]
+      else => []
+    }
+
+    back.map(step => TimedStep { ..timed, step }) + [timed]
+  })
+
+  Session { ..self, steps }
+}
