@@ -123,6 +123,8 @@ fn lines_of(edit heads: List<Draft>, view: Screen, marks: [Mark], from: Size) ->
   for at in from..view.rows.size {
     invariant (entries_of(lines), draft.run())
       == logbooks.read_down(runs_of(old heads), view, marks, from, at)
+    invariant heads.size == (old heads).size
+    invariant every row in 0..heads.size { from <= row < at or heads[row] == (old heads)[row] }
 
     head = if at < heads.size { replace(edit heads[at], Draft {}) } else { Draft {} }
     if at == from or not view.rows[at - 1].wraps {
@@ -143,7 +145,12 @@ fn lines_of(edit heads: List<Draft>, view: Screen, marks: [Mark], from: Size) ->
 // rows that stay will no longer wrap on to it.
 fn drop_off(edit heads: List<Draft>, view: Screen, edit marks: List<Mark>) -> List<Line> {
   var from: Size = view.rows.size - 1
-  while from > 0 and view.rows[from - 1].wraps { from -= 1 }
+  while from > 0 and view.rows[from - 1].wraps {
+    invariant logbooks.line_start(view, from) == logbooks.line_start(view, view.rows.size - 1)
+
+    from -= 1
+  }
+
   lines = lines_of(edit heads, view, marks, from)
   for edit mark in marks[from..] { mark.is_logged = true }
   _ = marks.pop()
@@ -161,7 +168,7 @@ pub type Logger {
   heads: List<Draft> = [],
   pub readonly logged: ProofOnly<List<Line>> = proof_only([]),
 }
-  claim @marks.size == @state.screen.rows.size
+  claim @heads.size <= @marks.size and @marks.size == @state.screen.rows.size
 
 pub spec fn Logger.book(self) -> Logbook {
   Logbook {

@@ -236,6 +236,20 @@ fn Terminal.run_escape(edit self, char: Char) -> Effect {
   :nothing
 }
 
+// ESC M never changes the text within a row, or the order of the rows that stay on the screen. It
+// leaves a hidden main screen alone, and an older recording's terminal skips it.
+pub proof fn what_esc_m_does(state: Terminal, next: Terminal) {
+  require state.parser is :after_escape, next == state.fed('M')
+  claim next == Terminal { ..state, screen: next.screen, parser: :ground }
+  claim if state.controls != :format_3 {
+    next.screen == state.screen
+  } else if state.screen.cursor.row > 0 {
+    next.screen.rows == state.screen.rows
+  } else {
+    next.screen.is_moved_down_from(state.screen)
+  }
+}
+
 fn Terminal.restore_cursor(edit self) { @screen.move_to(@saved_cursor.row, @saved_cursor.column) }
 
 // A parameter stops growing at 65,535, as in xterm. That's past the edge of any screen.

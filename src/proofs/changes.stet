@@ -16,7 +16,9 @@ proof fn was_joined(
   length: Int,
 ) {
   require view.is_scrolled_from(before, scrolled, changed)
-  require 0 <= scrolled, 0 <= row, row + scrolled < view.rows.size, 0 <= column < view.columns
+  require 0 <= row < view.rows.size,
+    0 <= row + scrolled < view.rows.size,
+    0 <= column < view.columns
   require 0 <= length
   require every at in 0..=length {
     place_of(view, row, column + at) is not none and not lands_in(view, row, column + at, changed)
@@ -43,7 +45,8 @@ proof fn was_shown(
   row: Int,
   column: Int,
 ) {
-  require view.is_scrolled_from(before, scrolled, changed), 0 <= scrolled <= 1
+  require view.is_scrolled_from(before, scrolled, changed)
+  require 0 <= scrolled <= 1 or (scrolled == -1 and changed == screen.no_cells())
   require 0 <= row < view.rows.size, 0 <= column < view.columns, phrase.starts_at(view, row, column)
   require every at in 0..phrase.cells.size { not lands_in(view, row, column + at, changed) }
   claim phrase.is_shown(before)
@@ -66,12 +69,15 @@ spec fn Phrase.covers(self, view: Screen, row: Int, column: Int) -> Bool {
 }
 
 proof fn covers_a_change(phrase: Phrase, before: Screen, view: Screen, changed: screen.Stretch) {
-  require view.is_new_only_in(changed, before), not phrase.is_shown(before), phrase.is_shown(view)
+  require view.is_new_only_in(changed, before)
+    or (changed == screen.no_cells() and view.is_scrolled_from(before, -1, changed))
+  require not phrase.is_shown(before), phrase.is_shown(view)
   claim any column in 0..view.columns {
     changed.has(changed.row, column) and phrase.covers(view, changed.row, column)
   }
 
-  scrolled = if view.is_scrolled_from(before, 0, changed) { 0 } else { 1 }
+  other_way = if view.is_scrolled_from(before, 1, changed) { 1 } else { -1 }
+  scrolled = if view.is_scrolled_from(before, 0, changed) { 0 } else { other_way }
   prove every row in 0..view.rows.size {
     every start in 0..view.columns {
       if phrase.starts_at(view, row, start) {

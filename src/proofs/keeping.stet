@@ -87,7 +87,18 @@ proof fn reading_keeps(text: [Char], book: Logbook, view: Screen, from: Int, to:
   }
 }
 
-// A row that has changed is kept as it scrolls off or its screen ends, and then it stays kept.
+// The rows `from..to` that leave the screen, with any others of a line that drops off its bottom.
+spec fn leaving_rows(kind: Forecast, before: Screen) -> (Int, Int) {
+  match kind {
+    :ends => (0, before.rows.size)
+    :scrolls(_) => (0, 1)
+    :scrolls_down => (line_start(before, before.rows.size - 1), before.rows.size)
+    else => (0, 0)
+  }
+}
+
+// A row that has changed is kept as it scrolls off either edge or its screen ends, and then it
+// stays kept.
 pub proof fn no_row_is_lost(
   text: [Char],
   book: Logbook,
@@ -97,14 +108,42 @@ pub proof fn no_row_is_lost(
   now: Time,
 ) {
   require is_trimmed_text(text), book.marks.size == before.rows.size
+  require book.heads.size <= before.rows.size
 
-  spec leaving = if kind is :ends { before.rows.size } else if kind is :scrolls(_) { 1 } else { 0 }
+  spec leaving = leaving_rows(kind, before)
   spec later = book.stepped(kind, before, next, now)
-  claim if book.keeps(text) or is_unlogged(text, before, book.marks, 0, leaving) {
+  claim if book.keeps(text) or is_unlogged(text, before, book.marks, leaving.0, leaving.1) {
     later.keeps(text)
   }
 
-  reading_keeps(text, book, before, 0, leaving)
+  reading_keeps(text, book, before, leaving.0, leaving.1)
+  if kind is :scrolls(_) { trimming_keeps(text, head_of(book.heads, 1).chars) }
+}
+
+// Moving down isn't a change, so each row keeps its time, and one that was logged stays so. One
+// that wasn't is either kept now or still waiting.
+pub proof fn moving_down_is_no_change(
+  text: [Char],
+  book: Logbook,
+  before: Screen,
+  next: Terminal,
+  now: Time,
+) {
+  require is_trimmed_text(text), next.screen.is_moved_down_from(before)
+  require book.marks.size == before.rows.size, book.heads.size <= before.rows.size
+
+  spec size = before.rows.size
+  spec later = book.stepped(:scrolls_down, before, next, now)
+  claim later.marks.size == size and every at in 1..size {
+    later.marks[at].time == book.marks[at - 1].time
+      and (later.marks[at].is_logged or not book.marks[at - 1].is_logged)
+  }
+
+  claim if is_unlogged(text, before, book.marks, 0, size) {
+    later.keeps(text) or is_unlogged(text, next.screen, later.marks, 0, size)
+  }
+
+  no_row_is_lost(text, book, :scrolls_down, before, next, now)
 }
 
 spec fn Logbook.is_up_to_date(self) -> Bool {
@@ -115,7 +154,7 @@ spec fn Logbook.is_up_to_date(self) -> Bool {
 
 spec fn has_no_new_text(kind: Forecast, before: Screen, view: Screen) -> Bool {
   match kind {
-    :ends => true
+    :ends | :scrolls_down => true
     :scrolls(_) => view.rows[view.rows.size - 1].cells.is_empty()
     else => Forecast.stays.comes_true(before, view)
   }
@@ -137,11 +176,13 @@ pub proof fn nothing_is_repeated(
     later.is_up_to_date() and later.entries == book.entries
   }
 
-  if book.is_up_to_date() { reads_nothing(book, before, 0, before.rows.size) }
+  (from, to) = leaving_rows(kind, before)
+  if book.is_up_to_date() { reads_nothing(book, before, from, to) }
 }
 
 proof fn reads_nothing(book: Logbook, view: Screen, from: Int, to: Int) {
   require book.is_up_to_date()
+  decreases max(to - from, 0)
 
   spec found = read_down(book.heads, view, book.marks, from, to)
   claim found.0.is_empty() and found.1.mark.is_logged
