@@ -52,6 +52,9 @@ the end, and just before it's cleared, switched or resized. Blank lines are left
 isn't repeated unless it changed. With `--from`, the log begins from the screen at that time, and is
 the same as the log of that span's excerpt. NOTES.md has the exact rules.
 
+When a pager scrolls back, a line is logged whole as its last row drops off the bottom. Lines that
+the pager draws again are new text, so they're logged again.
+
 **An excerpt can hold overwritten text that its log leaves out,** such as a password that was typed
 and then erased. So a clean log doesn't mean that the excerpt is safe to pass on.
 
@@ -112,8 +115,9 @@ saved.
 - **Log.** Its lines and their times are those that the rules in src/logbooks.stet give for the
   span, wherever snapshots fall. With `--from`, they're the same as for that span's excerpt. If a
   block can't be read, the lines so far are the first of them. A row whose text has changed is kept
-  for the log when it scrolls off, or its screen is cleared, switched or resized. Once all has been
-  logged, nothing more is until some text changes.
+  for the log when it scrolls off the top or the bottom, or its screen is cleared, switched or
+  resized. A row that moves down keeps its time. Once all has been logged, nothing more is until
+  some text changes.
 - **Pieces.** Output that's split in two at any character leaves the same terminal as in one piece,
   and the same log if both pieces have the same time.
 - **The screen.** It stores no text beyond its edges. A row stores only what it displays, and
@@ -121,6 +125,9 @@ saved.
   that has text. Erasing just a blank lower row keeps it. So if that row's text was overwritten with
   spaces, an excerpt can show that a row once ran on. A deletion or an insertion changes no other
   row's text, and ends wraps only into and out of a row that loses all its text.
+- **Scrolling back.** `ESC M` never changes the text within a row, or the order of the rows that
+  stay on the screen. On the top row, it moves each one down with its wrap, below a blank row, and
+  the new bottom row doesn't wrap. It leaves a hidden main screen alone.
 - **Printing.** A printed screen has no control character but the newline, and no mark that changes
   the direction of text. The same goes for each line of a log.
 - **Files.** A block decodes to what was encoded. `reindex` in place writes only after the end frame
@@ -133,15 +140,15 @@ saved.
   that an index has no gaps.
 
 ## What's only tested
-- What each control does, which rows are joined by a wrap, and how a screen is laid out as text. The
-  proofs take these from the code. They're compared with a separate plain model, on generated
-  sessions that are split at any character.
+- The rest of what each control does, which rows are joined by a wrap, and how a screen is laid out
+  as text. The proofs take these from the code. They're compared with a separate plain model, on
+  generated sessions that are split at any character.
 - That the rules in src/logbooks.stet are the right ones. Logs are compared with another plain
   model, on generated sessions and spans.
 - Writing a log's lines out, whole and with their times, and that it reads only its span's blocks.
 - Reading the command line, asciicasts and times, and printing the times that `find` found.
-- That the blocks which are saved are the ones read back, and that recordings in format 1 answer
-  as they did.
+- That the blocks which are saved are the ones read back, and that recordings in formats 1 and 2
+  answer as they did.
 - Which skipped controls an import warns of, and the time that it gives.
 - The permissions of new, unfinished and replaced files.
 - That an excerpt's bytes are the same whatever text was outside it, and whether it's cut from the
