@@ -23,7 +23,7 @@ pub spec fn entries_of(lines: [Line]) -> [Entry] {
 // logged, its times go back to 0, because a line is then only logged for a later change.
 pub data Mark { time: Time = 0, is_logged: Bool = true }
 
-pub fn changed_at(time: Time) -> Mark { Mark { time, is_logged: false } }
+fn changed_at(time: Time) -> Mark { Mark { time, is_logged: false } }
 
 fn combined(a: Mark, b: Mark) -> Mark {
   Mark { time: max(a.time, b.time), is_logged: a.is_logged and b.is_logged }
