@@ -96,44 +96,56 @@ The file's layout is described at the top of src/recordings.stet.
   wraps all night with no line break takes about twice its size in memory.
 
 ## What's proved
-The proofs are about calls that return, so they don't rule out a panic. They stop at the disk: those
-for `show`, `find`, `log` and `cut` suppose that the blocks which are read are the ones that were
-saved.
+These gaps apply to all of the rules below:
+- "The screen" is conrec's own. Apart from the rules on wraps and scrolling back, what each control
+  does to it is only tested.
+- The proofs for `show`, `find`, `log` and `cut` suppose that the disk gives back what was saved.
+- No proof rules out a panic.
 
-- **Import.** Its blocks cover the session with no gap or overlap. Each has exactly the events of
+A recording is made of blocks, each with a snapshot of the terminal and the output that follows it.
+
+- **Import.** The blocks cover the session with no gap or overlap. Each has exactly the events of
   its span, and the terminal as it was before them, including a half-read control sequence.
-- **Show.** A jump and `--replay` both give the screen that replaying the whole session does, and
-  fail only if a block can't be read.
-- **Cut.** Its blocks cover the excerpt from start to end. They hold the terminal at its start, the
-  events within it, and nothing else but the times of the original's snapshots (see Limits). If it
-  begins on the alternate screen, they hold the main one only as it first comes back into view
-  within the excerpt, even in passing, or else not at all. The excerpt has the original's screen at
-  every time, and cutting it again gives the same session as cutting the original.
+- **Show.** At any time in the recording, a jump and `--replay` both give the screen that replaying
+  the whole session does. They fail only if a block can't be read.
+- **Cut.** An excerpt has the original's screen at every time that it covers, and cutting it again
+  gives the same session as cutting the original. Its blocks hold only:
+  - the terminal at its start
+  - the events within it, including output that's never displayed, such as a window title
+  - the times of the original's snapshots (see Limits)
+  - if it begins on the alternate screen, the main one as that first comes back into view, even in
+    passing. If that doesn't come back within the excerpt, it's left out.
 - **Find.** Its spans cover exactly the times at which the phrase was on the screen, in order and
-  each in one piece. It says "in passing" exactly when the phrase came and went within one
-  timestamp. Each shortcut answers as a look at the whole screen would.
-- **Log.** Its lines and their times are those that the rules in src/logbooks.stet give for the
-  span, wherever snapshots fall. With `--from`, they're the same as for that span's excerpt. If a
-  block can't be read, the lines so far are the first of them. A row whose text has changed is kept
-  for the log when it scrolls off the top or the bottom, or its screen is cleared, switched or
-  resized. A row that moves down keeps its time. Once all has been logged, nothing more is until
-  some text changes.
-- **Pieces.** Output that's split in two at any character leaves the same terminal as in one piece,
-  and the same log if both pieces have the same time.
+  each in one piece. Outside those spans and their ends, it says "in passing" exactly when the
+  phrase came and went within one timestamp. A phrase runs on to the next row only where the text
+  wrapped, so it's missed where a pager drew the two rows separately.
+- **Log.** Its lines and times follow the rules in src/logbooks.stet, wherever snapshots fall. With
+  `--from`, it's the same as the log of that span's excerpt. If a block can't be read, the lines so
+  far are the start of the true log.
+- **Keeping lines.** When a changed row scrolls off the top or the bottom, or its screen is cleared,
+  switched or resized, its text is somewhere in the log. That it's in the right line is only tested.
+  A row that's erased first isn't kept, and `less` erases one each time that it scrolls back, so a
+  log can lack lines that you read (see REVIEWS.md).
+- **Not repeating lines.** Once everything has been logged, nothing more is until some text changes.
+  That a change doesn't make other lines repeat is only tested.
+- **Split output.** Output that's split in two at any character leaves the same terminal as in one
+  piece, and the same log if both pieces have the same time.
 - **The screen.** It stores no text beyond its edges. A row stores only what it displays, and
-  whether it wraps. A line feed ends a wrap, and so does erasing the upper row whole, or a lower row
-  that has text. Erasing just a blank lower row keeps it. So if that row's text was overwritten with
-  spaces, an excerpt can show that a row once ran on. A deletion or an insertion changes no other
-  row's text, and ends wraps only into and out of a row that loses all its text.
+  whether it wraps. A deletion or an insertion changes no other row's text.
+- **Wraps.** A wrap between two rows ends at a line feed, when the upper row is erased whole, and
+  when a lower row that has text is. A deletion or an insertion ends only the wraps of a row that
+  loses all its text. Erasing a lower row that's already blank keeps the wrap. So if its text was
+  overwritten with spaces, an excerpt can show that a row once ran on.
 - **Scrolling back.** `ESC M` never changes the text within a row, or the order of the rows that
-  stay on the screen. On the top row, it moves each one down with its wrap, below a blank row, and
-  the new bottom row doesn't wrap. It leaves a hidden main screen alone.
+  stay on the screen. With the cursor on the top row, a blank row comes in, and the others move down
+  with their wraps and their times in the log. The new bottom row doesn't wrap. A hidden main screen
+  is left alone.
 - **Printing.** A printed screen has no control character but the newline, and no mark that changes
   the direction of text. The same goes for each line of a log.
-- **Files.** A block decodes to what was encoded. `reindex` in place writes only after the end frame
-  and every block, and `reindex -o` copies the blocks that it found, unchanged and with none left
-  out. Every other write goes through Stet's all-or-nothing save, under the handler for Ctrl-C.
-  Whatever size a frame says it has, its contents are only read if they end within the file.
+- **Files.** A block decodes to what was encoded, and a damaged size never causes a read past the
+  file's end. `reindex` in place writes only after the blocks that it found and the mark that ends
+  them. `reindex -o` copies all the blocks that it found, unchanged. Every other file is written by
+  Stet's all-or-nothing save, with Ctrl-C handled.
 
 ## What's checked as it runs
 - Each frame's checksum, that each block is well formed and is the one that the index names, and
