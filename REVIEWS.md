@@ -80,3 +80,67 @@ These are as documented, and the owner has already accepted them:
 - A recording with each byte changed, cut at each length, doubled, or replaced while being read.
 - Outputs that are links, pipes or devices, closed streams, a file size limit, two imports to one
   file, SIGTERM, `nohup`, and a reader and a writer that each paused for two minutes.
+
+## 2027-01-08, a second review, at 63530ce
+Two more bugs, both smaller than those above, which are still open. In both, every command exits
+with 0 and warns of nothing.
+
+### Bug 3: narrowing the window in mid-line makes up a command that was never typed
+A command is half typed when the window is narrowed past the cursor, and is then finished. Nothing
+redraws it, since a router on a serial line isn't told of the resize:
+
+    {"version": 2, "width": 20, "height": 3}
+    [1, "o", "r1#ping 10.20.30.4"]
+    [2, "r", "13x3"]
+    [3, "o", "0\r\nr1#"]
+
+- **Right:** neither `log` nor `find` has `ping 10.200`. The command was `ping 10.20.30.40`, as tmux
+  shows. NOTES.md lets a resize drop `.30.4`, but the text on either side of it was never adjacent,
+  and a row that loses its end otherwise stops running on to the next.
+- **Seen:** the log has `r1#ping 10.20.30.4` at 1, and then `r1#ping 10.200` at 3, which reads as
+  the command that was run. `find 'ping 10.200'` prints `0:00:03.000 until the end`.
+
+### Bug 4: a title for screen or tmux is shown as text
+`ESC k TITLE ESC \` is how a shell names its window inside those two:
+
+    {"version": 2, "width": 30, "height": 3}
+    [1, "o", "r1$ cat acl\r\n\u001bkcat\u001b\\deny ip any any\r\n"]
+    [2, "o", "\u001bkroot@r1:~\u001b\\r1$ "]
+
+- **Right:** the last two rows are `deny ip any any` and `r1$`, as in tmux. README.md says that
+  titles are skipped, and NOTES.md that a title hides its text. Neither makes an exception.
+- **Seen:** `show` and `log` print `catdeny ip any any` and `root@r1:~r1$`, and `find root@r1`
+  reports a phrase that was never displayed.
+
+### For the owner to decide
+These follow the notes, but could hurt a user. Each was tried.
+- **Should `ESC [ K` erase the last column while a wrap is pending?** `grep --color` sends it after
+  each match. When `10.0.0.15` ended at column 80, `show` and `log` had `10.0.0.1`, with no warning.
+  That fits the VT100's edge in NOTES.md, but tmux kept the `5`.
+- **Should an import warn of a string that never ends?** After a stray `ESC X`, as line noise could
+  make, a console that sends only plain text is hidden for the rest of the session, as it is in
+  tmux. `show`, `find` and `log` have none of it, though an excerpt's file has it all.
+- **Should the log keep a page that's erased a row at a time?** Of three pages read in `more -c`, it
+  has only the last, and not the command. `more -p` and `less -c` keep all three.
+- **Should the log join a wrapped command that's entered from its first row?** bash then moves down
+  with a line feed, so the log has `... host 1` and `0.20.30.40 eq 22` as two lines. It happens
+  after Ctrl-R or Ctrl-A. README.md's Limits mention this only for `find`.
+- **Should more controls be warned of?** `ESC [ ? 3 l`, which xterm's `tput init` sends, clears the
+  screen in tmux, and `ESC [ Z` and ``ESC [ ` `` move its cursor. They're skipped in silence, so
+  erased text stays. Meanwhile `watch` gets the warning though its screens are right.
+- **Does `find` have to be quick for a phrase that repeats one character?** On 20 MB of dashes, 79
+  dashes and a `+` took 54 s, against 0.3 s for `show version`. The worst likely input that I found
+  took 8 s: a whole padded row, in a table of a million routes.
+
+### What else was tried, with no bug found
+- 56 real sessions, including vim, top, watch, more, gdb, sqlite3 and curses, under four terminal
+  types, compared with tmux after each step. Each difference was warned of, or is listed above.
+- 600 commands edited at random in a real bash, across the right edge. The log had each as it was
+  run, though 37 were split as above. Also `--More--` prompts in three routers' styles.
+- 5,841 recordings with a byte changed and its checksum made right again. No command panicked or
+  printed a control character.
+- Outputs with an ACL or another group, a folder with a default ACL, and names of 255 bytes, with a
+  newline or with bad UTF-8.
+- Version 3 casts with comments, exit events and lone surrogates, a leap second, and giving the
+  times of `find --clock` back to `show`.
+- Three million events of one byte, 100,000 snapshots, 100,000 resizes, and 84 MB of redrawing.
