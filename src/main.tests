@@ -116,6 +116,20 @@ test "a recording in format 2 and its copies go on skipping ESC M" with scenario
   })
 }
 
+// A build of format 3 made this, with a snapshot before each of these, at times 1 to 6:
+//
+//     "\ekt\e\\abcde\e["  "K!"  "\e[J\r\n12345\e[8;;3t"  "678\e[8;;2t\e[8;;6t"  "9"  "\e[H\eMup"
+const edges_recording: [u8] = embed "golden/edges.rec"
+
+test "a recording in format 3 and its copies keep the screens that they had" with scenarios {
+  screens = [
+    "tabcde\n\n\n", "tabcd!\n\n\n", "tab\n123\n\n", "ta\n12\n67\n", "ta\n12\n679\n", "up\nta\n12\n",
+  ]
+  with_copies(edges_recording, screens, file => {
+    expect run_command("find {file} 36") == printed("0:00:04.000 in passing\n")
+  })
+}
+
 test "keystrokes aren't stored" with scenarios {
   with_tool(() => { expect not contents("night").contains("typed unseen") })
 }
