@@ -466,6 +466,38 @@ test "a pager that scrolls back, on both screens" with scenarios {
   })
 }
 
+test "paging back loses no line from the log, and makes none up" with scenarios {
+  lines: List<Text> = [
+    `{"version": 2, "width": 12, "height": 3}`,
+    `[1, "o", "\u001b[?1049hone\r\ntwo\r\n:"]`,
+    `[2, "o", "\r\u001b[Kthree\r\nfour\r\n:"]`,
+    `[3, "o", "\r\u001b[K\u001b[H\u001bMtwo\r\n\u001b[H\u001bMone\r\n\u001b[3;1H\r\u001b[K:"]`,
+    `[4, "o", "\r\u001b[K\u001b[?1049l"]`,
+    `[5, "o", "deny ip host 10.0.0.1\r\nend\r\n:"]`,
+    `[6, "o", "\r\u001b[K\u001b[H\u001bMdeny ip host"]`,
+    `[6, "o", "\u001b[H\u001bMacl 1\r\n\u001b[3;1H\r\u001b[K:"]`,
+    `[7, "o", "\r\u001b[Kr1#reload"]`,
+  ]
+  with_tool(() => {
+    expect run_command("import - -o made --snapshot-every 0", input: lines.join("\n"))
+      == CommandResult {}
+    expect run_command("log made") == printed("""
+      0:00:01.000 one
+      0:00:01.000 two
+      0:00:02.000 three
+      0:00:02.000 four
+      0:00:03.000 two
+      0:00:03.000 one
+      0:00:05.000 deny ip host 10.0.0.1
+      0:00:05.000 end
+      0:00:06.000 deny ip host
+      0:00:06.000 acl 1
+      0:00:07.000 r1#reload
+
+      """)
+  })
+}
+
 test "ESC M cancels a pending wrap, keeps a line's time, and isn't warned of" with scenarios {
   lines: List<Text> = [
     `{"version": 2, "width": 10, "height": 5}`,
