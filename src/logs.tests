@@ -1,4 +1,5 @@
 import ./log_model { expected_log }
+import ./pagers { Pager }
 import ./sessions { Session, Visit }
 
 fn lines_from(state: Terminal, events: [Event]) -> List<(Int, Text)> {
@@ -88,6 +89,15 @@ test "a line that has partly scrolled off stays joined to its row as that moves 
 test "its start is logged alone if another line wraps on to that row" {
   expect logged_after_head([back, "ghijk", each("", "\n".repeat(9), back.repeat(4))])
     == "1 abcd|3 ghijkf|"
+}
+
+test "the log of any pager has all that was read, and only what's in the file" (pager: Pager) {
+  reading = pager.run()
+  event = Event { time: 1, change: :output(reading.output + "#") }
+  var lines = lines_from(Terminal(pager.columns, pager.page + 1), [event]).map(line => line.1)
+  expect lines.pop() == "#"
+  for line in lines { expect pager.file().any(original => original.contains(line)) }
+  for text in reading.read { expect lines.any(line => line.contains(text)) }
 }
 
 test "a screen is logged before it's cleared, but not before part of it is erased" {

@@ -120,6 +120,29 @@ pub proof fn no_row_is_lost(
   if kind is :scrolls(_) { trimming_keeps(text, head_of(book.heads, 1).chars) }
 }
 
+// A pager may erase any row once it has scrolled back, so all of them have to be in the log by
+// then. No text may be held over either, since that could be joined to a row that it was never
+// beside.
+pub proof fn scrolling_back_leaves_nothing_out(
+  text: [Char],
+  book: Logbook,
+  before: Screen,
+  next: Terminal,
+  now: Time,
+) {
+  require is_trimmed_text(text), book.marks.size == before.rows.size
+  require book.heads.size <= before.rows.size
+
+  spec later = book.stepped(:scrolls_down, before, next, now)
+  claim if book.keeps(text) or is_unlogged(text, before, book.marks, 0, before.rows.size) {
+    any entry in later.entries { is_within(text, entry.text) }
+  }
+
+  claim every head in later.heads { head.chars.is_empty() }
+
+  reading_keeps(text, book, before, 0, before.rows.size)
+}
+
 // Moving down isn't a change, so each row keeps its time, and one that was logged stays so. One
 // that wasn't is either kept now or still waiting.
 pub proof fn moving_down_is_no_change(
