@@ -1,10 +1,5 @@
 # Notes
 
-## Open questions about the spec
-- **Does the log keep a row that `ESC M` drops off the bottom?** It does, since rule 9 covers every
-  line that scrolled off. So lines that a pager draws again, as it pages back or forward, are logged
-  again, and those that drop off come out bottom first.
-
 ## Rules that must always hold
 1. Jumping to a moment shows exactly the screen that replaying from the start does, even if the
    snapshot falls inside a control sequence, and whichever build imported the recording.
@@ -27,6 +22,8 @@
     So it has nothing that had left the screen for good before the span, and nothing from after it.
 11. What `log` has printed when it meets damage is whole lines from the start of the true log.
 12. `ESC M` never changes the text within a row, or the order of the rows that stay on the screen.
+13. Every line that was on the screen when a pager scrolled back is in the log, whole.
+14. Scrolling back never joins two pieces of text that weren't side by side.
 
 ## Other rules
 - A screen has at most 1,000 columns and 1,000 rows.
@@ -79,15 +76,12 @@
 - A log's line is a row with the rows that it wraps on to, without trailing blanks. Blank lines are
   left out. Its time is when the text of any of its rows last changed, which moving the cursor,
   scrolling either way and writing a character over the same one don't do.
-- A line is logged whole when its last row scrolls off the top or drops off the bottom. Any of its
-  rows that are still on the screen then count as logged.
+- A line is logged whole when its last row scrolls off the top.
 - The whole screen that's showing is logged at the log's end, and just before `ESC c`, an `ESC [ J`
-  that leaves it blank (even if it already was), a switch to the other screen and a change of size.
-  A resize to the same size isn't one.
+  that leaves it blank (even if it already was), an `ESC M` that scrolls it down, a switch to the
+  other screen and a change of size. A resize to the same size isn't one.
 - A line that has partly scrolled off stays joined to the top row, whatever is done to that row,
-  until the line or the whole screen is logged. That goes for a screen of one row too. If `ESC M`
-  moves the row down, the line stays joined to it. But if the row above has come to wrap on to it by
-  the time it's logged, the part that scrolled off is logged as a line of its own.
+  until the line or the whole screen is logged. That goes for a screen of one row too.
 - A line isn't logged again unless one of its rows has changed since. Coming back from behind the
   alternate screen isn't a change, and nor is being cut by a resize or by `ESC M`.
 - A row that's erased and redrawn the same has changed, even within one timestamp. So a prompt that

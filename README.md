@@ -48,12 +48,15 @@ damaged recording, and 4 if `reindex -o` saved only part of one.
 ## Logs
 A log has each line as it last stood, with its wrapped rows joined and the time of its last change.
 Lines come in the order that they scrolled off, whatever their times. The whole screen is logged at
-the end, and just before it's cleared, switched or resized. Blank lines are left out, and a line
-isn't repeated unless it changed. With `--from`, the log begins from the screen at that time, and is
-the same as the log of that span's excerpt. NOTES.md has the exact rules.
+the end, and just before it's cleared, switched, resized or scrolled back. Blank lines are left out,
+and a line isn't repeated unless it changed. With `--from`, the log begins from the screen at that
+time, and is the same as the log of that span's excerpt. NOTES.md has the exact rules.
 
-When a pager scrolls back, a line is logged whole as its last row drops off the bottom. Lines that
-the pager draws again are new text, so they're logged again.
+Every line that was on the screen when a pager scrolled back is in the log, but the log isn't a copy
+of the file that you read:
+- Lines that a pager draws going back are logged as they were drawn, last line first.
+- A long line that it draws a row at a time is logged in pieces.
+- Lines that it draws again are new text, so they're logged again.
 
 **An excerpt can hold overwritten text that its log leaves out,** such as a password that was typed
 and then erased. So a clean log doesn't mean that the excerpt is safe to pass on.

@@ -88,7 +88,7 @@ fn LogModel.act(edit self, action: Action, now: Int) {
       line = top.gone + [NotedRow { ..top, gone: [] }]
       @log_line(if next.wrapped.has(-1) { replace(edit @rows[0].gone, line) } else { line })
     } else if distance == -1 {
-      @log_line_at(@rows.size - 1)
+      @log_screen()
       @rows = [blank] + @rows[..@rows.size - 1]
     }
 

@@ -84,13 +84,6 @@ pub spec fn read_down(
   if row.wraps { (entries, run) } else { (entries + run.entries(), Run {}) }
 }
 
-// The highest row on the screen that's in the same line as this one.
-pub spec fn line_start(view: Screen, row: Int) -> Int {
-  claim if row >= 0 { 0 <= result <= row }
-
-  if row > 0 and view.is_continuation(row) { line_start(view, row - 1) } else { row }
-}
-
 // All the entries, once the whole screen has been logged.
 pub spec fn Logbook.closed(self, view: Screen) -> [Entry] {
   @entries + read_down(@heads, view, @marks, 0, view.rows.size).0
@@ -107,7 +100,7 @@ pub spec fn Logbook.stepped(
   rows = next.screen.rows
   if @marks.size != before.rows.size { return self }
   match kind {
-    :ends => Logbook {
+    :ends | :scrolls_down => Logbook {
       entries: @closed(before),
       heads: [],
       marks: rows.map(_ => if next.is_alternate() { Mark {} } else { @hidden }),
@@ -120,20 +113,6 @@ pub spec fn Logbook.stepped(
         heads: if wraps { [run] + heads_from(@heads, 2) } else { heads_from(@heads, 1) },
         marks: @marks[1..]
           + [if rows[rows.size - 1].cells.is_empty() { Mark {} } else { unlogged(now) }],
-        hidden: @hidden,
-      }
-    }
-    :scrolls_down => {
-      size = before.rows.size
-      from = line_start(before, size - 1)
-      moved = range_list(0, size - 1).map(at => {
-        if at < from { @marks[at] } else { Mark { time: @marks[at].time, is_logged: true } }
-      })
-
-      Logbook {
-        entries: @entries + read_down(@heads, before, @marks, from, size).0,
-        heads: [Run {}] + @heads.first_items(from),
-        marks: [Mark {}] + moved,
         hidden: @hidden,
       }
     }

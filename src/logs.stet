@@ -141,24 +141,6 @@ fn lines_of(edit heads: List<Draft>, view: Screen, marks: [Mark], from: Size) ->
   lines
 }
 
-// Moves `heads` and `marks` down as the bottom row leaves. Its whole line is logged now, since the
-// rows that stay will no longer wrap on to it.
-fn drop_off(edit heads: List<Draft>, view: Screen, edit marks: List<Mark>) -> List<Line> {
-  var from: Size = view.rows.size - 1
-  while from > 0 and view.rows[from - 1].wraps {
-    invariant logbooks.line_start(view, from) == logbooks.line_start(view, view.rows.size - 1)
-
-    from -= 1
-  }
-
-  lines = lines_of(edit heads, view, marks, from)
-  for edit mark in marks[from..] { mark.is_logged = true }
-  _ = marks.pop()
-  marks.insert(0, Mark {})
-  heads.insert(0, Draft {})
-  lines
-}
-
 // A row's head is the part of its line that has scrolled off. `heads` has one for each row from the
 // top, and may leave out the empty ones at its end. Only ESC M takes a head below the top row.
 pub type Logger {
@@ -229,11 +211,7 @@ fn Logger.feed(edit self, char: Char, now: Time) -> List<Line> {
       is_blank = @state.screen.rows[@marks.size].cells.is_empty()
       @marks.push(if is_blank { Mark {} } else { changed_at(now) })
     }
-    :scrolls_down => {
-      lines = drop_off(edit @heads, @state.screen, edit @marks)
-      _ = @state.feed(char)
-    }
-    :ends => {
+    :ends | :scrolls_down => {
       lines = lines_of(edit @heads, @state.screen, @marks, 0)
       _ = @state.feed(char)
       @marks = fresh_marks(@state, edit @hidden_mark)

@@ -54,15 +54,19 @@ test "a line that has partly scrolled off stays joined to the top row until it's
 const back = "\x1b[H\x1bM"
 
 test "a line that moves down keeps its time, and isn't logged again" {
-  expect logged(["a", back, "b"]) == "3 b|1 a|"
+  expect logged(["a", back, "b"]) == "1 a|3 b|"
   expect logged(["a", back, "\n\n", back]) == "1 a|"
   expect logged(["a\x1b[?47h\x1b[?47l", back, "b"]) == "1 a|3 b|"
 }
 
-test "a line is logged as it drops off the bottom" {
-  expect logged(["a\r\nb", back, "c", back]) == "1 b|1 a|3 c|"
+test "the whole screen is logged before it scrolls down" {
+  expect logged(["a\r\nb", back, "c", back]) == "1 a|1 b|3 c|"
   expect logged(["\x1b[?47h\na", back]) == "1 a|"
   expect log_from(Terminal(4, 1), ["abcdef", back, "g"]) == "1 abcdef|3 g|"
+}
+
+test "an ESC M that only moves the cursor logs nothing" {
+  expect logged(["a\r\nb", "\x1bMc"]) == "2 ac|1 b|"
 }
 
 test "a line that loses its last row is logged whole, and the rest only if it changes" {
@@ -71,24 +75,21 @@ test "a line that loses its last row is logged whole, and the rest only if it ch
   expect logged(["abcdefghi", back, "x"]) == "1 abcdefghi|3 x|"
 }
 
-test "a row that was logged as its line dropped off still has its time" {
+test "rows that were logged apart as the screen scrolled down aren't changed by a wrap" {
   expect log_from(Terminal(4, 4), ["abcd\r\n", "efghijklm", back, "\x1b[2;4Hde"])
-    == "2 efghijklm|2 abcdefghijkl|"
+    == "1 abcd|2 efghijklm|"
 }
 
 // The same, on a screen of 4 by 4 that has only "ef", of the line "abcdef", at time 1.
 fn logged_after_head(pieces: [Text]) -> Text { log_from(Terminal(4, 4), ["abcdef\n\n\n"] + pieces) }
 
-test "a line that has partly scrolled off stays joined to its row as that moves down" {
-  expect logged_after_head([back, "x"]) == "3 x|1 abcdef|"
-  expect logged_after_head([back, "x", "\n\n\n\n\x1b[1;3Hg"]) == "3 x|4 abcdefg|"
+test "a line that has partly scrolled off is logged whole, and its start is joined to no other" {
+  expect logged_after_head([back, "x"]) == "1 abcdef|3 x|"
+  expect logged_after_head([back, "x", "\n\n\n\n\x1b[1;3Hg"]) == "1 abcdef|3 x|4 efg|"
   expect logged_after_head([back.repeat(4), "x"]) == "1 abcdef|3 x|"
-  expect logged_after_head([back.repeat(2), "ghijk\n\n\n", back, "x"]) == "5 x|3 ghijk|1 abcdef|"
-}
-
-test "its start is logged alone if another line wraps on to that row" {
+  expect logged_after_head([back.repeat(2), "ghijk\n\n\n", back, "x"]) == "1 abcdef|3 ghijk|5 x|"
   expect logged_after_head([back, "ghijk", each("", "\n".repeat(9), back.repeat(4))])
-    == "1 abcd|3 ghijkf|"
+    == "1 abcdef|3 ghijkf|"
 }
 
 test "the log of any pager has all that was read, and only what's in the file" (pager: Pager) {
@@ -121,6 +122,7 @@ test "a main screen that's hidden at the start is logged once, and only as it co
   _ = paging.write("main\x1b[?47h\rp")
   expect log_from(paging, [each("", "\x1bc\x1b[?47l")]) == "0 p|"
   expect log_from(paging, ["\x1b[?47l\x1b[?47h", "\x1b[?47l"]) == "0 p|0 main|"
+  expect log_from(paging, [back, "\x1b[?47l", back]) == "0 p|0 main|"
   expect log_from(paging, ["\x1b[8;2;2t", "\x1b[?47l"]) == "0 p|0 ma|"
 }
 

@@ -460,7 +460,7 @@ test "a pager that scrolls back, on both screens" with scenarios {
 
     // The row that dropped off is in the log, but not in a later excerpt.
     expect run_command("log made --plain")
-      == printed("name uplink to core\nvlan 10\nvlan 20\nvlan 30\npage one\npage two\nend\n")
+      == printed("vlan 30\nname uplink to core\nvlan 20\nvlan 10\npage two\npage one\nend\n")
     expect run_command("cut made 4 end -o part") == CommandResult {}
     expect not contents("part").contains("core")
   })
@@ -510,7 +510,7 @@ test "ESC M cancels a pending wrap, keeps a line's time, and isn't warned of" wi
     expect run_command("import - -o made", input: lines.join("\n")) == warned("0:00:04.000")
     expect run_command("show made 2") == printed("one\ntwo      !\n0123456789\n\n\n")
     expect run_command("log made") == printed(
-      "0:00:03.000   top\n0:00:01.000 one\n0:00:02.000 two      !\n0:00:01.000 0123456789\n"
+      "0:00:01.000 one\n0:00:02.000 two      !\n0:00:01.000 0123456789\n0:00:03.000   top\n"
     )
   })
 }
@@ -747,6 +747,17 @@ test "an old recording is logged by its own controls" with scenarios {
     write_file("old", skipping_recording)
     expect run_command("log old")
       == printed("0:00:01.000 abcd\n0:00:04.000 pager!\n0:00:05.000 reset\n")
+  })
+}
+
+// A build of format 3 made this, on a screen of 3 rows:
+//
+//     "one\r\ntwo\r\n"  "\e[H\eMzero\e[3H\e[K"
+const scrolling_recording: [u8] = embed "golden/scrolling.rec"
+
+test "an old recording that understands ESC M is logged before it scrolls down" with scenarios {
+  with_copies(scrolling_recording, ["one\ntwo\n\n", "zero\none\n\n"], file => {
+    expect run_command("log {file} --plain") == printed("one\ntwo\nzero\n")
   })
 }
 

@@ -70,7 +70,7 @@ session 80 24 100000 60 | sed 's/\\r\\n\\u001b\[K//' | "$PROGRAM" import - -o bi
 test "$(wc -l < big.txt)" -eq 1
 test "$(tr -cd '<' < big.txt | wc -c)" -eq 100000
 
-# A pager scrolls back through every line, and each is logged once as it drops off the bottom.
+# A pager scrolls back through every line, and each is logged once, in the order it was drawn.
 session 1000 1000 30000 980 | sed 's/\\r\\n/\\r\\u001bM/' | "$PROGRAM" import - -o big.rec 2> error
 test ! -s error
 test "$("$PROGRAM" find big.rec 'line <7200>')" = '2:00:00.000 until 2:16:40.000'
@@ -80,5 +80,4 @@ head -n 1 jumped | grep -q '<20000>$'
 "$PROGRAM" cut big.rec 20000 end -o part.rec
 if grep -q '<19000>' part.rec; then exit 1; fi
 "$PROGRAM" log big.rec -o big.txt
-awk -F '[<>]' '$2 != (NR <= 29000 ? NR : 59001 - NR) { exit 1 } END { if (NR != 30000) exit 1 }' \
-  big.txt
+awk -F '[<>]' '$2 != NR { exit 1 } END { if (NR != 30000) exit 1 }' big.txt

@@ -87,18 +87,17 @@ proof fn reading_keeps(text: [Char], book: Logbook, view: Screen, from: Int, to:
   }
 }
 
-// The rows `from..to` that leave the screen, with any others of a line that drops off its bottom.
+// The rows `from..to` that are logged in one step.
 spec fn leaving_rows(kind: Forecast, before: Screen) -> (Int, Int) {
   match kind {
-    :ends => (0, before.rows.size)
+    :ends | :scrolls_down => (0, before.rows.size)
     :scrolls(_) => (0, 1)
-    :scrolls_down => (line_start(before, before.rows.size - 1), before.rows.size)
     else => (0, 0)
   }
 }
 
-// A row that has changed is kept as it scrolls off either edge or its screen ends, and then it
-// stays kept.
+// A row that has changed is kept as it scrolls off, or as its screen ends or scrolls down, and
+// then it stays kept.
 pub proof fn no_row_is_lost(
   text: [Char],
   book: Logbook,
@@ -143,32 +142,6 @@ pub proof fn scrolling_back_leaves_nothing_out(
   reading_keeps(text, book, before, 0, before.rows.size)
 }
 
-// Moving down isn't a change, so each row keeps its time, and one that was logged stays so. One
-// that wasn't is either kept now or still waiting.
-pub proof fn moving_down_is_no_change(
-  text: [Char],
-  book: Logbook,
-  before: Screen,
-  next: Terminal,
-  now: Time,
-) {
-  require is_trimmed_text(text), next.screen.is_moved_down_from(before)
-  require book.marks.size == before.rows.size, book.heads.size <= before.rows.size
-
-  spec size = before.rows.size
-  spec later = book.stepped(:scrolls_down, before, next, now)
-  claim later.marks.size == size and every at in 1..size {
-    later.marks[at].time == book.marks[at - 1].time
-      and (later.marks[at].is_logged or not book.marks[at - 1].is_logged)
-  }
-
-  claim if is_unlogged(text, before, book.marks, 0, size) {
-    later.keeps(text) or is_unlogged(text, next.screen, later.marks, 0, size)
-  }
-
-  no_row_is_lost(text, book, :scrolls_down, before, next, now)
-}
-
 spec fn Logbook.is_up_to_date(self) -> Bool {
   @hidden.is_logged
     and (every head in @heads { head.mark.is_logged })
@@ -194,7 +167,7 @@ pub proof fn nothing_is_repeated(
   require book.marks.size == before.rows.size
 
   spec later = book.stepped(kind, before, next, now)
-  claim if kind is :ends and book.hidden.is_logged { later.is_up_to_date() }
+  claim if kind is :ends | :scrolls_down and book.hidden.is_logged { later.is_up_to_date() }
   claim if book.is_up_to_date() and has_no_new_text(kind, before, next.screen) {
     later.is_up_to_date() and later.entries == book.entries
   }
