@@ -3,14 +3,15 @@
 import ./model { Model }
 import ./sessions { Action, Session }
 
-// `text` goes right to the edge, and `time` is when it last changed. `gone` has the earlier rows of
-// its line, if they have scrolled off.
-data NotedRow { text: Text, time: Int, is_logged: Bool, gone: List<NotedRow> = [] }
+// `text` goes right to the edge, and `time` is when it last changed.
+data NotedRow { text: Text, time: Int, is_logged: Bool }
 
-// `hidden` has the rows of the main screen as it was set aside.
+// `gone` has the rows of the top line that have scrolled off, and `hidden` those of the main screen
+// as it was set aside.
 type LogModel {
   view: Model,
   rows: List<NotedRow>,
+  gone: List<NotedRow> = [],
   hidden: List<NotedRow>? = none,
   hidden_scroll_count: Int = 0,
   start: Int,
@@ -25,27 +26,21 @@ fn LogModel.new(view: Model, start: Int) -> LogModel {
   LogModel { view, rows: noted_rows(view, start, false), start }
 }
 
-fn LogModel.log_line(edit self, parts: [NotedRow]) {
-  text = parts.map(part => part.text).join("")
-  if not text.is_blank() and parts.any(part => not part.is_logged) {
-    @lines.push((parts.map(part => part.time).max() else panic("it has a row"), text.trim_end()))
+fn LogModel.log_row(edit self, row: NotedRow, wraps: Bool) {
+  @gone.push(row)
+  if wraps { return }
+  text = @gone.map(part => part.text).join("")
+  if not text.is_blank() and @gone.any(part => not part.is_logged) {
+    @lines.push((@gone.map(part => part.time).max() else panic("it has a row"), text.trim_end()))
   }
-}
 
-// Logs the line that ends in this row.
-fn LogModel.log_line_at(edit self, last: Int) {
-  var first = last
-  while first > 0 and @view.wrapped.has(first - 1) { first -= 1 }
-  for at in first + 1..=last { @log_line(copy @rows[at].gone) }
-  @log_line(@rows[first].gone + @rows[first..last + 1])
-  for at in first..=last {
-    @rows[at] = NotedRow { ..@rows[at], is_logged: true, gone: [] }
-  }
+  @gone.clear()
 }
 
 fn LogModel.log_screen(edit self) {
   for at in 0..@rows.size {
-    if not @view.wrapped.has(at) { @log_line_at(at) }
+    @log_row(@rows[at], @view.wrapped.has(at))
+    @rows[at].is_logged = true
   }
 }
 
@@ -77,24 +72,19 @@ fn LogModel.act(edit self, action: Action, now: Int) {
       some(rows) => carried_over(next, rows, next.scroll_count - @hidden_scroll_count)
       none => noted_rows(next, @start, false)
     }
-  } else if (next.columns, next.rows) != (@view.columns, @view.rows) {
+  } else if (next.columns, next.rows) != (@view.columns, @view.rows) or distance == -1 {
     @log_screen()
     @rows = carried_over(next, @rows, distance)
   } else {
-    blank = NotedRow { text: " ".repeat(next.columns), time: 0, is_logged: true }
     if distance == 1 {
       top = @rows.remove(0)
-      @rows.push(blank)
-      line = top.gone + [NotedRow { ..top, gone: [] }]
-      @log_line(if next.wrapped.has(-1) { replace(edit @rows[0].gone, line) } else { line })
-    } else if distance == -1 {
-      @log_screen()
-      @rows = [blank] + @rows[..@rows.size - 1]
+      @log_row(top, next.wrapped.has(-1))
+      @rows.push(NotedRow { text: " ".repeat(next.columns), time: 0, is_logged: true })
     }
 
     for at, edit row in @rows {
       text = next.full_row(at)
-      if text != row.text { row = NotedRow { ..row, text, time: now, is_logged: false } }
+      if text != row.text { row = NotedRow { text, time: now, is_logged: false } }
     }
   }
 

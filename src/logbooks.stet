@@ -1,7 +1,6 @@
 // What a session's log should hold, with all of it in one value. The claims on the log compare what
 // it gives out, a line at a time, with this.
 import ./blocks { Event }
-import ./logs { Mark }
 import ./screen { Forecast, Row, Screen }
 import ./terminal { Terminal }
 import ./times { Time }
@@ -11,11 +10,9 @@ part proofs/logging, proofs/keeping
 
 pub spec data Entry { time: Time, text: List<Char> }
 
-// Some rows of one line, each padded to the right edge. `mark` has the latest time at which any of
-// them changed, and whether they've all been logged since.
-pub spec data Run { chars: List<Char> = [], mark: Mark = Mark {} }
-
-spec fn unlogged(time: Time) -> Mark { Mark { time, is_logged: false } }
+// Some rows of one line, each padded to the right edge. `changed` is the latest time at which any
+// of them changed, unless it has been logged since.
+pub spec data Run { chars: List<Char> = [], changed: Time? = none }
 
 pub spec fn blanks(count: Int) -> [Char] {
   claim result.size == max(count, 0) and every char in result { char == ' ' }
@@ -31,62 +28,44 @@ pub spec fn padded(row: Row, columns: Int) -> [Char] {
   row.cells.map(cell => Char(cell)) + blanks(columns - row.cells.size)
 }
 
-pub spec fn Run.joined(self, row: Row, columns: Int, mark: Mark) -> Run {
+pub spec fn Run.joined(self, row: Row, columns: Int, changed: Time?) -> Run {
   Run {
     chars: @chars + padded(row, columns),
-    mark: Mark {
-      time: if mark.time > @mark.time { mark.time } else { @mark.time },
-      is_logged: if mark.is_logged { @mark.is_logged } else { false },
-    },
+    changed: if (changed else -1) > (@changed else -1) { changed } else { @changed },
   }
 }
 
 // What's logged for a whole line.
 pub spec fn Run.entries(self) -> [Entry] {
   text = trimmed(@chars)
-  if @mark.is_logged or text.is_empty() { [] } else { [Entry { time: @mark.time, text }] }
+  if @changed is some(time) and not text.is_empty() { [Entry { time, text }] } else { [] }
 }
 
-// `heads` has, for each of the first few rows, the part of its line that has scrolled off. `marks`
-// has an item for each row that's showing, and `hidden` is for those of a main screen that's set
-// aside.
-pub spec data Logbook { entries: List<Entry>, heads: List<Run>, marks: List<Mark>, hidden: Mark }
+// `head` is the part of the top line that has scrolled off. `changed` has an item for each row
+// that's showing, and `hidden` is for those of a main screen that's set aside.
+pub spec data Logbook { entries: List<Entry>, head: Run, changed: List<Time?>, hidden: Time? }
 
 pub spec fn begun(state: Terminal, start: Time) -> Logbook {
   Logbook {
     entries: [],
-    heads: [],
-    marks: state.screen.rows.map(_ => unlogged(start)),
-    hidden: if state.is_alternate() { unlogged(start) } else { Mark {} },
+    head: Run {},
+    changed: state.screen.rows.map(_ => some(start)),
+    hidden: if state.is_alternate() { start } else { none },
   }
 }
 
-spec fn head_of(heads: [Run], row: Int) -> Run { heads.get(row) else Run {} }
-
-spec fn heads_from(heads: [Run], row: Size) -> [Run] { heads[min(row, heads.size)..] }
-
-// The lines that end in the rows `from..to`, and the start of one that runs on from them. A row
-// carries on from its head. But if the row above wraps on to it, its head is a line of its own.
-pub spec fn read_down(
-  heads: [Run],
-  view: Screen,
-  marks: [Mark],
-  from: Int,
-  to: Int,
-) -> ([Entry], Run) {
-  if not (0 <= from < to <= min(view.rows.size, marks.size)) { return ([], Run {}) }
-  at = to - 1
-  (earlier, above) = read_down(heads, view, marks, from, at)
-  (head, row) = (head_of(heads, at), view.rows[at])
-  continues = at > from and view.is_continuation(at)
-  entries = if continues { earlier + head.entries() } else { earlier }
-  run = (if continues { above } else { head }).joined(row, view.columns, marks[at])
+// The lines that end in a screen's first `count` rows, and the start of one that runs on from them.
+pub spec fn read_down(head: Run, view: Screen, changed: [Time?], count: Int) -> ([Entry], Run) {
+  if not (0 < count <= min(view.rows.size, changed.size)) { return ([], head) }
+  (entries, above) = read_down(head, view, changed, count - 1)
+  row = view.rows[count - 1]
+  run = above.joined(row, view.columns, changed[count - 1])
   if row.wraps { (entries, run) } else { (entries + run.entries(), Run {}) }
 }
 
 // All the entries, once the whole screen has been logged.
 pub spec fn Logbook.closed(self, view: Screen) -> [Entry] {
-  @entries + read_down(@heads, view, @marks, 0, view.rows.size).0
+  @entries + read_down(@head, view, @changed, view.rows.size).0
 }
 
 // One character or resize, which takes the screen `before` to that of `next`.
@@ -98,28 +77,27 @@ pub spec fn Logbook.stepped(
   now: Time,
 ) -> Logbook {
   rows = next.screen.rows
-  if @marks.size != before.rows.size { return self }
+  if @changed.size != before.rows.size { return self }
   match kind {
     :ends | :scrolls_down => Logbook {
       entries: @closed(before),
-      heads: [],
-      marks: rows.map(_ => if next.is_alternate() { Mark {} } else { @hidden }),
-      hidden: if next.is_alternate() { @hidden } else { Mark {} },
+      head: Run {},
+      changed: rows.map(_ => if next.is_alternate() { none } else { @hidden }),
+      hidden: if next.is_alternate() { @hidden } else { none },
     }
     :scrolls(wraps) => {
-      run = head_of(@heads, 0).joined(before.rows[0], before.columns, @marks[0])
+      run = @head.joined(before.rows[0], before.columns, @changed[0])
       Logbook {
-        entries: @entries + if wraps { head_of(@heads, 1).entries() } else { run.entries() },
-        heads: if wraps { [run] + heads_from(@heads, 2) } else { heads_from(@heads, 1) },
-        marks: @marks[1..]
-          + [if rows[rows.size - 1].cells.is_empty() { Mark {} } else { unlogged(now) }],
+        entries: if wraps { @entries } else { @entries + run.entries() },
+        head: if wraps { run } else { Run {} },
+        changed: @changed[1..] + [if rows[rows.size - 1].cells.is_empty() { none } else { now }],
         hidden: @hidden,
       }
     }
     else => Logbook {
       ..self,
-      marks: range_list(0, @marks.size).map(at => {
-        if rows.get(at)?.cells == before.rows[at].cells { @marks[at] } else { unlogged(now) }
+      changed: range_list(0, @changed.size).map(at => {
+        if rows.get(at)?.cells == before.rows[at].cells { @changed[at] } else { some(now) }
       }),
     }
   }

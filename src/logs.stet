@@ -19,22 +19,20 @@ pub spec fn entries_of(lines: [Line]) -> [Entry] {
   lines.map(line => Entry { time: line.time, text: line.text.char_list() })
 }
 
-// When some text last changed, and whether it has been logged since. Once a whole screen has been
-// logged, its times go back to 0, because a line is then only logged for a later change.
-pub data Mark { time: Time = 0, is_logged: Bool = true }
+// When some text last changed, or none if it has been logged since. That time is no longer needed,
+// because a line is only logged again for a later change.
+type Mark = Time?
 
-fn changed_at(time: Time) -> Mark { Mark { time, is_logged: false } }
-
-fn combined(a: Mark, b: Mark) -> Mark {
-  Mark { time: max(a.time, b.time), is_logged: a.is_logged and b.is_logged }
+fn later(a: Mark, b: Mark) -> Mark {
+  if a is some(first) and b is some(second) { max(first, second) } else { a else b }
 }
 
 // The first rows of a line. The `blanks` that follow `text` are only written if more text comes.
-type Draft { text: Text = "", blanks: Size = 0, mark: Mark = Mark {} }
+type Draft { text: Text = "", blanks: Size = 0, mark: Mark = none }
   claim is_printable(@text.char_list()) and @text.char_list().last() != ' '
 
 spec fn Draft.run(self) -> Run {
-  Run { chars: @text.char_list() + logbooks.blanks(@blanks), mark: @mark }
+  Run { chars: @text.char_list() + logbooks.blanks(@blanks), changed: @mark }
 }
 
 proof fn trims(chars: [Char], count: Int) {
@@ -74,14 +72,6 @@ fn Draft.extend(edit self, row: Row, columns: Extent) {
   @blanks += columns - row.cells.size
 }
 
-// Returns none if the line is blank, or has been logged as it is.
-fn Draft.finish(take self) -> Line? {
-  claim (old self).run().entries() == entries_of(if result is some(line) { [line] } else { [] })
-
-  proof trims(@text.char_list(), @blanks)
-  if @text.is_empty() or @mark.is_logged { none } else { Line { time: @mark.time, text: @text } }
-}
-
 // Returns the line that this row ends, unless that's blank or has been logged as it is.
 fn Draft.add(edit self, row: Row, columns: Extent, mark: Mark, wraps: Bool) -> Line? {
   spec joined = (old self).run().joined(row, columns, mark)
@@ -92,73 +82,40 @@ fn Draft.add(edit self, row: Row, columns: Extent, mark: Mark, wraps: Bool) -> L
   }
 
   @extend(row, columns)
-  @mark = combined(@mark, mark)
-  if wraps { none } else { replace(edit self, Draft {}).finish() }
+  @mark = later(@mark, mark)
+  if wraps { return none }
+
+  proof trims(@text.char_list(), @blanks)
+  whole = replace(edit self, Draft {})
+  if whole.text.is_empty() { none } else { Line { time: try whole.mark, text: whole.text } }
 }
 
-spec fn runs_of(heads: [Draft]) -> [Run] { heads.map(head => head.run()) }
+// The lines to log for a whole screen, whose top row carries on from `head`.
+fn lines_of(take head: Draft, view: Screen, marks: [Mark]) -> List<Line> {
+  claim entries_of(result) == logbooks.read_down((old head).run(), view, marks, view.rows.size).0
 
-fn take_first(edit heads: List<Draft>) -> Draft {
-  if heads.is_empty() { Draft {} } else { heads.remove(0) }
-}
+  var lines = List<Line>()
+  for at, row in view.rows {
+    invariant (entries_of(lines), head.run())
+      == logbooks.read_down((old head).run(), view, marks, at)
 
-// Moves `heads` up as the top row leaves, and returns any line that's then to be logged.
-fn scroll_off(edit heads: List<Draft>, view: Screen, mark: Mark, wraps: Bool) -> Line? {
-  var draft = take_first(edit heads)
-  ended = draft.add(view.rows[0], view.columns, mark, wraps)
-  if not wraps { return ended }
-  displaced = take_first(edit heads)
-  heads.insert(0, draft)
-  displaced.finish()
-}
-
-// The lines to log for the rows from `from` down, whose heads are taken out of `heads`.
-fn lines_of(edit heads: List<Draft>, view: Screen, marks: [Mark], from: Size) -> List<Line> {
-  require from < view.rows.size
-  claim runs_of(heads) == runs_of(old heads).first_items(from)
-  claim entries_of(result)
-    == logbooks.read_down(runs_of(old heads), view, marks, from, view.rows.size).0
-
-  var lines = List<Line>(), draft = Draft {}
-  for at in from..view.rows.size {
-    invariant (entries_of(lines), draft.run())
-      == logbooks.read_down(runs_of(old heads), view, marks, from, at)
-    invariant heads.size == (old heads).size
-    invariant every row in 0..heads.size { from <= row < at or heads[row] == (old heads)[row] }
-
-    head = if at < heads.size { replace(edit heads[at], Draft {}) } else { Draft {} }
-    if at == from or not view.rows[at - 1].wraps {
-      draft = head
-    } else if head.finish() is some(line) {
-      lines.push(line)
-    }
-
-    row = view.rows[at]
-    if draft.add(row, view.columns, marks[at], row.wraps) is some(line) { lines.push(line) }
+    if head.add(row, view.columns, marks[at], row.wraps) is some(line) { lines.push(line) }
   }
 
-  heads.truncate(from)
   lines
 }
 
-// A row's head is the part of its line that has scrolled off. `heads` has one for each row from the
-// top, and may leave out the empty ones at its end. Only ESC M takes a head below the top row.
 pub type Logger {
   pub readonly state: Terminal,
-  marks: List<Mark>,  // one for each row that's showing
-  hidden_mark: Mark,  // for every row of the main screen, while that's set aside
-  heads: List<Draft> = [],
+  marks: List<Mark>,       // one for each row that's showing
+  hidden_mark: Mark,       // for every row of the main screen, while that's set aside
+  head: Draft = Draft {},  // the part of the top line that has scrolled off
   pub readonly logged: ProofOnly<List<Line>> = proof_only([]),
 }
-  claim @heads.size <= @marks.size and @marks.size == @state.screen.rows.size
+  claim @marks.size == @state.screen.rows.size
 
 pub spec fn Logger.book(self) -> Logbook {
-  Logbook {
-    entries: entries_of(@logged),
-    heads: runs_of(@heads),
-    marks: @marks,
-    hidden: @hidden_mark,
-  }
+  Logbook { entries: entries_of(@logged), head: @head.run(), changed: @marks, hidden: @hidden_mark }
 }
 
 pub spec fn Logger.progress(self) -> Progress { Progress { state: @state, book: @book() } }
@@ -170,16 +127,15 @@ pub fn Logger.new(state: Terminal, start: Time) -> Logger {
 
   Logger {
     state,
-    marks: List.filled(state.screen.rows.size, changed_at(start)),
-    hidden_mark: if state.is_alternate() { changed_at(start) } else { Mark {} },
+    marks: List.filled(state.screen.rows.size, some(start)),
+    hidden_mark: if state.is_alternate() { start } else { none },
   }
 }
 
-// Each row of a screen that has just begun is blank or has been logged, unless it's a main screen
-// that has been hidden since the log's start.
+// Each row of a screen that has just begun or scrolled down is blank or has been logged, unless
+// it's a main screen that has been hidden since the log's start.
 fn fresh_marks(state: Terminal, edit hidden_mark: Mark) -> List<Mark> {
-  mark = if state.is_alternate() { Mark {} } else { replace(edit hidden_mark, Mark {}) }
-  List.filled(state.screen.rows.size, mark)
+  List.filled(state.screen.rows.size, if state.is_alternate() { none } else { hidden_mark.take() })
 }
 
 fn Logger.feed(edit self, char: Char, now: Time) -> List<Line> {
@@ -193,26 +149,23 @@ fn Logger.feed(edit self, char: Char, now: Time) -> List<Line> {
     :stays => _ = @state.feed(char)
     :changes(row) => {
       _ = @state.feed(char)
-      @marks[row] = changed_at(now)
+      @marks[row] = now
     }
     :may_change(from, to) => {
       before = copy @state.screen.rows[from..to]
       _ = @state.feed(char)
       for row in from..to {
-        if @state.screen.rows[row].cells != before[row - from].cells {
-          @marks[row] = changed_at(now)
-        }
+        if @state.screen.rows[row].cells != before[row - from].cells { @marks[row] = now }
       }
     }
     :scrolls(wraps) => {
-      ended = scroll_off(edit @heads, @state.screen, @marks.remove(0), wraps)
+      ended = @head.add(@state.screen.rows[0], @state.screen.columns, @marks.remove(0), wraps)
       if ended is some(line) { lines.push(line) }
       _ = @state.feed(char)
-      is_blank = @state.screen.rows[@marks.size].cells.is_empty()
-      @marks.push(if is_blank { Mark {} } else { changed_at(now) })
+      @marks.push(if @state.screen.rows[@marks.size].cells.is_empty() { none } else { now })
     }
     :ends | :scrolls_down => {
-      lines = lines_of(edit @heads, @state.screen, @marks, 0)
+      lines = lines_of(replace(edit @head, Draft {}), @state.screen, @marks)
       _ = @state.feed(char)
       @marks = fresh_marks(@state, edit @hidden_mark)
     }
@@ -234,7 +187,7 @@ fn Logger.resize(edit self, columns: Extent, rows: Extent) -> List<Line> {
     return []
   }
 
-  lines = lines_of(edit @heads, @state.screen, @marks, 0)
+  lines = lines_of(replace(edit @head, Draft {}), @state.screen, @marks)
   @state.resize(columns, rows)
   @marks = fresh_marks(@state, edit @hidden_mark)
   @logged = proof_only(@logged + lines)
@@ -299,5 +252,5 @@ pub fn Logger.finish(take self, emit: fn(Line) fails io.Error) {
     entries_of(old @logged + lines_given()) == (old self).book().closed(old @state.screen)
   }
 
-  give_all(lines_of(edit @heads, @state.screen, @marks, 0), emit)
+  give_all(lines_of(take @head, @state.screen, @marks), emit)
 }
