@@ -28,6 +28,10 @@ pub spec fn padded(row: Row, columns: Int) -> [Char] {
   row.cells.map(cell => Char(cell)) + blanks(columns - row.cells.size)
 }
 
+pub spec fn side_by_side(rows: [Row], columns: Int) -> [Char] {
+  rows.flat_map(row => padded(row, columns))
+}
+
 pub spec fn Run.joined(self, row: Row, columns: Int, changed: Time?) -> Run {
   Run {
     chars: @chars + padded(row, columns),

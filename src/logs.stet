@@ -72,6 +72,23 @@ fn Draft.extend(edit self, row: Row, columns: Extent) {
   @blanks += columns - row.cells.size
 }
 
+// Ends the line with these rows. Returns none if it's blank, or has been logged as it is.
+fn Draft.finish(take self, rows: [Row], columns: Extent) -> Line? {
+  spec chars = (old self).run().chars + logbooks.side_by_side(rows, columns)
+  claim Run { chars, changed: old @mark }.entries()
+    == entries_of(if result is some(line) { [line] } else { [] })
+
+  time = try @mark
+  for at, row in rows {
+    invariant @run().chars == (old self).run().chars + logbooks.side_by_side(rows[..at], columns)
+
+    @extend(row, columns)
+  }
+
+  proof trims(@text.char_list(), @blanks)
+  if @text.is_empty() { none } else { Line { time, text: @text } }
+}
+
 // Returns the line that this row ends, unless that's blank or has been logged as it is.
 fn Draft.add(edit self, row: Row, columns: Extent, mark: Mark, wraps: Bool) -> Line? {
   spec joined = (old self).run().joined(row, columns, mark)
@@ -83,23 +100,31 @@ fn Draft.add(edit self, row: Row, columns: Extent, mark: Mark, wraps: Bool) -> L
 
   @extend(row, columns)
   @mark = later(@mark, mark)
-  if wraps { return none }
-
-  proof trims(@text.char_list(), @blanks)
-  whole = replace(edit self, Draft {})
-  if whole.text.is_empty() { none } else { Line { time: try whole.mark, text: whole.text } }
+  if wraps { none } else { replace(edit self, Draft {}).finish([], columns) }
 }
 
-// The lines to log for a whole screen, whose top row carries on from `head`.
+// The lines to log for a whole screen, whose top row carries on from `head`. This is called for
+// each row that a pager scrolls back, so it copies only the lines that have changed.
 fn lines_of(take head: Draft, view: Screen, marks: [Mark]) -> List<Line> {
   claim entries_of(result) == logbooks.read_down((old head).run(), view, marks, view.rows.size).0
 
-  var lines = List<Line>()
+  var lines = List<Line>(), first = 0
   for at, row in view.rows {
-    invariant (entries_of(lines), head.run())
-      == logbooks.read_down((old head).run(), view, marks, at)
+    invariant 0 <= first <= at
+    invariant logbooks.read_down((old head).run(), view, marks, at)
+      == (
+        entries_of(lines),
+        Run {
+          chars: head.run().chars + logbooks.side_by_side(view.rows[first..at], view.columns),
+          changed: head.mark,
+        },
+      )
 
-    if head.add(row, view.columns, marks[at], row.wraps) is some(line) { lines.push(line) }
+    head.mark = later(head.mark, marks[at])
+    if row.wraps { continue }
+    ended = replace(edit head, Draft {}).finish(view.rows[first..at + 1], view.columns)
+    if ended is some(line) { lines.push(line) }
+    first = at + 1
   }
 
   lines
