@@ -125,10 +125,10 @@ A recording is made of blocks, each with a snapshot of the terminal and the outp
 - **Log.** Its lines and times follow the rules in src/logbooks.stet, wherever snapshots fall. With
   `--from`, it's the same as the log of that span's excerpt. If a block can't be read, the lines so
   far are the start of the true log.
-- **Keeping lines.** When a changed row scrolls off the top or the bottom, or its screen is cleared,
-  switched or resized, its text is somewhere in the log. That it's in the right line is only tested.
-  A row that's erased first isn't kept, and `less` erases one each time that it scrolls back, so a
-  log can lack lines that you read (see REVIEWS.md).
+- **Keeping lines.** Before a screen is scrolled back, cleared, switched or resized, each of its
+  lines that has changed and isn't blank is logged whole. Nothing else is logged then, and no text
+  is held over to join a later row. When a changed row scrolls off the top, its text is somewhere in
+  the log, and that it's in the right line is only tested. A row that's erased first isn't kept.
 - **Not repeating lines.** Once everything has been logged, nothing more is until some text changes.
   That a change doesn't make other lines repeat is only tested.
 - **Split output.** Output that's split in two at any character leaves the same terminal as in one
@@ -141,8 +141,7 @@ A recording is made of blocks, each with a snapshot of the terminal and the outp
   overwritten with spaces, an excerpt can show that a row once ran on.
 - **Scrolling back.** `ESC M` never changes the text within a row, or the order of the rows that
   stay on the screen. With the cursor on the top row, a blank row comes in, and the others move down
-  with their wraps and their times in the log. The new bottom row doesn't wrap. A hidden main screen
-  is left alone.
+  with their wraps. The new bottom row doesn't wrap. A hidden main screen is left alone.
 - **Printing.** A printed screen has no control character but the newline, and no mark that changes
   the direction of text. The same goes for each line of a log.
 - **Files.** A block decodes to what was encoded, and a damaged size never causes a read past the

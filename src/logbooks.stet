@@ -6,7 +6,7 @@ import ./terminal { Terminal }
 import ./times { Time }
 import ./transcripts { Transcript }
 
-part proofs/logging, proofs/keeping
+part proofs/logging, proofs/keeping, proofs/lines
 
 pub spec data Entry { time: Time, text: List<Char> }
 

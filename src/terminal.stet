@@ -386,6 +386,15 @@ pub proof fn a_forecast_comes_true(state: Terminal, char: Char) {
   claim state.forecast(char).comes_true(state.screen, state.fed(char).screen)
 }
 
+// The log is told of each ESC M that scrolls, and not of one that only moves the cursor.
+pub proof fn when_a_screen_scrolls_down(state: Terminal, char: Char) {
+  claim (state.forecast(char) is :scrolls_down)
+    == (state.parser is :after_escape
+      and char == 'M'
+      and state.screen.cursor.row == 0
+      and state.controls is not :format_1 | :format_2)
+}
+
 spec fn Terminal.completes_a_clearing(self, char: Char) -> Bool {
   match @parser {
     :after_escape => char == 'c'

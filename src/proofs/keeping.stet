@@ -100,17 +100,19 @@ pub proof fn no_row_is_lost(
 
 // A pager may erase any row once it has scrolled back, so all of them have to be in the log by
 // then. No text may be held over either, since that could be joined to a row that it was never
-// beside.
-pub proof fn scrolling_back_leaves_nothing_out(
+// beside. The same goes for a screen that ends.
+pub proof fn nothing_is_held_over(
   text: [Char],
   book: Logbook,
+  kind: Forecast,
   before: Screen,
   next: Terminal,
   now: Time,
 ) {
   require is_trimmed_text(text), book.changed.size == before.rows.size
+  require kind is :ends | :scrolls_down
 
-  spec later = book.stepped(:scrolls_down, before, next, now)
+  spec later = book.stepped(kind, before, next, now)
   claim if is_kept(text, book.entries, book.head)
       or is_unlogged(text, before, book.changed, before.rows.size) {
     any entry in later.entries { is_within(text, entry.text) }
