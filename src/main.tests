@@ -515,6 +515,21 @@ test "ESC M cancels a pending wrap, keeps a line's time, and isn't warned of" wi
   })
 }
 
+test "a colored match keeps its last character at the right edge" with scenarios {
+  lines: List<Text> = [
+    `{"version": 2, "width": 20, "height": 3}`,
+    `[2, "o", "deny ip to \u001b[01;31m\u001b[K10.0.0.15\u001b[m"]`,
+    `[3, "o", "\u001b[K eq 22\r\n"]`,
+  ]
+  with_tool(() => {
+    expect run_command("import - -o made --snapshot-every 0", input: lines.join("\n"))
+      == CommandResult {}
+    expect run_command("show made 3") == printed("deny ip to 10.0.0.15\n eq 22\n\n")
+    expect run_command("log made") == printed("0:00:03.000 deny ip to 10.0.0.15 eq 22\n")
+    expect run_command("find made '15 eq'") == printed("0:00:03.000 until the end\n")
+  })
+}
+
 test "a bad cut is refused" with scenarios {
   with_tool(() => {
     expect run_command("cut night 5 4 -o part")
