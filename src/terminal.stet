@@ -354,6 +354,27 @@ fn Terminal.run_csi(edit self, values: [u16; 3], final: Char) -> Effect {
   }
 }
 
+// ESC [ K and ESC [ J never take text from before the cursor, or change where the next character
+// goes. While a wrap is pending, that's the whole row.
+pub proof fn erasing_ahead_loses_nothing(state: Terminal, char: Char, next: Screen) {
+  require state.parser is :after_bracket
+    or (state.parser is :in_csi(parameters) and parameters.values[0] == 0)
+  require state.controls == Terminal(1, 1).controls
+  require char is 'K' | 'J', next == state.fed(char).screen
+
+  spec before = state.screen
+  spec row = before.cursor.row
+  claim next.cursor == before.cursor
+  claim every column in 0..before.cursor.column {
+    next.rows[row].cell(column) == before.rows[row].cell(column)
+  }
+
+  claim if char == 'K' and before.cursor.column == before.columns { next == before }
+  claim if char == 'J' {
+    every below in next.rows[row + 1..] { below.cells.is_empty() }
+  }
+}
+
 // A 0 keeps the current size. A terminal may refuse the request, and this one does if it's too big.
 fn Terminal.requested_size(self, values: [u16; 3]) -> (Extent, Extent)? {
   [8, rows, columns] = values else return none

@@ -112,6 +112,20 @@ test "the screen matches the model" (columns: Side, rows: Side, steps: List<Step
   }
 }
 
+test "erasing ahead after each character makes no difference to any text" (
+  columns: Side,
+  rows: Side,
+  words: List<model.Word>,
+) {
+  erase = "\x1b[{each("", "0")}{each("K", "J")}"
+  var plain = Terminal.new(columns, rows), erasing = Terminal.new(columns, rows)
+  for char in words.map(word => word.text).join("").chars {
+    _ = plain.feed(char)
+    _ = erasing.write("{char}{erase}")
+    expect erasing == plain
+  }
+}
+
 test "an old format skips the controls that came later" (
   columns: Side,
   rows: Side,
