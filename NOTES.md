@@ -37,7 +37,9 @@
 - Every character takes one cell, even a wide or a combining one. Characters that change the
   direction of text are dropped.
 - The right edge acts as on a VT100: the cursor stays on the last column until another character
-  comes, and a backspace never goes up a row.
+  comes, and a backspace never goes up a row. But while that wrap is pending, `ESC [ K` and
+  `ESC [ J`, with no number or with 0, leave the cursor's row as it is and the wrap still pending.
+  `ESC [ J` still erases the rows below.
 - A title or another string hides all output until BEL, CAN, SUB or ESC. The 8-bit controls, U+0080
   to U+009F, are dropped, and neither begin nor end a sequence.
 - A resize doesn't reflow text. What doesn't fit is gone for good: columns from the right, and rows
@@ -91,7 +93,7 @@
 - With `--from`, a log begins from the screen at that time. Its lines count as not yet logged, and
   have that time until they change. So do those of a hidden main screen, as it comes back into view.
   `--from start` thus leaves out what scrolled by at time 0, which a log without `--from` has.
-- Every recording is written in format 3, which earlier builds refuse. That includes an excerpt or a
+- Every recording is written in format 4, which earlier builds refuse. That includes an excerpt or a
   copy of an old one, though it keeps the old controls. `reindex` in place keeps a file's format.
 - `-o` replaces an existing file, but never the command's input, whether that's named or redirected
   with `<`. It can't tell which file a pipe comes from.

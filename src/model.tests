@@ -114,9 +114,12 @@ pub type Model {
   is_wrap_pending: Bool = false,
   saved: (Int, Int) = (0, 0),
   aside: List<Model> = [],
+  is_old: Bool,  // for a recording from before format 4
 }
 
-pub fn Model.new(columns: Int, rows: Int) -> Model { Model { columns, rows } }
+pub fn Model.new(columns: Int, rows: Int, is_old: Bool = false) -> Model {
+  Model { columns, rows, is_old }
+}
 
 pub fn Model.is_alternate(self) -> Bool { not @aside.is_empty() }
 
@@ -176,6 +179,12 @@ fn Model.erase(edit self, first: (Int, Int), last: (Int, Int)) {
 }
 
 fn Model.erase_within(edit self, mode: Mode, first: (Int, Int), last: (Int, Int)) {
+  if mode == 0 and @is_wrap_pending and not @is_old {
+    @erase((@row + 1, 0), last)
+    @is_wrap_pending = true
+    return
+  }
+
   if mode == 0 { @erase((@row, @column), last) }
   if mode == 1 { @erase(first, (@row, @column)) }
   if mode == 2 { @erase(first, last) }
@@ -248,7 +257,7 @@ pub fn Model.apply(edit self, step: Step) {
       self = Model { ..self, grid: Map(), wrapped: Set(), aside: [self] }
     }
     :to_main(_) => if @aside.pop() is some(main) { self = Model { ..main, saved: @saved } }
-    :reset => self = Model.new(@columns, @rows)
+    :reset => self = Model.new(@columns, @rows, @is_old)
   }
 }
 

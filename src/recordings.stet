@@ -15,13 +15,13 @@ import ./frames
 import ./times { Time }
 import ./transcripts { Transcript }
 
-// Formats 1, 2 and 3 end their signatures with 1, 2 and 4. No checksum covers that byte, so a
+// Formats 1 to 4 end their signatures with 1, 2, 4 and 8. No checksum covers that byte, so a
 // flipped bit mustn't turn one into another.
-const signature = "CONREC\x00\x04"
+const signature = "CONREC\x00\x08"
 
-// Formats 1 and 2 have the same layout. Each snapshot says which controls its recording
+// The older formats have the same layout. Each snapshot says which controls its recording
 // understands.
-const readable_signatures = ["CONREC\x00\x01", "CONREC\x00\x02", signature]
+const readable_signatures = ["CONREC\x00\x01", "CONREC\x00\x02", "CONREC\x00\x04", signature]
 
 const footer_size = 8
 

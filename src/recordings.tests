@@ -180,7 +180,7 @@ test "however much of the index is left, no part of another recording is written
 ) {
   first = with_index_cut(session, pick)
   var other = io.read("night")
-  other[signature.size - 1] = each(1, 2, 4)
+  other[signature.size - 1] = each(1, 2, 4, 8)
   lost = other.size - first.size
   for size in [other_size % other.size, lost - 1, lost, lost + 1] {
     both = concat([first, other.first_items(max(size, signature.size))])

@@ -18,8 +18,9 @@ pub data Position { row: Int, column: Int } where 0 <= row < max_extent, 0 <= co
 
 pub const home = Position { row: 0, column: 0 }
 
-// Which part of the row or the screen to erase. Each includes the cell under the cursor.
-pub type Part = to_end | from_start | whole
+// Which part of the row or the screen to erase. Each includes the cell under the cursor, apart from
+// `below`, which has none of the cursor's row.
+pub type Part = to_end | from_start | whole | below
 
 // `wraps` is true if text ran over the right edge, so that the next row continues this one. That
 // ends if either row's text is wiped, the edge is erased, or a line feed comes between them.
@@ -115,6 +116,9 @@ pub fn Screen.blank(self) -> Screen {
 // The column that the cursor is drawn in, which is the last one while a wrap is pending.
 pub fn Screen.column(self) -> Int { min(@cursor.column, @columns - 1) }
 
+// Whether the next character goes at the start of the next row.
+pub fn Screen.is_wrap_pending(self) -> Bool { @cursor.column == @columns }
+
 // Whether a row carries on the text of the one above it.
 pub spec fn Screen.is_continuation(self, row: Int) -> Bool {
   @rows.get(row - 1) is some(above) and above.wraps
@@ -207,7 +211,7 @@ pub fn Screen.put(edit self, cell: Cell) -> Position {
   claim @is_new_only_in(one_cell(result), old self)
   claim (old self).forecast_put(cell).comes_true(old self, self)
 
-  if @cursor.column == @columns {
+  if @is_wrap_pending() {
     @line_feed()
     @set_continuation(true)
     @cursor.column = 0
@@ -264,16 +268,26 @@ pub fn Screen.erase_in_row(edit self, part: Part) {
     :to_end => @erase_columns(@column(), @columns)
     :from_start => @erase_columns(0, @column() + 1)
     :whole => @erase_columns(0, @columns)
+    :below => {}
   }
 }
 
 pub fn Screen.erase(edit self, part: Part) {
-  claim if part != :to_end {
+  claim if part is :from_start | :whole {
     every row in 0..@cursor.row { @is_wiped(row) }
   }
 
-  claim if part != :from_start {
+  claim if part is :to_end | :whole {
     every row in @cursor.row + 1..@rows.size { @is_wiped(row) }
+  }
+
+  // The cursor's row still runs on to the next only if that was already blank.
+  claim if part == :below {
+    every row in @cursor.row + 1..@rows.size {
+      keeps_wrap = row == @cursor.row + 1 and (old @rows)[row].cells.is_empty()
+      @rows[row] == Row {}
+        and @is_continuation(row) == (keeps_wrap and (old self).is_continuation(row))
+    }
   }
 
   claim if part == :whole { @is_wiped(@cursor.row) }
@@ -283,9 +297,13 @@ pub fn Screen.erase(edit self, part: Part) {
 
   @erase_in_row(part)
   (from, to) = match part {
-    :to_end => (@cursor.row + 1, @rows.size)
+    :to_end | :below => (@cursor.row + 1, @rows.size)
     :from_start => (0, @cursor.row)
     :whole => (0, @rows.size)
+  }
+
+  if part == :below and @rows.get(from) is some(next) and not next.cells.is_empty() {
+    @rows[@cursor.row].wraps = false
   }
 
   for at in from..to { @rows[at] = Row {} }
@@ -384,7 +402,7 @@ pub fn Screen.forecast_reverse_line_feed(self) -> Forecast {
 }
 
 pub fn Screen.forecast_put(self, cell: Cell) -> Forecast {
-  (row, column) = if @cursor.column == @columns {
+  (row, column) = if @is_wrap_pending() {
     (@cursor.row + 1, 0)
   } else {
     (@cursor.row, @cursor.column)
@@ -410,6 +428,7 @@ pub fn Screen.forecast_erase(self, part: Part) -> Forecast {
       if clears { :ends } else { :may_change(0, row + 1) }
     }
     :whole => :ends
+    :below => if are_blank(@rows[..row + 1]) { :ends } else { :may_change(row + 1, @rows.size) }
   }
 }
 

@@ -50,6 +50,13 @@ test "a wrap outlasts a correction on either side of the edge" {
   expect find("is down", ["Gi0/1 is town", "\x1b[1;10Hd"]) == [:shown(1, none)]
 }
 
+test "erasing ahead from the edge ends a wrap only if it takes the lower row's text" {
+  retyped = "\x1b[1;10Hd"
+  expect find("is down", ["Gi0/1 is down", "{retyped}\x1b[K"]) == [:shown(0, none)]
+  expect find("dXY", ["Gi0/1 is down", "{retyped}\x1b[J\x1b[2HXY"]) == []
+  expect find("dXY", ["Gi0/1 is d ", "{retyped}\x1b[J\x1b[2HXY"]) == [:shown(1, none)]
+}
+
 test "a deletion or an insertion can bring a phrase into view, even over the edge" {
   expect find("is up", ["is not up", "\x1b[4G\x1b[4P"]) == [:shown(1, none)]
   expect find("is down", ["Gi0/1 isdxown", "\x1b[1;9H\x1b[@"]) == [:shown(1, none)]

@@ -29,10 +29,12 @@ pub type Parser =
 
 // Which controls are understood. A recording keeps those of the build that imported it, since its
 // snapshots would otherwise differ from a replay. Format 1 can't delete or insert characters, or
-// switch screens, and neither it nor format 2 has ESC M.
-pub type Controls = format_1 | format_2 | format_3
+// switch screens, and neither it nor format 2 has ESC M. Before format 4, ESC [ K and ESC [ J erase
+// the last column while a wrap is pending.
+pub type Controls = format_1 | format_2 | format_3 | format_4
 
 fn Controls.has_reverse_line_feed(self) -> Bool { self is not :format_1 | :format_2 }
+fn Controls.is_from_format_4(self) -> Bool { self is not :format_1 | :format_2 | :format_3 }
 
 // The main screen, while the alternate one is showing. An excerpt stores it `is_settled`, just as
 // it'll come back, so the resizes until then have already been applied.
@@ -70,7 +72,7 @@ pub spec fn Effect.accounts_for(self, before: Screen, view: Screen) -> Bool {
 }
 
 pub fn Terminal.new(columns: Extent, rows: Extent) -> Terminal {
-  Terminal { screen: Screen.new(columns, rows), controls: :format_3 }
+  Terminal { screen: Screen.new(columns, rows), controls: :format_4 }
 }
 
 pub fn Terminal.resize(edit self, columns: Extent, rows: Extent) {
@@ -198,7 +200,7 @@ fn Terminal.run_control(edit self, char: Char) {
     '\x18' | '\x1a' => @parser = :ground  // CAN and SUB abandon a sequence.
     _ if @parser is :in_string => if char == '\x07' { @parser = :ground }  // BEL ends a string.
     '\x08' => @screen.move_to(row, column - 1)  // backspace
-    '\t' => if @screen.cursor.column < @screen.columns {
+    '\t' => if not @screen.is_wrap_pending() {
       @screen.move_to(row, (column + 1).round_up(tab_width))
     }
     '\n' | '\x0b' | '\x0c' => @screen.line_feed()
@@ -241,7 +243,7 @@ fn Terminal.run_escape(edit self, char: Char) -> Effect {
 pub proof fn what_esc_m_does(state: Terminal, next: Terminal) {
   require state.parser is :after_escape, next == state.fed('M')
   claim next == Terminal { ..state, screen: next.screen, parser: :ground }
-  claim if state.controls != :format_3 {
+  claim if state.controls is :format_1 | :format_2 {
     next.screen == state.screen
   } else if state.screen.cursor.row > 0 {
     next.screen.rows == state.screen.rows
@@ -313,11 +315,14 @@ fn Terminal.continue_csi(edit self, take parameters: Parameters, char: Char) -> 
   :nothing
 }
 
-table erased_part(parameter: u16) -> Part? {
-  0    => :to_end
-  1    => :from_start
-  2    => :whole
-  else => none
+fn Terminal.erased_part(self, parameter: u16) -> Part? {
+  match parameter {
+    0 if @screen.is_wrap_pending() and @controls.is_from_format_4() => :below
+    0 => :to_end
+    1 => :from_start
+    2 => :whole
+    else => none
+  }
 }
 
 fn Terminal.run_csi(edit self, values: [u16; 3], final: Char) -> Effect {
@@ -336,8 +341,8 @@ fn Terminal.run_csi(edit self, values: [u16; 3], final: Char) -> Effect {
     'H' | 'f' => @screen.move_to(count - 1, max(values[1], 1) - 1)
     's' => @saved_cursor = @screen.cursor
     'u' => @restore_cursor()
-    'J' => if erased_part(values[0]) is some(part) { @screen.erase(part) }
-    'K' => if erased_part(values[0]) is some(part) { @screen.erase_in_row(part) }
+    'J' => if @erased_part(values[0]) is some(part) { @screen.erase(part) }
+    'K' => if @erased_part(values[0]) is some(part) { @screen.erase_in_row(part) }
     'X' => @screen.erase_cells(count)
     'P' => if @controls != :format_1 { @screen.shift_cells(:left, count) }
     '@' => if @controls != :format_1 { @screen.shift_cells(:right, count) }
@@ -437,7 +442,7 @@ pub proof fn when_a_screen_ends(state: Terminal, char: Char, next: Terminal) {
 
 fn Terminal.forecast_csi(self, values: [u16; 3], final: Char) -> Forecast {
   match final {
-    'J' if erased_part(values[0]) is some(part) => @screen.forecast_erase(part)
+    'J' if @erased_part(values[0]) is some(part) => @screen.forecast_erase(part)
     'K' | 'X' | 'P' | '@' => :may_change(@screen.cursor.row, @screen.cursor.row + 1)
     't' if @requested_size(values) is some((columns, rows)) =>
       @screen.forecast_resize(columns, rows)

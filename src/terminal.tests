@@ -22,6 +22,18 @@ test "the cursor controls that the model leaves out" {
   expect shown("a\x0bb\x0cc") == "a\n b\n  c\n"
 }
 
+test "while a wrap is pending, erasing ahead takes only the rows below" {
+  pending = "a\r\n\nb\x1b[2;20Hc"
+  edge = " ".repeat(19)
+  expect shown(pending + "\x1b[K") == "a\n{edge}c\nb\n"
+  expect shown(pending + "\x1b[J") == "a\n{edge}c\n\n"
+  expect shown(pending + "\x1b[{each("1K", "2K", "X")}d") == "a\n{edge}d\nb\n"
+}
+
+test "erasing ahead takes the last column if the cursor was moved there" {
+  expect shown("\x1b[20Ga\x1b[20G\x1b[{each("K", "J")}") == "\n\n\n"
+}
+
 test "characters are deleted and blanks inserted at the cursor" {
   expect shown("abcd\x1b[2G\x1b[Px") == "axd\n\n\n"
   expect shown("abcd\x1b[2G\x1b[@x") == "axbcd\n\n\n"
@@ -131,13 +143,14 @@ test "an old format skips the controls that came later" (
   rows: Side,
   steps: List<Step>,
 ) {
-  controls = each(Controls.format_1, :format_2)
+  controls = each(Controls.format_1, :format_2, :format_3)
   var terminal = Terminal { screen: Screen(columns, rows), controls }
-  var expected = Model(columns, rows)
+  var expected = Model(columns, rows, is_old: true)
   for step in steps {
     _ = terminal.write(step.output())
     is_from_2 = step is :delete_cells(_) | :insert_blanks(_) | :to_alternate(_) | :to_main(_)
-    is_later = step is :reverse_line_feed or (is_from_2 and controls == :format_1)
+    is_later = (step is :reverse_line_feed and controls != :format_3)
+      or (is_from_2 and controls == :format_1)
     if not is_later { expected.apply(step) }
     expect terminal.screen.text() == expected.text()
   }
@@ -183,6 +196,8 @@ test "an erase ends a screen only if it leaves it blank" {
   expect last_forecast(each("\x1b[J", "a\x1b[2J", "\n a\x08\x1b[J", "a\r\nb\r\x1b[1J")) == :ends
   expect last_forecast(each("a\r\n\x1b[J", "\na\x1b[J", "\na\x1b[2K")) == :may_change(1, 2)
   expect last_forecast(each("ab\r\x1b[1J", "\na\x1b[H\x1b[1J")) == :may_change(0, 1)
+  expect last_forecast("abc\x1b[J") == :may_change(1, 2)
+  expect last_forecast("\na\x1b[H   \x1b[J") == :ends
   expect last_forecast(each("\x1b[3J", "\x1b[?2J")) == :stays
 }
 
