@@ -530,6 +530,27 @@ test "a colored match keeps its last character at the right edge" with scenarios
   })
 }
 
+test "narrowing the window in mid-line doesn't make up a command" with scenarios {
+  lines: List<Text> = [
+    `{"version": 2, "width": 20, "height": 3}`,
+    `[4, "o", "r1#ping 10.20.30.4"]`,
+    `[5, "r", "13x3"]`,
+    each("", `[5.5, "r", "20x3"]`),
+    `[6, "o", "0\r\nr1#"]`,
+  ]
+  with_tool(() => {
+    expect run_command("import - -o made --snapshot-every 0", input: lines.join("\n"))
+      == CommandResult {}
+    expect run_command("log made")
+      == printed("0:00:04.000 r1#ping 10.20.30.4\n0:00:06.000 0\n0:00:06.000 r1#\n")
+    expect run_command("cut made 5.7 end -o part") == CommandResult {}
+    for file in ["made", "part"] {
+      expect run_command("show {file} 6") == printed("r1#ping 10.20\n0\nr1#\n")
+      expect run_command("find {file} 'ping 10.200'") == CommandResult { exit_code: 1 }
+    }
+  })
+}
+
 test "a bad cut is refused" with scenarios {
   with_tool(() => {
     expect run_command("cut night 5 4 -o part")
