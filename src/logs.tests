@@ -1,4 +1,5 @@
 import ./log_model { expected_log }
+import ./model { Side, Step }
 import ./pagers { Pager }
 import ./sessions { Session, Visit }
 
@@ -10,6 +11,10 @@ fn lines_from(state: Terminal, events: [Event]) -> List<(Int, Text)> {
 
   logger.finish(line => lines.push((line.time, line.text)))
   lines
+}
+
+fn texts_logged(state: Terminal, output: Str) -> List<Text> {
+  lines_from(state, [Event { time: 1, change: :output(output) }]).map(((_, text)) => text)
 }
 
 // Logs these pieces of output, which come at times 1, 2 and so on. Each line is "TIME TEXT|".
@@ -94,8 +99,7 @@ test "a line that has partly scrolled off is logged whole, and its start is join
 
 test "the log of any pager has all that was read, and only what's in the file" (pager: Pager) {
   reading = pager.run()
-  event = Event { time: 1, change: :output(reading.output + "#") }
-  var lines = lines_from(Terminal(pager.columns, pager.page + 1), [event]).map(line => line.1)
+  var lines = texts_logged(Terminal(pager.columns, pager.page + 1), reading.output + "#")
   expect lines.pop() == "#"
   for line in lines { expect pager.file().any(original => original.contains(line)) }
   for text in reading.read { expect lines.any(line => line.contains(text)) }
@@ -115,6 +119,53 @@ test "a screen is logged before its size changes, and being cut isn't a change" 
   expect logged(["abc\r\ndef", "\x1b[8;1;2t"]) == "1 abc|1 def|"
   expect logged(["abc\r\ndef", "\x1b[8;1;2t", "\rx"]) == "1 abc|1 def|3 xe|"
   expect logged(["a", "\x1b[8;2;4t", "b"]) == "3 ab|"
+}
+
+// What can come between two characters of text that simply carries on.
+type Interruption =
+  | nothing
+  | tab
+  | noise(model.Noise)
+  | erase_row
+  | erase_screen
+  | resize(columns: Side, rows: Side)
+  | resize_in_pager(columns: Side, rows: Side)
+
+fn Interruption.steps(self) -> List<Step> {
+  match self {
+    :nothing => []
+    :tab => [:tab]
+    :noise(noise) => [:noise(noise)]
+    :erase_row => [:erase_row(0)]
+    :erase_screen => [:erase_screen(0)]
+    :resize(columns, rows) => [:resize(columns, rows)]
+    :resize_in_pager(columns, rows) => [
+      :to_alternate(:usual),
+      :resize(columns, rows),
+      :to_main(:usual),
+    ]
+  }
+}
+
+test "however typing is resized, the log has all of it, and joins only what was side by side" (
+  columns: Side,
+  rows: Side,
+  bursts: List<(model.Small, [Interruption; 3])>,
+) {
+  var typed = "", output = ""
+  for (count, interruptions) in bursts {
+    for _ in 0..count {
+      char = Char.of(u32(0x4e00 + typed.char_count())) else panic("it's a letter")  // a new one
+      typed.push_char(char)
+      output.push_char(char)
+    }
+
+    for step in interruptions.flat_map(each => each.steps()) { output.add(step.output()) }
+  }
+
+  lines = texts_logged(Terminal(columns, rows), output)
+  for line in lines { expect typed.contains(line.replace(" ", "")) }
+  for char in typed.chars { expect lines.any(line => line.contains("{char}")) }
 }
 
 test "a main screen that's hidden at the start is logged once, and only as it comes back" {
