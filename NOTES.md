@@ -23,7 +23,7 @@
 11. What `log` has printed when it meets damage is whole lines from the start of the true log.
 12. `ESC M` never changes the text within a row, or the order of the rows that stay on the screen.
 13. Every line that was on the screen when a pager scrolled back is in the log, whole.
-14. Scrolling back never joins two pieces of text that weren't side by side.
+14. Neither scrolling back nor a resize joins two pieces of text that weren't side by side.
 
 ## Other rules
 - A screen has at most 1,000 columns and 1,000 rows.
@@ -44,6 +44,10 @@
   to U+009F, are dropped, and neither begin nor end a sequence.
 - A resize doesn't reflow text. What doesn't fit is gone for good: columns from the right, and rows
   from the bottom, or from the top if that keeps the cursor on the screen.
+- When narrowing drops any column before the cursor, even a blank one, text that carries on goes at
+  the start of the next row, as a line of its own. That holds if the window is widened again first,
+  and after a tab, `ESC [ K`, `ESC [ J` or a switch of screens. It ends once a control positions
+  the cursor, or brings it back from the right edge by canceling a pending wrap.
 - `ESC [ n P` deletes n characters at the cursor, and `ESC [ n @` inserts n blanks, where a missing
   or zero n is 1. What passes the right edge is gone for good. Both cancel a pending wrap, as
   `ESC [ X` does. Wraps stay, unless the row loses all its text, which ends those into and out of

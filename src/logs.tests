@@ -121,6 +121,27 @@ test "a screen is logged before its size changes, and being cut isn't a change" 
   expect logged(["a", "\x1b[8;2;4t", "b"]) == "3 ab|"
 }
 
+const narrow = "\x1b[8;;2t"
+const widen = "\x1b[8;;9t"
+
+test "text that carries on after narrowing is a line of its own, if a column before it went" {
+  state = Terminal(4, each(1, 2))
+  between = each("", widen, "\t\x1b[K", "{widen}\t\x1b[J", "\x1b[?47h\x1b[?47l")
+  expect log_from(state, ["abc", narrow + between, "xy"]) == "1 abc|3 xy|"
+  expect log_from(state, ["abcd", narrow + between, "xy"]) == "1 abcd|3 xy|"
+  expect log_from(state, ["ab ", narrow + between, "xy"]) == "1 ab|3 xy|"
+}
+
+test "an edit that leaves the cursor where it is doesn't join them either" {
+  expect logged(["abc", narrow + widen, "\x1b[{each("X", "P", "@")}x"]) == "1 abc|3 x|"
+}
+
+test "text still carries on if every column before the cursor stays, or the cursor is moved" {
+  resized = each(narrow, narrow + widen)
+  expect logged(["ab", resized, "x"]) == "1 ab|3 abx|"
+  expect logged(["abc", resized, "\rxyz"]) == "1 abc|3 xyz|"
+}
+
 // What can come between two characters of text that simply carries on.
 type Interruption =
   | nothing
@@ -160,7 +181,7 @@ test "however typing is resized, the log has all of it, and joins only what was 
       output.push_char(char)
     }
 
-    for step in interruptions.flat_map(each => each.steps()) { output.add(step.output()) }
+    for step in interruptions.flat_map(one => one.steps()) { output.add(step.output()) }
   }
 
   lines = texts_logged(Terminal(columns, rows), output)

@@ -112,6 +112,7 @@ pub type Model {
   row: Int = 0,
   column: Int = 0,
   is_wrap_pending: Bool = false,
+  is_break_pending: Bool = false,  // since a column before the cursor was dropped
   saved: (Int, Int) = (0, 0),
   aside: List<Model> = [],
   is_old: Bool,  // for a recording from before format 4
@@ -127,6 +128,15 @@ fn Model.go(edit self, row: Int, column: Int) {
   @row = row.clamp(0, @rows - 1)
   @column = column.clamp(0, @columns - 1)
   @is_wrap_pending = false
+  @is_break_pending = false
+}
+
+fn Model.cancel_wrap(edit self) {
+  if @is_wrap_pending { @go(@row, @column) }
+}
+
+fn Model.next_column(self) -> Int {
+  if @is_wrap_pending { @column + 1 } else { @column }
 }
 
 fn Model.scroll(edit self) {
@@ -153,7 +163,9 @@ fn Model.is_blank(self, row: Int) -> Bool { @full_row(row).is_blank() }
 fn Model.end_wrap(edit self, row: Int) { @wrapped.retain(other => other != row) }
 
 pub fn Model.print(edit self, char: Char) {
-  if @is_wrap_pending {
+  if @is_break_pending {
+    @next_row(0)
+  } else if @is_wrap_pending {
     @wrapped.add(@row)
     @next_row(0)
   }
@@ -175,17 +187,12 @@ fn Model.erase(edit self, first: (Int, Int), last: (Int, Int)) {
     if had_text[row] and first <= (row, 0) { @end_wrap(row - 1) }
   }
 
-  @is_wrap_pending = false
+  if first <= (@row, @column) { @cancel_wrap() }
 }
 
 fn Model.erase_within(edit self, mode: Mode, first: (Int, Int), last: (Int, Int)) {
-  if mode == 0 and @is_wrap_pending and not @is_old {
-    @erase((@row + 1, 0), last)
-    @is_wrap_pending = true
-    return
-  }
-
-  if mode == 0 { @erase((@row, @column), last) }
+  ahead = if @is_wrap_pending and not @is_old { (@row + 1, 0) } else { (@row, @column) }
+  if mode == 0 { @erase(ahead, last) }
   if mode == 1 { @erase(first, (@row, @column)) }
   if mode == 2 { @erase(first, last) }
 }
@@ -204,7 +211,7 @@ fn Model.shift(edit self, distance: Int) {
     @end_wrap(@row)
   }
 
-  @is_wrap_pending = false
+  @cancel_wrap()
 }
 
 fn Model.resize(edit self, columns: Int, rows: Int) {
@@ -217,11 +224,13 @@ fn Model.resize(edit self, columns: Int, rows: Int) {
   @grid.retain(((row, column), _) => row < rows and column < columns)
   is_same_width = columns == @columns
   @wrapped.retain(row => is_same_width and row < rows - 1)
-  next_column = if @is_wrap_pending { @column + 1 } else { @column }
+  next_column = @next_column()
+  breaks = @is_break_pending or (next_column > columns and not @is_old)
   @columns = columns
   @rows = rows
   @go(@row, next_column)
   @is_wrap_pending = next_column >= columns
+  @is_break_pending = breaks
 }
 
 pub fn Model.apply(edit self, step: Step) {
@@ -245,7 +254,7 @@ pub fn Model.apply(edit self, step: Step) {
     :right(n) => @go(@row, @column + max(n, 1))
     :left(n) => @go(@row, @column - max(n, 1))
     :go_to(row, column) => @go(row - 1, column - 1)
-    :save => @saved = (@row, if @is_wrap_pending { @column + 1 } else { @column })
+    :save => @saved = (@row, @next_column())
     :restore => @go(@saved.0, @saved.1)
     :erase_row(mode) => @erase_within(mode, (@row, 0), (@row, right))
     :erase_screen(mode) => @erase_within(mode, (0, 0), (@rows - 1, right))
@@ -293,6 +302,10 @@ fn Model.drawing(self) -> Text {
 
   text.add("\x1b[{@row + 1};{@column + 1}H")
   if @is_wrap_pending { text.push_char(@grid.get((@row, @column)) else ' ') }
+  if @is_break_pending {
+    text.add("\x1b[8;;9t\x1b[9G\x1b[8;;{@next_column()}t\x1b[8;;{@columns}t")
+  }
+
   text
 }
 

@@ -28,10 +28,14 @@ pub type Row { pub readonly cells: List<Cell> = [], pub readonly wraps: Bool = f
   // Trailing blanks aren't stored, since they'd show how long some erased text was.
   claim @cells.last() != ' '
 
+// `is_cut_off` is true if narrowing has dropped a column before the cursor, which hasn't moved
+// since. Text that carries on then begins a new line, since it never followed what's left of the
+// row.
 pub type Screen {
   pub readonly columns: Extent,
   pub readonly rows: List<Row>,
   pub readonly cursor: Position,
+  pub readonly is_cut_off: Bool = false,
 }
   claim 1 <= @rows.size <= max_extent
   claim @cursor.row < @rows.size and @cursor.column <= @columns
@@ -110,14 +114,19 @@ pub fn Screen.new(columns: Extent, rows: Extent) -> Screen {
 
 // A blank screen with the same size and cursor.
 pub fn Screen.blank(self) -> Screen {
-  Screen { columns: @columns, rows: List.filled(@rows.size, Row {}), cursor: @cursor }
+  Screen {
+    columns: @columns,
+    rows: List.filled(@rows.size, Row {}),
+    cursor: @cursor,
+    is_cut_off: @is_cut_off,
+  }
 }
 
 // The column that the cursor is drawn in, which is the last one while a wrap is pending.
 pub fn Screen.column(self) -> Int { min(@cursor.column, @columns - 1) }
 
 // Whether the next character goes at the start of the next row.
-pub fn Screen.is_wrap_pending(self) -> Bool { @cursor.column == @columns }
+pub fn Screen.is_wrap_pending(self) -> Bool { @cursor.column == @columns or @is_cut_off }
 
 // Whether a row carries on the text of the one above it.
 pub spec fn Screen.is_continuation(self, row: Int) -> Bool {
@@ -162,6 +171,12 @@ fn Screen.set_continuation(edit self, continues: Bool) {
 // Moves the cursor, which stops at the edges.
 pub fn Screen.move_to(edit self, row: Int, column: Int) {
   @cursor = Position { row: row.clamp(0, @rows.size - 1), column: column.clamp(0, @columns - 1) }
+  @is_cut_off = false
+}
+
+// Brings a cursor that's past the right edge back to the last column.
+fn Screen.cancel_wrap(edit self) {
+  if @cursor.column == @columns { @move_to(@cursor.row, @column()) }
 }
 
 // Moves the cursor down. In the last row, the screen scrolls, and its first row is gone for good.
@@ -212,8 +227,9 @@ pub fn Screen.put(edit self, cell: Cell) -> Position {
   claim (old self).forecast_put(cell).comes_true(old self, self)
 
   if @is_wrap_pending() {
+    continues = not @is_cut_off
     @line_feed()
-    @set_continuation(true)
+    @set_continuation(continues)
     @cursor.column = 0
   }
 
@@ -241,7 +257,7 @@ fn Screen.erase_columns(edit self, from: Size, to: Size) {
   had_text = not row.cells.is_empty()
   if to >= @columns { row.erase_from(from) } else { row.blank_out(from, to) }
   if had_text and from == 0 and row.cells.is_empty() { @set_continuation(false) }
-  @cursor.column = @column()
+  @cancel_wrap()
 }
 
 pub fn Screen.erase_cells(edit self, count: u16) {
@@ -324,7 +340,7 @@ pub fn Screen.shift_cells(edit self, shift: Shift, count: u16) {
       == ((old @rows)[at].wraps and not (is_emptied and @cursor.row - 1 <= at <= @cursor.row))
   }
 
-  @cursor.column = @column()
+  @cancel_wrap()
   edit row = @rows[@cursor.row]
   if row.cells.is_empty() { return }
   match shift {
@@ -348,17 +364,18 @@ fn Screen.set_height(edit self, rows: Extent) {
   @cursor.row -= scrolled
 }
 
-fn Screen.set_width(edit self, columns: Extent) {
+fn Screen.set_width(edit self, columns: Extent, cuts_off: Bool) {
   if columns == @columns { return }
   for edit row in @rows { row.erase_from(columns) }
   @columns = columns
+  if cuts_off and @cursor.column > columns { @is_cut_off = true }
   @cursor.column = min(@cursor.column, columns)
 }
 
-// Drops whatever no longer fits, without reflowing it.
-pub fn Screen.resize(edit self, columns: Extent, rows: Extent) {
+// Drops whatever no longer fits, without reflowing it. `cuts_off` is false for an old recording.
+pub fn Screen.resize(edit self, columns: Extent, rows: Extent, cuts_off: Bool) {
   @set_height(rows)
-  @set_width(columns)
+  @set_width(columns, cuts_off)
 }
 
 // What's about to happen to a screen's text, for a reader that has to see it before it goes.
@@ -409,7 +426,10 @@ pub fn Screen.forecast_put(self, cell: Cell) -> Forecast {
   }
 
   // A screen's only row leaves just as it wraps, so it never stores that it does.
-  if row == @rows.size { return :scrolls(@rows.size == 1 or @rows[0].wraps) }
+  if row == @rows.size {
+    return :scrolls((@rows.size == 1 and not @is_cut_off) or @rows[0].wraps)
+  }
+
   if @rows[row].cell(column) == cell { :stays } else { :changes(row) }
 }
 

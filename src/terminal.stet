@@ -30,7 +30,7 @@ pub type Parser =
 // Which controls are understood. A recording keeps those of the build that imported it, since its
 // snapshots would otherwise differ from a replay. Format 1 can't delete or insert characters, or
 // switch screens, and neither it nor format 2 has ESC M. Before format 4, ESC [ K and ESC [ J erase
-// the last column while a wrap is pending.
+// the last column while a wrap is pending, and narrowing never cuts the cursor off.
 pub type Controls = format_1 | format_2 | format_3 | format_4
 
 fn Controls.has_reverse_line_feed(self) -> Bool { self is not :format_1 | :format_2 }
@@ -76,8 +76,11 @@ pub fn Terminal.new(columns: Extent, rows: Extent) -> Terminal {
 }
 
 pub fn Terminal.resize(edit self, columns: Extent, rows: Extent) {
-  @screen.resize(columns, rows)
-  if edit @aside is some(aside) and not aside.is_settled { aside.screen.resize(columns, rows) }
+  cuts_off = @controls.is_from_format_4()
+  @screen.resize(columns, rows, cuts_off)
+  if edit @aside is some(aside) and not aside.is_settled {
+    aside.screen.resize(columns, rows, cuts_off)
+  }
 }
 
 pub fn Terminal.is_alternate(self) -> Bool { @aside is not none }
