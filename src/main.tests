@@ -551,6 +551,33 @@ test "narrowing the window in mid-line doesn't make up a command" with scenarios
   })
 }
 
+test "a night in tmux, with a title, a colored match and a narrowed window" with scenarios {
+  lines: List<Text> = [
+    `{"version": 2, "width": 20, "height": 4}`,
+    `[1, "o", "\u001bkgr"]`,
+    `[2, "o", "ep\u001b\\deny ip to \u001b[01;31m\u001b[K10.0.0.15\u001b[m"]`,
+    `[3, "o", "\u001b[K eq 22\r\n"]`,
+    `[4, "o", "r1#ping 10.20.30.4"]`,
+    `[5, "r", "13x4"]`,
+    `[6, "o", "0\r\nr1#"]`,
+  ]
+  with_tool(() => {
+    expect run_command("import - -o made --snapshot-every 0", input: lines.join("\n"))
+      == CommandResult {}
+    expect run_command("show made 4")
+      == printed("deny ip to 10.0.0.15\n eq 22\nr1#ping 10.20.30.4\n\n")
+    expect run_command("show made end") == printed(" eq 22\nr1#ping 10.20\n0\nr1#\n")
+    expect run_command("find made grep") == CommandResult { exit_code: 1 }
+    expect run_command("log made") == printed("""
+      0:00:03.000 deny ip to 10.0.0.15 eq 22
+      0:00:04.000 r1#ping 10.20.30.4
+      0:00:06.000 0
+      0:00:06.000 r1#
+
+      """)
+  })
+}
+
 test "a bad cut is refused" with scenarios {
   with_tool(() => {
     expect run_command("cut night 5 4 -o part")
