@@ -19,6 +19,7 @@ pub table Noise | text: Str {
   hide_cursor   | "\x1b[?25l"
   charset       | "\x1b(B"
   title         | "\x1b]0;a\nb\x07"
+  tmux_title    | "\x1bka\nb\x1b\\"
   device        | "\x1bPab\x1b\\"
   canceled      | "\x1b[2\x18"
   padding       | "\x00\x7f"

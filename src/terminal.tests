@@ -93,10 +93,14 @@ test "a control character takes effect inside a sequence, and ESC starts another
   expect shown("abc\x1b[2\x1b[Dx") == "abx\n\n\n"
 }
 
-test "every kind of string is hidden, until it ends or is abandoned" {
-  opening = each("]", "P", "X", "^", "_")
+test "every kind of string is hidden, until it ends or is abandoned" (drawn: List<Char>) {
+  text = drawn
+    .filter(char => char is not '\x07' | '\x18' | '\x1a' | '\x1b')
+    .map(char => "{char}")
+    .join("")
+  opening = each("]", "P", "X", "^", "_", "k")
   ending = each("\x07", "\x1b\\", "\x18", "\x1a")
-  expect shown("a\x1b{opening}hidden\r\n{ending}b") == "ab\n\n\n"
+  expect shown("a\x1b{opening}hidden\r\n{text}{ending}b") == "ab\n\n\n"
 }
 
 test "a sequence that only looks like a supported one is skipped" {
