@@ -40,8 +40,8 @@
   comes, and a backspace never goes up a row. But while that wrap is pending, `ESC [ K` and
   `ESC [ J`, with no number or with 0, leave the cursor's row as it is and the wrap still pending.
   `ESC [ J` still erases the rows below.
-- A title or another string hides all output until BEL, CAN, SUB or ESC. The 8-bit controls, U+0080
-  to U+009F, are dropped, and neither begin nor end a sequence.
+- A title or another string, including one that `ESC k` begins, hides all output until BEL, CAN, SUB
+  or ESC. The 8-bit controls, U+0080 to U+009F, are dropped, and neither begin nor end a sequence.
 - A resize doesn't reflow text. What doesn't fit is gone for good: columns from the right, and rows
   from the bottom, or from the top if that keeps the cursor on the screen.
 - When narrowing drops any column before the cursor, even a blank one, text that carries on goes at

@@ -238,6 +238,9 @@ pub fn Model.apply(edit self, step: Step) {
   right = @columns - 1
   match step {
     :print(word) => for char in word.text.chars { @print(char) }
+    :noise(:tmux_title) if @is_old => {
+      for shown in [Step.print(:a), :line_feed, :print(:b)] { @apply(shown) }
+    }
     :noise(_) | :skipped(_) => {}
     :carriage_return => @go(@row, 0)
     :line_feed => {

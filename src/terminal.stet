@@ -25,12 +25,13 @@ pub type Parser =
   | in_csi(Parameters)
   | in_modes(Modes)
   | in_other_csi  // another private sequence or a malformed one, as in ESC [ > c
-  | in_string     // an OSC, DCS, SOS, PM or APC string
+  | in_string     // an OSC, DCS, SOS, PM or APC string, or a title for screen or tmux
 
 // Which controls are understood. A recording keeps those of the build that imported it, since its
 // snapshots would otherwise differ from a replay. Format 1 can't delete or insert characters, or
 // switch screens, and neither it nor format 2 has ESC M. Before format 4, ESC [ K and ESC [ J erase
-// the last column while a wrap is pending, and narrowing never cuts the cursor off.
+// the last column while a wrap is pending, narrowing never cuts the cursor off, and ESC k doesn't
+// begin a title.
 pub type Controls = format_1 | format_2 | format_3 | format_4
 
 fn Controls.has_reverse_line_feed(self) -> Bool { self is not :format_1 | :format_2 }
@@ -217,6 +218,7 @@ fn Terminal.run_escape(edit self, char: Char) -> Effect {
   match char {
     '[' => @parser = if @controls == :format_1 { :in_csi(Parameters {}) } else { :after_bracket }
     ']' | 'P' | 'X' | '^' | '_' => @parser = :in_string
+    'k' if @controls.is_from_format_4() => @parser = :in_string
     ' '..='/' => @parser = :in_other_escape
     '7' => @saved_cursor = @screen.cursor
     '8' => @restore_cursor()
