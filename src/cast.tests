@@ -20,6 +20,19 @@ test "version 3 has intervals, and skipped events count toward them" {
   expect parser.read(`[1e-6, "o", "a"]`) == Event { time: 2_500_001, change: :output("a") }
 }
 
+test "an event of another kind is ignored whatever its data is, but its time counts" {
+  deep = "[".repeat(20_000) + "]".repeat(20_000)
+  content = each(`{"a": 1}`, `{"a": 1, "a": 2}`, "null", "true", "0", "1e999", `"\ud800"`, deep[..])
+  var parser = Parser(each(version_2, version_3))
+  expect parser.read("[7, \"{each("z", "i", "x", "")}\", {content}]") is none
+  expect parser.now == 7_000_000
+}
+
+test "half a surrogate pair in the output is read as U+FFFD" {
+  var parser = Parser(version_2)
+  expect parser.read(`[0, "o", "a\ud800"]`) == Event { time: 0, change: :output("a\u{fffd}") }
+}
+
 test "a bad header is refused" {
   expect Parser(each("", "[]", `{"version": 1, "width": 80, "height": 24}`)) fails :bad_header
   expect Parser(version_2.replace("80", each("0", "1001", "null", "1.5"))) fails :bad_size
@@ -30,6 +43,13 @@ test "a bad event is refused" {
   (line, problem) = each(
     (`[1, "o"]`, Problem.bad_event),
     (`[1, "o", "cut sho`, Problem.bad_event),
+    (`[1, "o", {"a": 1}]`, Problem.bad_event),
+    (`[1, "r", null]`, Problem.bad_event),
+    (`[1, "z"]`, Problem.bad_event),
+    (`[1, "z", {"a"}]`, Problem.bad_event),
+    (`[1, "z", 1, 2]`, Problem.bad_event),
+    (`[-1, "z", {}]`, Problem.bad_time),
+    (`[0.5, "z", {}]`, Problem.out_of_order),
     (`[-1, "o", "a"]`, Problem.bad_time),
     (`[1e300, "o", "a"]`, Problem.bad_time),
     (`[0.5, "o", "a"]`, Problem.out_of_order),

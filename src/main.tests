@@ -560,13 +560,14 @@ test "a night in tmux, with a title, a colored match and a narrowed window" with
     `[4, "o", "r1#ping 10.20.30.4"]`,
     `[5, "r", "13x4"]`,
     `[6, "o", "0\r\nr1#"]`,
+    `[7, "z", {"a": 1}]`,
   ]
   with_tool(() => {
     expect run_command("import - -o made --snapshot-every 0", input: lines.join("\n"))
       == CommandResult {}
     expect run_command("show made 4")
       == printed("deny ip to 10.0.0.15\n eq 22\nr1#ping 10.20.30.4\n\n")
-    expect run_command("show made end") == printed(" eq 22\nr1#ping 10.20\n0\nr1#\n")
+    expect run_command("show made 7") == printed(" eq 22\nr1#ping 10.20\n0\nr1#\n")
     expect run_command("find made grep") == CommandResult { exit_code: 1 }
     expect run_command("log made") == printed("""
       0:00:03.000 deny ip to 10.0.0.15 eq 22
