@@ -33,7 +33,8 @@
 - Times are kept to the microsecond, up to 100 years. An import fails, and names the line, if a time
   goes backward or a line is malformed.
 - Keystrokes, markers, and the header's title and environment aren't stored.
-- A session lasts until its last event of any kind.
+- An event of any kind but `"o"` and `"r"` is ignored, whatever JSON value its data is. Its time is
+  still checked, and a session lasts until its last event of any kind.
 - Every character takes one cell, even a wide or a combining one. Characters that change the
   direction of text are dropped.
 - The right edge acts as on a VT100: the cursor stays on the last column until another character

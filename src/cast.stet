@@ -59,19 +59,29 @@ pub fn Parser.new(line: [u8]) -> Parser {
   }
 }
 
+// Returns an event's time, its code, and its data if that's a string. Nearly all are, and it's
+// quicker to read them as that at once.
+fn decode_event(line: [u8]) -> (F64, Text, Text?) {
+  json.decode<(F64, Text, Text?)>(line) catch _ {
+    (seconds, code, _) = json.decode<(F64, Text, json.RawJson)>(line)
+    (seconds, code, none)
+  }
+}
+
 // Takes each later line. Returns none for one that doesn't affect the screen, such as a keystroke,
 // which may be part of a password.
 pub fn Parser.read(edit self, line: [u8]) -> Event? {
   if line.trim().is_empty() or line.starts_with("#") { return none }
-  (seconds, code, text) = json.decode<(F64, Text, Text)>(line) catch _ { fail Problem.bad_event }
+  (seconds, code, content) = decode_event(line) catch _ { fail Problem.bad_event }
+  if code is "o" | "r" and content is none { fail Problem.bad_event }
   micros = to_micros(seconds)
   time = if @has_intervals { Time.of(@now + micros) else fail Problem.bad_time } else { micros }
   if time < @now { fail Problem.out_of_order }
   @now = time
 
-  match code {
-    "o" => Event { time, change: :output(text) }
-    "r" => Event { time, change: parse_resize(text) }
+  match (code, content) {
+    ("o", some(text)) => Event { time, change: :output(text) }
+    ("r", some(text)) => Event { time, change: parse_resize(text) }
     else => none
   }
 }
