@@ -754,7 +754,9 @@ test "log refuses the times that cut does" with scenarios {
   with_work(() => {
     expect run_command("log work --from 12")
       == failed(2, "the recording only covers 0:00:00.000 to 0:00:11.000")
-    for (from, to) in [("5", "4"), ("1", "12"), ("noon", "end"), ("start", "noon")] {
+    expect run_command("log work --from 2 --to 1")
+      == failed(2, "the log would end before it starts")
+    for (from, to) in [("1", "12"), ("noon", "end"), ("start", "noon")] {
       refused = run_command("log work --from {from} --to {to}")
       expect refused.exit_code == 2 and refused == run_command("cut work {from} {to} -o part")
     }
