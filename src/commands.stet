@@ -19,7 +19,8 @@ pub type Refusal =
   | not_a_time(Text)
   | not_a_phrase
   | no_clock
-  | ends_before_start
+  | excerpt_ends_before_start
+  | log_ends_before_start
   | outside(start: Time, end: Time)
 
 // Each block that's saved goes through this, so that claims can name it.
@@ -235,7 +236,7 @@ fn add_excerpt(recording: Recording, from: Time, to: Time, add: fn(Block) fails 
 
 // The excerpt keeps the session's own times, so a time means the same moment in both files.
 pub fn cut(recording: Recording, from: Time, to: Time, out: Path) {
-  if from > to { fail Refusal.ends_before_start }
+  if from > to { fail Refusal.excerpt_ends_before_start }
   recordings.save(out, recording.header, add => add_excerpt(recording, from, to, add))
 }
 
@@ -370,7 +371,7 @@ pub fn log(
   stamp: Stamp,
   write: fn([u8]) fails io.Error,
 ) {
-  if from is some(start) and start > to { fail Refusal.ends_before_start }
+  if from is some(start) and start > to { fail Refusal.log_ends_before_start }
   began = clock_start(recording, stamp == :clock)
   add_log(recording, from, to, line => {
     recording.check_canceled()  // One event can make a long log.

@@ -160,7 +160,8 @@ fn describe_refusal(refusal: Refusal) -> Text {
     :not_a_time(text) => "\"{text}\" isn't a time. Write one such as 90, 1:02:03.5 or end"
     :not_a_phrase => "a phrase must be printable text on one line, and not only spaces"
     :no_clock => "the recording doesn't say at what date and time it began"
-    :ends_before_start => "the excerpt would end before it starts"
+    :excerpt_ends_before_start => "the excerpt would end before it starts"
+    :log_ends_before_start => "the log would end before it starts"
     :outside(start, end) => "the recording only covers {times.format(start)} to {times.format(end)}"
   }
 }
