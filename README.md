@@ -100,8 +100,8 @@ The file's layout is described at the top of src/recordings.stet.
 
 ## What's proved
 These gaps apply to all of the rules below:
-- "The screen" is conrec's own. Apart from the rules on wraps and scrolling back, what each control
-  does to it is only tested.
+- "The screen" is conrec's own. Apart from the rules on wraps, erasing ahead, narrowing and
+  scrolling back, what each control does to it is only tested.
 - The proofs for `show`, `find`, `log` and `cut` suppose that the disk gives back what was saved.
 - No proof rules out a panic.
 
@@ -139,6 +139,12 @@ A recording is made of blocks, each with a snapshot of the terminal and the outp
   when a lower row that has text is. A deletion or an insertion ends only the wraps of a row that
   loses all its text. Erasing a lower row that's already blank keeps the wrap. So if its text was
   overwritten with spaces, an excerpt can show that a row once ran on.
+- **Erasing ahead.** In a new import, `ESC [ K` and `ESC [ J`, with no number or with 0, leave the
+  cursor and the text before it in its row. While a wrap is pending, that's the whole row, and the
+  wrap stays pending. `ESC [ J` leaves the rows below blank.
+- **Narrowing.** In a new import, if narrowing drops a column before the cursor, a character that
+  comes next isn't joined to the row above, and begins its own row, even after another resize. That
+  this outlasts colors, tabs, erasing ahead and a switch of screens is only tested.
 - **Scrolling back.** `ESC M` never changes the text within a row, or the order of the rows that
   stay on the screen. With the cursor on the top row, a blank row comes in, and the others move down
   with their wraps. The new bottom row doesn't wrap. A hidden main screen is left alone.

@@ -225,6 +225,7 @@ pub fn Screen.put(edit self, cell: Cell) -> Position {
   claim result.row < @rows.size and result.column < @columns
   claim @is_new_only_in(one_cell(result), old self)
   claim (old self).forecast_put(cell).comes_true(old self, self)
+  claim if old @is_cut_off { @cursor.column == 1 and not @is_continuation(@cursor.row) }
 
   if @is_wrap_pending() {
     continues = not @is_cut_off
@@ -271,6 +272,15 @@ spec fn Screen.is_wiped(self, row: Int) -> Bool {
   @rows.get(row) == Row {} and not @is_continuation(row)
 }
 
+// Whether the cursor is as it was, and so is all that's before it in its row.
+pub spec fn Screen.keeps_up_to_cursor(self, before: Screen) -> Bool {
+  @cursor == before.cursor
+    and @is_cut_off == before.is_cut_off
+    and every column in 0..@cursor.column {
+      @rows[@cursor.row].cell(column) == before.rows[@cursor.row].cell(column)
+    }
+}
+
 pub fn Screen.erase_in_row(edit self, part: Part) {
   // An erased row leaves no trace, and if it had text, nor does the wrap that led to that.
   claim if part == :whole or (part == :to_end and @cursor.column == 0) {
@@ -279,6 +289,7 @@ pub fn Screen.erase_in_row(edit self, part: Part) {
   }
 
   claim @keeps_empty_continuation(old self)
+  claim if part == :to_end and old @cursor.column < @columns { @keeps_up_to_cursor(old self) }
 
   match part {
     :to_end => @erase_columns(@column(), @columns)
@@ -308,6 +319,10 @@ pub fn Screen.erase(edit self, part: Part) {
 
   claim if part == :whole { @is_wiped(@cursor.row) }
   claim if part == :to_end { @keeps_empty_continuation(old self) }
+  claim if part == :below or (part == :to_end and old @cursor.column < @columns) {
+    @keeps_up_to_cursor(old self)
+  }
+
   claim (old self).forecast_erase(part).comes_true(old self, self)
   claim ((old self).forecast_erase(part) is :ends) == @is_blank()
 
@@ -374,6 +389,8 @@ fn Screen.set_width(edit self, columns: Extent, cuts_off: Bool) {
 
 // Drops whatever no longer fits, without reflowing it. `cuts_off` is false for an old recording.
 pub fn Screen.resize(edit self, columns: Extent, rows: Extent, cuts_off: Bool) {
+  claim @is_cut_off == (old @is_cut_off or (cuts_off and columns < old @cursor.column))
+
   @set_height(rows)
   @set_width(columns, cuts_off)
 }

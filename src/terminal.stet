@@ -111,6 +111,25 @@ pub fn Terminal.fed(take self, char: Char) -> Terminal {
   self
 }
 
+// Once narrowing has dropped a column before the cursor, the next character begins a line of its
+// own, whatever size the screen has been given since.
+pub proof fn narrowing_joins_nothing(
+  state: Terminal,
+  narrow: (Extent, Extent),
+  since: (Extent, Extent),
+  cell: Cell,
+) {
+  require state.controls == Terminal(1, 1).controls, state.parser is :ground
+  require narrow.0 < state.screen.cursor.column
+
+  spec resized = state.resized(narrow.0, narrow.1).resized(since.0, since.1)
+  spec next = resized.fed(cell).screen
+  claim next.cursor.column == 1 and not next.is_continuation(next.cursor.row)
+
+  // A screen of one row stores no wrap, so the log has only the forecast to go by.
+  claim if resized.screen.rows.size == 1 { resized.forecast(cell) == :scrolls(false) }
+}
+
 // The terminal after these characters have arrived, one at a time.
 pub spec fn Terminal.after(self, chars: [Char]) -> Terminal {
   last = chars.last() else return self
@@ -373,15 +392,10 @@ pub proof fn erasing_ahead_loses_nothing(state: Terminal, char: Char, next: Scre
   require char is 'K' | 'J', next == state.fed(char).screen
 
   spec before = state.screen
-  spec row = before.cursor.row
-  claim next.cursor == before.cursor
-  claim every column in 0..before.cursor.column {
-    next.rows[row].cell(column) == before.rows[row].cell(column)
-  }
-
+  claim next.keeps_up_to_cursor(before)
   claim if char == 'K' and before.cursor.column == before.columns { next == before }
   claim if char == 'J' {
-    every below in next.rows[row + 1..] { below.cells.is_empty() }
+    every below in next.rows[before.cursor.row + 1..] { below.cells.is_empty() }
   }
 }
 
