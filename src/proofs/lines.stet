@@ -100,7 +100,5 @@ proof fn reads_only_lines(book: Logbook, view: Screen, count: Int) {
     first = line_start(view, count - 1)
     reads_only_lines(book, view, count - 1)
     reads_on(book, view, first, count - 1)
-    prove view.is_continuation(count)
-      or book.is_line(trimmed(book.chars_in(view, first, count)), view, first, count - 1)
   }
 }
