@@ -1,5 +1,11 @@
 # Notes
 
+## Open questions about the spec
+- **Does rule 14 cover a correction after narrowing?** Today it covers only text that simply carries
+  on. A control that moves the cursor, such as a backspace or `ESC 8`, puts it in what's left of the
+  row. So `r1#ping 10.20.30.4`, narrowed to 13 columns and then corrected to end in 5, is logged
+  again as `r1#ping 10.50`.
+
 ## Rules that must always hold
 1. Jumping to a moment shows exactly the screen that replaying from the start does, even if the
    snapshot falls inside a control sequence, and whichever build imported the recording.
@@ -100,6 +106,8 @@
   `--from start` thus leaves out what scrolled by at time 0, which a log without `--from` has.
 - Every recording is written in format 4, which earlier builds refuse. That includes an excerpt or a
   copy of an old one, though it keeps the old controls. `reindex` in place keeps a file's format.
+- An older recording keeps its screens and their wraps, as rule 1 needs. So a resize can still join
+  text there, in spite of rule 14, until the session is imported again.
 - `-o` replaces an existing file, but never the command's input, whether that's named or redirected
   with `<`. It can't tell which file a pipe comes from.
 - Ctrl-C, SIGTERM or SIGHUP during a save removes the unfinished file. After `kill -9` or a power

@@ -71,26 +71,32 @@ and then erased. So a clean log doesn't mean that the excerpt is safe to pass on
 | Alternate screen | `ESC [ ? 1049 h` and `l`, or the same with 47 or 1047, alone or in a list |
 | Resize | `ESC [ 8 ; ROWS ; COLUMNS t`, and asciicast's `"r"` event |
 
-Other sequences are skipped, which suits colors and titles. But `ESC D`, `ESC E`, `ESC [ 4 h` and
-`ESC [` with `L M S T b r` change a console's screen, so text that they removed can stay on the
-recorded one. An import that met any says when the first was complete, on standard error, and still
-exits with 0:
+Other sequences are skipped, which suits colors and titles, including the `ESC k` titles of screen
+and tmux. But `ESC D`, `ESC E`, `ESC [ 4 h` and `ESC [` with `L M S T b r` change a console's
+screen, so text that they removed can stay on the recorded one. An import that met any says when the
+first was complete, on standard error, and still exits with 0:
 
     conrec: screens may be wrong from 0:00:02.000, where a control was skipped
 
 The rest are skipped in silence, even one that conceals text. Use `show` and `find` on an excerpt to
 see what you're passing on.
 
-**Import again** any session that an earlier version recorded, in format 1 or 2. Such a recording
-still opens, but it goes on skipping `ESC M`, and in format 1 also deletions, insertions and the
-alternate screen. So it can show a screen that you never saw, or a password that had been removed.
-The same goes for its excerpts and mended copies.
+**Import again** any session that an earlier version recorded, in format 1, 2 or 3. Such a recording
+still opens, but it keeps the screens that it had, and so do its excerpts and mended copies. So it
+can show a screen that you never saw, or a password that had been removed:
+- All three formats can lose a colored match's last character at the right edge, join text to a row
+  that narrowing cut short, and show an `ESC k` title as text.
+- Formats 1 and 2 skip `ESC M`. Format 3 understands it, and is logged by the rules above.
+- Format 1 also skips deletions, insertions and the alternate screen.
 
 The file's layout is described at the top of src/recordings.stet.
 
 ## Limits
 - Moving through a wrapped command can end a `find` span early. bash moves down with a line feed at
   Ctrl-E, and that counts as a line break, so a phrase that ran over the edge is taken to be gone.
+- After the window is narrowed past the cursor, text that carries on is a line of its own. But a
+  correction that moves the cursor first, as a backspace does, writes over what's left of the row,
+  so that row can read as a command that you never ran.
 - An excerpt can hint at the length of earlier text, though not at what it said. The times of its
   snapshots depend on how many bytes had arrived, unless the import had `--snapshot-every 0`, and it
   keeps the cursor that `ESC 7` saved.
@@ -164,11 +170,12 @@ A recording is made of blocks, each with a snapshot of the terminal and the outp
   as text. The proofs take these from the code. They're compared with a separate plain model, on
   generated sessions that are split at any character.
 - That the rules in src/logbooks.stet are the right ones. Logs are compared with another plain
-  model, on generated sessions and spans.
+  model, on generated sessions and spans. They're also compared with the file that a generated pager
+  showed, and with text that was typed between resizes.
 - Writing a log's lines out, whole and with their times, and that it reads only its span's blocks.
 - Reading the command line, asciicasts and times, and printing the times that `find` found.
-- That the blocks which are saved are the ones read back, and that recordings in formats 1 and 2
-  answer as they did.
+- That the blocks which are saved are the ones read back, and that recordings in older formats keep
+  their screens.
 - Which skipped controls an import warns of, and the time that it gives.
 - The permissions of new, unfinished and replaced files.
 - That an excerpt's bytes are the same whatever text was outside it, and whether it's cut from the

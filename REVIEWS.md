@@ -1,4 +1,6 @@
 # Reviews
+Bugs 1 to 4 below have been fixed, and `ESC [ K` now spares the last column while a wrap is pending.
+On the other questions, the owner has decided that the program stays as it is.
 
 ## 2027-01-08, at d766e9e
 Two bugs, both in the log of a pager that scrolls back. Each follows the letter of NOTES.md, so its
