@@ -25,7 +25,7 @@ test "by default, a screen of 80 by 24 has a snapshot for every 15 KB" {
 }
 
 test "blocks cover every time once, and show what the model does" (drawn: Session, visit: Visit) {
-  session = each(drawn, visit.session(), drawn.crowded().paged())
+  session = each(drawn, visit.session(), drawn.crowded().paged(), drawn.crowded().narrowed())
   var screens = List<Text>()
   for block in session.blocks() {
     expect block.start == screens.size

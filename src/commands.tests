@@ -68,11 +68,12 @@ fn check_against_twin(session: Session, past: Session, a: u16, b: u16) {
 }
 
 test "any excerpt is the same, byte for byte, as one that had no past" (
-  session: Session,
+  drawn: Session,
   skipped: u16,
   a: u16,
   b: u16,
 ) {
+  session = each(drawn, drawn.crowded().narrowed())
   past = Session { ..session, steps: session.steps[..pick(skipped, 0, session.steps.size)] }
   check_against_twin(session, past, a, b)
 }

@@ -200,7 +200,8 @@ test "a main screen that's hidden at the start is logged once, and only as it co
 
 test "the log matches the model, however the output is split" (drawn: Session, visit: Visit) {
   plain = [drawn, drawn.crowded(), visit.session(), visit.session().crowded()]
-  for session in plain.flat_map(session => [session, session.paged()]) {
+  for session in plain.flat_map(session => [session, session.paged()])
+      + [drawn.crowded().narrowed()] {
     expect lines_from(session.initial(), session.events())
       == expected_log(session, none, session.end())
   }

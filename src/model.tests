@@ -252,7 +252,7 @@ pub fn Model.apply(edit self, step: Step) {
       @go(@row - 1, @column)
     }
     :backspace => @go(@row, @column - 1)
-    :tab => if not @is_wrap_pending { @go(@row, @column / 8 * 8 + 8) }
+    :tab => if not @is_wrap_pending and not @is_break_pending { @go(@row, @column / 8 * 8 + 8) }
     :up(n) => @go(@row - max(n, 1), @column)
     :down(n) => @go(@row + max(n, 1), @column)
     :right(n) => @go(@row, @column + max(n, 1))

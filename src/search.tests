@@ -118,7 +118,7 @@ fn expected_sightings(session: Session, text: Str) -> List<Sighting> {
 }
 
 test "a search finds exactly what the model does" (drawn: Session, visit: Visit) {
-  session = each(drawn, visit.session(), drawn.crowded().paged())
+  session = each(drawn, visit.session(), drawn.crowded().paged(), drawn.crowded().narrowed())
   for text in ["a", "ab", "ba", " a", "b ", "a b", "b  a", "aé", "bab a"] {
     expect find_in(session.initial(), session.events(), text) == expected_sightings(session, text)
   }

@@ -170,3 +170,18 @@ pub fn Session.paged(self) -> Session {
 
   Session { ..self, steps }
 }
+
+// A session whose window is also narrowed, and perhaps widened again, before some of its steps.
+pub fn Session.narrowed(self) -> Session {
+  steps = @steps.flat_map(timed => {
+    resizes: List<Step> = match (timed.cut + timed.before) % 4 {
+      0 => [:resize(2, @rows), :resize(5, @rows)]
+      1 => [:resize(3, @rows)]
+      else => []
+    }
+
+    resizes.map(step => TimedStep { ..timed, step }) + [timed]
+  })
+
+  Session { ..self, steps }
+}
