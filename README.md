@@ -1,11 +1,22 @@
 # conrec
 
-Stores a router's console session as a binary recording, with periodic snapshots of the screen and
-an index. It prints the screen at any moment, finds when a phrase was visible, prints the session as
-a timed text log, and cuts excerpts that leave out what had already left the screen.
+conrec is a command for a network engineer who has to show what a router's console displayed at some
+moment, such as after a night of maintenance. It stores the session as a binary recording, with
+periodic snapshots of the screen and an index. From that it prints the screen at any moment, finds
+when a phrase was visible, prints the session as a timed text log, and cuts excerpts that leave out
+what had already left the screen.
 
-Build it with `stet release -o out/conrec`, and put out/ on your PATH. The input is an asciicast
-(version 2 or 3), such as `asciinema rec` writes.
+## Getting started
+Build it from the top of this project, and put it on your PATH:
+
+    $ stet build -o tmp/conrec
+    $ export PATH="$PWD/tmp:$PATH"
+
+That's a quick build. To ship one, run `stet release -o out/conrec`, which first proves the claims
+and runs the tests.
+
+The input is an asciicast (version 2 or 3), such as `asciinema rec` writes. This example imports the
+one in examples/, finds when a link went down, and prints the screen at that moment:
 
     $ conrec import examples/night.cast -o night.rec
     $ conrec find night.rec 'changed state to down'
@@ -16,6 +27,10 @@ Build it with `stet release -o out/conrec`, and put out/ on your PATH. The input
     core-1#
     %LINK-3-UPDOWN: Gi0/2, changed state to down
     core-1#
+
+The session's first minute has a password in it. An excerpt of the outage leaves that out, since it
+had scrolled away by then:
+
     $ conrec log night.rec --to 1:00
     0:00:00.500 core-1(config)#snmp-server community hunter2 RO
     0:00:04.000 core-1(config)#end
@@ -26,6 +41,7 @@ Build it with `stet release -o out/conrec`, and put out/ on your PATH. The input
     end: 0:14:00.000 (2027-01-07T02:14:00.000Z)
     snapshots: 1
 
+## Commands
 | Command | What it does |
 |-|-|
 | `import CAST -o FILE` | Makes a recording. `-` reads standard input, and `--snapshot-every BYTES` sets how much output comes between snapshots. |
@@ -50,7 +66,7 @@ A log has each line as it last stood, with its wrapped rows joined and the time 
 Lines come in the order that they scrolled off, whatever their times. The whole screen is logged at
 the end, and just before it's cleared, switched, resized or scrolled back. Blank lines are left out,
 and a line isn't repeated unless it changed. With `--from`, the log begins from the screen at that
-time, and is the same as the log of that span's excerpt. NOTES.md has the exact rules.
+time, and is the same as the log of that span's excerpt. NOTES.md has the finer points.
 
 Every line that was on the screen when a pager scrolled back is in the log, but the log isn't a copy
 of the file that you read:
@@ -78,8 +94,13 @@ first was complete, on standard error, and still exits with 0:
 
     conrec: screens may be wrong from 0:00:02.000, where a control was skipped
 
-The rest are skipped in silence, even one that conceals text. Use `show` and `find` on an excerpt to
-see what you're passing on.
+The rest are skipped in silence, even those that can leave a wrong screen, such as `ESC [ 4 ; 20 h`,
+`ESC [ ? 2 J`, `ESC [ ? 7 l` and `ESC [ 8 m`, which conceals text.
+
+`show` and `find` tell you what was on an excerpt's screens, but **an excerpt also holds window
+titles, which they don't reveal,** and nor does `log`. It keeps all the output within its span as it
+arrived, so a title such as `mysql -phunter2` is passed on with it. That output isn't compressed, so
+you can look through the file itself, as with `strings outage.rec`.
 
 **Import again** any session that an earlier version recorded, in format 1, 2 or 3. Such a recording
 still opens, but it keeps the screens that it had, and so do its excerpts and mended copies. So it
@@ -92,8 +113,14 @@ can show a screen that you never saw, or a password that had been removed:
 The file's layout is described at the top of src/recordings.stet.
 
 ## Limits
+- A wide character, such as `東`, takes one cell here and two on a console. So a correction to such
+  text can show wrongly.
+- A pager that erases its page a row at a time, as `more -c` does, leaves only its last page in the
+  log.
 - Moving through a wrapped command can end a `find` span early. bash moves down with a line feed at
   Ctrl-E, and that counts as a line break, so a phrase that ran over the edge is taken to be gone.
+- For the same reason, a wrapped command that's entered from its first row, as after Ctrl-A or
+  Ctrl-R, is logged in pieces.
 - After the window is narrowed past the cursor, text that carries on is a line of its own. But a
   correction that moves the cursor first, as a backspace does, writes over what's left of the row,
   so that row can read as a command that you never ran.
@@ -105,7 +132,7 @@ The file's layout is described at the top of src/recordings.stet.
   wraps all night with no line break takes about twice its size in memory.
 
 ## What's proved
-These gaps apply to all of the rules below:
+The compiler proves the rules in this section for every input, apart from these gaps:
 - "The screen" is conrec's own. Apart from the rules on wraps, erasing ahead, narrowing and
   scrolling back, what each control does to it is only tested.
 - The proofs for `show`, `find`, `log` and `cut` suppose that the disk gives back what was saved.
@@ -162,28 +189,29 @@ A recording is made of blocks, each with a snapshot of the terminal and the outp
   Stet's all-or-nothing save, with Ctrl-C handled.
 
 ## What's checked as it runs
-- Each frame's checksum, that each block is well formed and is the one that the index names, and
-  that an index has no gaps.
+As conrec reads a recording, it checks each frame's checksum, that each block is well formed and is
+the one that the index names, and that the index has no gaps.
 
 ## What's only tested
-- The rest of what each control does, which rows are joined by a wrap, and how a screen is laid out
-  as text. The proofs take these from the code. They're compared with a separate plain model, on
+- The proofs take from the code the rest of what each control does, which rows are joined by a wrap,
+  and how a screen is laid out as text. Tests compare these with a separate plain model, on
   generated sessions that are split at any character.
-- That the rules in src/logbooks.stet are the right ones. Logs are compared with another plain
-  model, on generated sessions and spans. They're also compared with the file that a generated pager
-  showed, and with text that was typed between resizes.
-- Writing a log's lines out, whole and with their times, and that it reads only its span's blocks.
-- Reading the command line, asciicasts and times, and printing the times that `find` found.
-- That the blocks which are saved are the ones read back, and that recordings in older formats keep
+- No proof says that the rules in src/logbooks.stet are the right ones. Tests compare logs with
+  another plain model, on generated sessions and spans. They also compare them with the file that a
+  generated pager showed, and with text that was typed between resizes.
+- `log` writes its lines out whole and with their times, and reads only its span's blocks.
+- The command line, asciicasts and times are read rightly, and `find` prints the times that it
+  found.
+- The blocks that are saved are the ones that are read back, and recordings in all four formats keep
   their screens.
-- Which skipped controls an import warns of, and the time that it gives.
-- The permissions of new, unfinished and replaced files.
-- That an excerpt's bytes are the same whatever text was outside it, and whether it's cut from the
-  original or from another excerpt, on generated sessions. Only these tests say that the terminal at
-  its start remembers no text but that of its two screens.
-- Noticing damage, and which blocks `reindex` finds, with each byte of a sample changed and the
-  sample cut at each length.
-- That `reindex` doesn't take other data for an index, on generated files.
-- That the output isn't the input.
-- Ctrl-C, kills, power cuts, failing disks and two commands at once, in simulation.
-- Sessions of 500,000 lines, and a screen of 1,000 by 1,000.
+- An import warns of the skipped controls that are listed above, and gives the time of the first.
+- New, unfinished and replaced files have the permissions that are described above.
+- On generated sessions, an excerpt's bytes are the same whatever text was outside it, and whether
+  it's cut from the original or from another excerpt. Only these tests say that the terminal at its
+  start remembers no text but that of its two screens.
+- Damage is noticed, and `reindex` finds the whole blocks before it. Tests change each byte of a
+  sample, and cut the sample at each length.
+- `reindex` doesn't take other data for an index, on generated files.
+- A command refuses an output that's also its input.
+- Ctrl-C, kills, power cuts, failing disks and two commands at once are tried in simulation.
+- The built program is run on sessions of 500,000 lines, and on a screen of 1,000 by 1,000.
