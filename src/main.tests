@@ -30,7 +30,7 @@ pub fn with_tool(scene: fn()) {
 
 pub fn printed(stdout: Str) -> CommandResult { CommandResult { stdout } }
 
-fn failed(exit_code: u8, message: Str) -> CommandResult {
+pub fn failed(exit_code: u8, message: Str) -> CommandResult {
   CommandResult { exit_code, stderr: "conrec: {message}\n" }
 }
 

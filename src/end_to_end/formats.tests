@@ -1,6 +1,6 @@
 // Recordings that earlier builds wrote, in the order of their formats. Never regenerate them.
 import server/scenarios { CommandResult, run_command, write_file }
-import ../main { contents, printed, with_tool }
+import ../main { contents, failed, printed, with_tool }
 
 // Calls `check` with the name of an old recording, of its mended copy and of its excerpt, after
 // seeing that each has these screens at times 1, 2 and so on.
@@ -91,5 +91,57 @@ const format_3_scrolling: [u8] = embed "../golden/format_3_scrolling.rec"
 test "a recording in format 3 is logged before it scrolls down" with scenarios {
   with_copies(format_3_scrolling, ["one\ntwo\n\n", "zero\none\n\n"], file => {
     expect run_command("log {file} --plain") == printed("one\ntwo\nzero\n")
+  })
+}
+
+// A cast of version 3, whose times are intervals. The window is narrowed in mid-command twice. The
+// first command simply carries on, and the second is corrected.
+const narrowing_cast = """
+  \{"version": 3, "term": \{"cols": 20, "rows": 3}, "timestamp": 1799287200}
+  # core-1
+  [1, "o", "%LINK down\\r\\u001b[K --More-- "]
+  [0.5, "i", " "]
+  [0.500123, "o", "\\r\\u001b[Kr1#ping 10.20.30.4"]
+  [1, "r", "13x3"]
+  [1, "r", "20x3"]
+  [1, "o", "\\t0\\r\\n"]
+  [1, "o", "r1#ping 10.20.30.4"]
+  [1, "r", "13x3"]
+  [1, "o", "\\b \\b5"]
+  [1, "x", "0"]
+  """
+
+// A build of format 4 made this from that cast, with a snapshot before each event.
+const format_4_narrowing: [u8] = embed "../golden/format_4_narrowing.rec"
+
+test "an import still writes format 4, byte for byte" with scenarios {
+  with_tool(() => {
+    expect run_command("import - -o made --snapshot-every 0", input: narrowing_cast)
+      == CommandResult {}
+    expect contents("made") == format_4_narrowing
+  })
+}
+
+test "each command reads a recording in format 4" with scenarios {
+  with_tool(() => {
+    write_file("old", format_4_narrowing)
+    expect run_command("info old") == printed(
+      "start: 0:00:00.000 (2027-01-07T02:00:00.000Z)\n"
+        + "end: 0:00:09.000123 (2027-01-07T02:00:09.000123Z)\nsnapshots: 9\n"
+    )
+    expect run_command("find old '%LINK down' --clock")
+      == printed("2027-01-07T02:00:01.000Z in passing\n")
+    expect run_command("find old -- --More--") == printed("0:00:01.000 until 0:00:02.000123\n")
+    expect run_command("log old") == printed("""
+      0:00:02.000123 r1#ping 10.20.30.4
+      0:00:05.000123 0
+      0:00:06.000123 r1#ping 10.20.30.4
+      0:00:08.000123 r1#ping 10.50
+
+      """)
+    expect run_command("reindex old -o copy") == CommandResult {}
+    expect run_command("show copy 2027-01-07T03:00:05.000123+01:00")
+      == printed("r1#ping 10.20\n0\n\n")
+    expect run_command("cut old 5 4 -o part") == failed(2, "the excerpt would end before it starts")
   })
 }
