@@ -1,0 +1,82 @@
+// The import command.
+import server/scenarios { CommandResult, check_all_or_nothing, run_command, start_command }
+import ../main {
+  contents, failed, file_names, import_output, night_cast, printed, warned, with_tool,
+}
+import ../model
+
+test "keystrokes aren't stored" with scenarios {
+  with_tool(() => { expect not contents("night").contains("typed unseen") })
+}
+
+test "a session with no events and no clock, from standard input" with scenarios {
+  with_tool(() => {
+    header = `{"version": 2, "width": 5, "height": 1}`
+    expect run_command("import - -o empty", input: header) == CommandResult {}
+    expect run_command("show empty end") == printed("\n")
+    expect run_command("log empty") == printed("")
+    expect run_command(
+      each("show empty 2027-01-07T02:00:05Z", "find empty a --clock", "log empty --clock")
+    ) == failed(2, "the recording doesn't say at what date and time it began")
+  })
+}
+
+test "a failed import leaves the output and the input as they were" with scenarios {
+  with_tool(() => {
+    before = contents("night")
+    expect run_command("import - -o night", input: night_cast + "\n[6, \"o\", \"late\"]")
+      == failed(2, "line 9: the time is earlier than the one before it")
+    expect run_command("import - -o night")
+      == failed(2, "line 1: expected the header of an asciicast, version 2 or 3")
+    expect run_command("import cast -o cast") == failed(2, "the output would overwrite the input")
+    expect contents("night") == before and contents("cast") == night_cast.bytes
+  })
+}
+
+test "an import that succeeds warns once of the controls that it skipped" with scenarios {
+  lines: List<Text> = [
+    `{"version": 2, "width": 20, "height": 2}`,
+    `[0.5, "o", "\u001b[1mone\u001b[m\r\ntwo"]`,
+    `[1, "o", "\u001b[H\u001b["]`,
+    `[2, "o", "M"]`,
+    `[3, "o", "\u001bD"]`,
+  ]
+  with_tool(() => {
+    expect run_command("import - -o made", input: lines.join("\n")) == warned("0:00:02.000")
+    expect run_command("show made end") == printed("one\ntwo\n")
+    expect run_command("import - -o made", input: lines.join("\n") + "\n" + lines[1])
+      == failed(2, "line 6: the time is earlier than the one before it")
+  })
+}
+
+test "each control that could leave a wrong screen is warned of" with scenarios {
+  with_tool(() => {
+    for control in model.Skipped.all { expect import_output(control.text) == warned("0:00:08.000") }
+  })
+}
+
+test "other skipped sequences are silent" with scenarios {
+  with_tool(() => {
+    for sequence in [
+      "[4l", "[?4h", "[14h", "[h", "[4m", "[?1r", "[?2S", "[>1T", "[$r", "(M", "]M",
+    ] {
+      expect import_output("\x1b{sequence}") == CommandResult {}
+    }
+  })
+}
+
+test "an import is all or nothing" with scenarios {
+  with_tool(() => check_all_or_nothing("import cast -o night", reads: ["info night"]))
+}
+
+test "Ctrl-C during an import leaves no half-written recording" with scenarios {
+  with_tool(() => {
+    (names, before) = (file_names(), contents("night"))
+    process = start_command("import - -o night")
+    process.type_text(night_cast + "\n")
+    expect scenarios.becomes_true(1s, () => file_names() != names)
+    process.signal(:int)
+    expect process.wait_for_exit(1m) == 130
+    expect file_names() == names and contents("night") == before
+  })
+}
