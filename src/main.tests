@@ -1,6 +1,5 @@
 // These tests run the real main on a simulated machine. This file has those that apply to several
 // commands, and the helpers for the rest, which are in end_to_end/.
-import json
 import server/scenarios {
   CommandResult, check_concurrent, read_file_bytes, run_command, start_command, write_file,
 }
@@ -38,10 +37,6 @@ pub fn warned(time: Str) -> CommandResult {
   CommandResult {
     stderr: "conrec: screens may be wrong from {time}, where a control was skipped\n",
   }
-}
-
-pub fn import_output(output: Str) -> CommandResult {
-  run_command("import - -o made", input: "{night_cast}\n[8, \"o\", {json.quote(output)}]")
 }
 
 // Includes the hidden file that a save is writing.

@@ -1,21 +1,19 @@
 // What editing, pagers, the right edge and resizes do, as several commands see it.
-import server/scenarios { CommandResult, run_command, write_file }
+import server/scenarios { CommandResult, run_command }
 import ../main { contents, printed, warned, with_tool }
+import ./casts { cast_of, output_at, resize_at, run_import, with_made }
 
 test "a night with deletions, insertions and a pager" with scenarios {
-  lines: List<Text> = [
-    `{"version": 2, "width": 30, "height": 3}`,
-    `[1, "o", "login hunter2 admin"]`,
-    `[2, "o", "\b\b\b\b\b\b\b\b\b\b\b\b\b\u001b[8P"]`,
-    `[3, "o", "\r\nvlan 10\b\b\u001b[@2"]`,
-    `[4, "o", "\r\n\u001b[?10"]`,
-    `[5, "o", "49h\u001b[Henable secret s3cret"]`,
-    `[7, "o", "\u001b[?1049lcore-1#"]`,
-    `[9, "o", "\u001b[H\u001b[25@\u001b[25P"]`,
-  ]
-  with_tool(() => {
-    write_file("lines", lines.join("\n"))
-    expect run_command("import lines -o made --snapshot-every 0") == CommandResult {}
+  cast = cast_of(30, 3, [
+    output_at(1, "login hunter2 admin"),
+    output_at(2, "\x08".repeat(13) + "\x1b[8P"),
+    output_at(3, "\r\nvlan 10\x08\x08\x1b[@2"),
+    output_at(4, "\r\n\x1b[?10"),
+    output_at(5, "49h\x1b[Henable secret s3cret"),
+    output_at(7, "\x1b[?1049lcore-1#"),
+    output_at(9, "\x1b[H\x1b[25@\x1b[25P"),
+  ])
+  with_made(cast, () => {
     expect run_command("find made 'vlan 210'")
       == printed("0:00:03.000 until 0:00:05.000\n0:00:07.000 until the end\n")
     expect run_command("show made end") == printed("login\nvlan 210\ncore-1#\n")
@@ -26,18 +24,15 @@ test "a night with deletions, insertions and a pager" with scenarios {
 }
 
 test "a pager that scrolls back, on both screens" with scenarios {
-  lines: List<Text> = [
-    `{"version": 2, "width": 12, "height": 4}`,
-    `[1, "o", "vlan 30\r\nname uplink to core\r\n:"]`,
-    `[2, "o", "\r\u001b[K\u001b[H\u001b"]`,
-    `[3, "o", "Mvlan 20"]`,
-    `[4, "o", "\r\u001bMvlan 10"]`,
-    `[5, "o", "\u001b[?1049h\u001b[Hpage two\r\u001bMpage one"]`,
-    `[6, "o", "\u001b[?1049l\u001b[4;1H\nend"]`,
-  ]
-  with_tool(() => {
-    expect run_command("import - -o made --snapshot-every 0", input: lines.join("\n"))
-      == CommandResult {}
+  cast = cast_of(12, 4, [
+    output_at(1, "vlan 30\r\nname uplink to core\r\n:"),
+    output_at(2, "\r\x1b[K\x1b[H\x1b"),
+    output_at(3, "Mvlan 20"),
+    output_at(4, "\r\x1bMvlan 10"),
+    output_at(5, "\x1b[?1049h\x1b[Hpage two\r\x1bMpage one"),
+    output_at(6, "\x1b[?1049l\x1b[4;1H\nend"),
+  ])
+  with_made(cast, () => {
     expect run_command("show made 3") == printed("vlan 20\nvlan 30\nname uplink\nto core\n")
     expect run_command("find made 'uplink to'") == printed("0:00:01.000 until 0:00:04.000\n")
     expect run_command("show made 5") == printed("page one\npage two\n\n\n")
@@ -52,20 +47,17 @@ test "a pager that scrolls back, on both screens" with scenarios {
 }
 
 test "paging back loses no line from the log, and makes none up" with scenarios {
-  lines: List<Text> = [
-    `{"version": 2, "width": 12, "height": 3}`,
-    `[1, "o", "\u001b[?1049hone\r\ntwo\r\n:"]`,
-    `[2, "o", "\r\u001b[Kthree\r\nfour\r\n:"]`,
-    `[3, "o", "\r\u001b[K\u001b[H\u001bMtwo\r\n\u001b[H\u001bMone\r\n\u001b[3;1H\r\u001b[K:"]`,
-    `[4, "o", "\r\u001b[K\u001b[?1049l"]`,
-    `[5, "o", "deny ip host 10.0.0.1\r\nend\r\n:"]`,
-    `[6, "o", "\r\u001b[K\u001b[H\u001bMdeny ip host"]`,
-    `[6, "o", "\u001b[H\u001bMacl 1\r\n\u001b[3;1H\r\u001b[K:"]`,
-    `[7, "o", "\r\u001b[Kr1#reload"]`,
-  ]
-  with_tool(() => {
-    expect run_command("import - -o made --snapshot-every 0", input: lines.join("\n"))
-      == CommandResult {}
+  cast = cast_of(12, 3, [
+    output_at(1, "\x1b[?1049hone\r\ntwo\r\n:"),
+    output_at(2, "\r\x1b[Kthree\r\nfour\r\n:"),
+    output_at(3, "\r\x1b[K\x1b[H\x1bMtwo\r\n\x1b[H\x1bMone\r\n\x1b[3;1H\r\x1b[K:"),
+    output_at(4, "\r\x1b[K\x1b[?1049l"),
+    output_at(5, "deny ip host 10.0.0.1\r\nend\r\n:"),
+    output_at(6, "\r\x1b[K\x1b[H\x1bMdeny ip host"),
+    output_at(6, "\x1b[H\x1bMacl 1\r\n\x1b[3;1H\r\x1b[K:"),
+    output_at(7, "\r\x1b[Kr1#reload"),
+  ])
+  with_made(cast, () => {
     expect run_command("log made") == printed("""
       0:00:01.000 one
       0:00:01.000 two
@@ -84,15 +76,14 @@ test "paging back loses no line from the log, and makes none up" with scenarios 
 }
 
 test "ESC M cancels a pending wrap, keeps a line's time, and isn't warned of" with scenarios {
-  lines: List<Text> = [
-    `{"version": 2, "width": 10, "height": 5}`,
-    `[1, "o", "one\r\ntwo\r\n0123456789"]`,
-    `[2, "o", "\u001bM!"]`,
-    `[3, "o", "\u001b[1;3H\u001bMtop"]`,
-    `[4, "o", "\u001b[r"]`,
-  ]
+  cast = cast_of(10, 5, [
+    output_at(1, "one\r\ntwo\r\n0123456789"),
+    output_at(2, "\x1bM!"),
+    output_at(3, "\x1b[1;3H\x1bMtop"),
+    output_at(4, "\x1b[r"),
+  ])
   with_tool(() => {
-    expect run_command("import - -o made", input: lines.join("\n")) == warned("0:00:04.000")
+    expect run_import(cast) == warned("0:00:04.000")
     expect run_command("show made 2") == printed("one\ntwo      !\n0123456789\n\n\n")
     expect run_command("log made") == printed(
       "0:00:01.000 one\n0:00:02.000 two      !\n0:00:01.000 0123456789\n0:00:03.000   top\n"
@@ -101,14 +92,11 @@ test "ESC M cancels a pending wrap, keeps a line's time, and isn't warned of" wi
 }
 
 test "a colored match keeps its last character at the right edge" with scenarios {
-  lines: List<Text> = [
-    `{"version": 2, "width": 20, "height": 3}`,
-    `[2, "o", "deny ip to \u001b[01;31m\u001b[K10.0.0.15\u001b[m"]`,
-    `[3, "o", "\u001b[K eq 22\r\n"]`,
-  ]
-  with_tool(() => {
-    expect run_command("import - -o made --snapshot-every 0", input: lines.join("\n"))
-      == CommandResult {}
+  cast = cast_of(20, 3, [
+    output_at(2, "deny ip to \x1b[01;31m\x1b[K10.0.0.15\x1b[m"),
+    output_at(3, "\x1b[K eq 22\r\n"),
+  ])
+  with_made(cast, () => {
     expect run_command("show made 3") == printed("deny ip to 10.0.0.15\n eq 22\n\n")
     expect run_command("log made") == printed("0:00:03.000 deny ip to 10.0.0.15 eq 22\n")
     expect run_command("find made '15 eq'") == printed("0:00:03.000 until the end\n")
@@ -116,16 +104,13 @@ test "a colored match keeps its last character at the right edge" with scenarios
 }
 
 test "narrowing the window in mid-line doesn't make up a command" with scenarios {
-  lines: List<Text> = [
-    `{"version": 2, "width": 20, "height": 3}`,
-    `[4, "o", "r1#ping 10.20.30.4"]`,
-    `[5, "r", "13x3"]`,
-    each("", `[5.5, "r", "20x3"]`),
-    `[6, "o", "0\r\nr1#"]`,
-  ]
-  with_tool(() => {
-    expect run_command("import - -o made --snapshot-every 0", input: lines.join("\n"))
-      == CommandResult {}
+  cast = cast_of(20, 3, [
+    output_at(4, "r1#ping 10.20.30.4"),
+    resize_at(5, 13, 3),
+    each("", resize_at(5.5, 20, 3)),
+    output_at(6, "0\r\nr1#"),
+  ])
+  with_made(cast, () => {
     expect run_command("log made")
       == printed("0:00:04.000 r1#ping 10.20.30.4\n0:00:06.000 0\n0:00:06.000 r1#\n")
     expect run_command("cut made 5.7 end -o part") == CommandResult {}
@@ -137,19 +122,16 @@ test "narrowing the window in mid-line doesn't make up a command" with scenarios
 }
 
 test "a night in tmux, with a title, a colored match and a narrowed window" with scenarios {
-  lines: List<Text> = [
-    `{"version": 2, "width": 20, "height": 4}`,
-    `[1, "o", "\u001bkgr"]`,
-    `[2, "o", "ep\u001b\\deny ip to \u001b[01;31m\u001b[K10.0.0.15\u001b[m"]`,
-    `[3, "o", "\u001b[K eq 22\r\n"]`,
-    `[4, "o", "r1#ping 10.20.30.4"]`,
-    `[5, "r", "13x4"]`,
-    `[6, "o", "0\r\nr1#"]`,
+  cast = cast_of(20, 4, [
+    output_at(1, "\x1bkgr"),
+    output_at(2, "ep\x1b\\deny ip to \x1b[01;31m\x1b[K10.0.0.15\x1b[m"),
+    output_at(3, "\x1b[K eq 22\r\n"),
+    output_at(4, "r1#ping 10.20.30.4"),
+    resize_at(5, 13, 4),
+    output_at(6, "0\r\nr1#"),
     `[7, "z", {"a": 1}]`,
-  ]
-  with_tool(() => {
-    expect run_command("import - -o made --snapshot-every 0", input: lines.join("\n"))
-      == CommandResult {}
+  ])
+  with_made(cast, () => {
     expect run_command("show made 4")
       == printed("deny ip to 10.0.0.15\n eq 22\nr1#ping 10.20.30.4\n\n")
     expect run_command("show made 7") == printed(" eq 22\nr1#ping 10.20\n0\nr1#\n")

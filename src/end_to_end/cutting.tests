@@ -1,7 +1,7 @@
 // The cut command, and what an excerpt must not hold.
-import json
 import server/scenarios { CommandResult, check_all_or_nothing, read_file_bytes, run_command }
 import ../main { contents, failed, printed, with_tool }
+import ./casts { cast_of, output_at, run_import, with_made }
 
 test "an excerpt stands alone, even if it begins inside a control sequence" with scenarios {
   with_tool(() => {
@@ -32,13 +32,11 @@ test "a cut is all or nothing" with scenarios {
 }
 
 test "a word that the shell deleted isn't in a later excerpt" with scenarios {
-  lines: List<Text> = [
-    `{"version": 2, "width": 30, "height": 1}`,
-    `[1, "o", "login hunter2 admin"]`,
-    `[2, "o", "\b\b\b\b\b\b\b\b\b\b\b\b\b\u001b[8P"]`,
-  ]
-  with_tool(() => {
-    expect run_command("import - -o made", input: lines.join("\n")) == CommandResult {}
+  cast = cast_of(30, 1, [
+    output_at(1, "login hunter2 admin"),
+    output_at(2, "\x08".repeat(13) + "\x1b[8P"),
+  ])
+  with_made(cast, () => {
     expect run_command("cut made 2 end -o part") == CommandResult {}
     expect run_command("show part start") == printed("login admin\n")
     expect not contents("part").contains("hunter2")
@@ -46,17 +44,15 @@ test "a word that the shell deleted isn't in a later excerpt" with scenarios {
 }
 
 // A pager is open from 0:02 to 0:04.
-const pager_cast = """
-  \{"version": 2, "width": 30, "height": 1}
-  [1, "o", "login hunter2"]
-  [2, "o", "\\u001b[?1049h\\renable secret s3cret"]
-  [3, "o", "!"]
-  [4, "o", "\\u001b[?1049l"]
-  """
+const pager_cast = cast_of(30, 1, [
+  output_at(1, "login hunter2"),
+  output_at(2, "\x1b[?1049h\renable secret s3cret"),
+  output_at(3, "!"),
+  output_at(4, "\x1b[?1049l"),
+])
 
 test "a closed pager's screen isn't in a later excerpt" with scenarios {
-  with_tool(() => {
-    expect run_command("import - -o made", input: pager_cast) == CommandResult {}
+  with_made(pager_cast, () => {
     expect run_command("cut made 4 end -o part") == CommandResult {}
     expect run_command("show part start") == printed("login hunter2\n")
     expect not contents("part").contains("s3cret")
@@ -64,8 +60,7 @@ test "a closed pager's screen isn't in a later excerpt" with scenarios {
 }
 
 test "an excerpt of a pager holds the screen behind it only if that comes back" with scenarios {
-  with_tool(() => {
-    expect run_command("import - -o made --snapshot-every 0", input: pager_cast) == CommandResult {}
+  with_made(pager_cast, () => {
     expect run_command("cut made 2 3.999999 -o part") == CommandResult {}
     expect not contents("part").contains("hunter2")
     expect run_command("cut made 2 4 -o part") == CommandResult {}
@@ -95,17 +90,15 @@ test "an excerpt is the same, byte for byte, whatever was outside it" with scena
   from = each(2, 3)  // The secret leaves at exactly 2.
   with_tool(() => {
     for number, secret in ["hunter2", "swordfish99"] {
-      lines: List<Text> = [
-        `{"version": 2, "width": 20, "height": 3}`,
-        "[1, \"o\", {json.quote(exit.before + secret)}]",
-        "[2, \"o\", {json.quote(exit.after)}]",
-        `[4, "o", "\u0007r1#"]`,
-        "[5.000001, \"o\", \"{secret}\"]",
-      ]
-      import_command = "import - -o whole --snapshot-every {spacing}"
-      expect run_command(import_command, input: lines.join("\n")) == CommandResult {}
-      expect run_command("cut whole {from} 5 -o part{number}") == CommandResult {}
-      expect run_command("cut whole 1 end -o wider") == CommandResult {}
+      cast = cast_of(20, 3, [
+        output_at(1, exit.before + secret),
+        output_at(2, exit.after),
+        output_at(4, "\x07r1#"),
+        output_at(5.000001, secret),
+      ])
+      expect run_import(cast, spacing) == CommandResult {}
+      expect run_command("cut made {from} 5 -o part{number}") == CommandResult {}
+      expect run_command("cut made 1 end -o wider") == CommandResult {}
       expect run_command("cut wider {from} 5 -o again") == CommandResult {}
       expect contents("again") == contents("part{number}")
     }
@@ -129,19 +122,17 @@ test "an excerpt is the same, whatever never comes back from the main screen" wi
   spacing = each(0, 9999)
   with_tool(() => {
     for number, secret in ["hunter2", "swordfish99"] {
-      lines: List<Text> = [
-        `{"version": 2, "width": 20, "height": 3}`,
-        "[1, \"o\", {json.quote(loss.before + secret + loss.after)}]",
-        `[2, "o", "\u001b[?47h\u001b[H"]`,
-        `[3, "o", "pager"]`,
-        "[4, \"o\", {json.quote(loss.later)}]",
-        `[5, "o", "!"]`,
-        `[5.000001, "o", "\u001b[?47l"]`,
-      ]
-      import_command = "import - -o whole --snapshot-every {spacing}"
-      expect run_command(import_command, input: lines.join("\n")) == CommandResult {}
-      expect run_command("cut whole 2 5 -o part{number}") == CommandResult {}
-      expect run_command("show part{number} 5") == run_command("show whole 5")
+      cast = cast_of(20, 3, [
+        output_at(1, loss.before + secret + loss.after),
+        output_at(2, "\x1b[?47h\x1b[H"),
+        output_at(3, "pager"),
+        output_at(4, loss.later),
+        output_at(5, "!"),
+        output_at(5.000001, "\x1b[?47l"),
+      ])
+      expect run_import(cast, spacing) == CommandResult {}
+      expect run_command("cut made 2 5 -o part{number}") == CommandResult {}
+      expect run_command("show part{number} 5") == run_command("show made 5")
     }
 
     expect contents("part0") == contents("part1")

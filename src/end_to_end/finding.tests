@@ -1,6 +1,7 @@
 // The find command.
 import server/scenarios { CommandResult, run_command }
-import ../main { failed, night_cast, printed, with_tool }
+import ../main { failed, printed, with_tool }
+import ./casts { cast_of, night_and, output_at, with_made }
 
 test "find prints when a phrase was on the screen" with scenarios {
   with_tool(() => {
@@ -15,22 +16,18 @@ test "find prints when a phrase was on the screen" with scenarios {
 }
 
 test "find reports a phrase that scrolled past in one piece" with scenarios {
-  with_tool(() => {
-    input = night_cast + "\n" + `[8, "o", "\r\nerror\r\n\n"]`
-    expect run_command("import - -o burst", input: input) == CommandResult {}
-    expect run_command("find burst error") == printed("0:00:08.000 in passing\n")
+  with_made(night_and([output_at(8, "\r\nerror\r\n\n")]), () => {
+    expect run_command("find made error") == printed("0:00:08.000 in passing\n")
   })
 }
 
 test "the dates that find prints are exact, so show has the phrase at them" with scenarios {
-  lines: List<Text> = [
-    night_cast,
-    `[8.000123, "o", "\r\nerror"]`,
-    `[8.000456, "o", "\r\u001b[K"]`,
-    `[9.000789, "o", "error\r\u001b[K"]`,
-  ]
-  with_tool(() => {
-    expect run_command("import - -o made", input: lines.join("\n")) == CommandResult {}
+  cast = night_and([
+    output_at(8.000123, "\r\nerror"),
+    output_at(8.000456, "\r\x1b[K"),
+    output_at(9.000789, "error\r\x1b[K"),
+  ])
+  with_made(cast, () => {
     expect run_command("find made error --clock") == printed(
       "2027-01-07T02:00:08.000123Z until 2027-01-07T02:00:08.000456Z\n"
         + "2027-01-07T02:00:09.000789Z in passing\n"
@@ -41,14 +38,12 @@ test "the dates that find prints are exact, so show has the phrase at them" with
 }
 
 test "find doesn't join a new line to a row that once wrapped" with scenarios {
-  lines: List<Text> = [
-    `{"version": 2, "width": 5, "height": 3}`,
-    `[1, "o", "abcdefgh"]`,
-    `[2, "o", "\r\u001b[2K"]`,
-    `[3, "o", "\u001b[H\r\nXYZ"]`,
-  ]
-  with_tool(() => {
-    expect run_command("import - -o made", input: lines.join("\n")) == CommandResult {}
+  cast = cast_of(5, 3, [
+    output_at(1, "abcdefgh"),
+    output_at(2, "\r\x1b[2K"),
+    output_at(3, "\x1b[H\r\nXYZ"),
+  ])
+  with_made(cast, () => {
     expect run_command("find made defg") == printed("0:00:01.000 until 0:00:02.000\n")
     expect run_command("find made deXY") == CommandResult { exit_code: 1 }
   })
@@ -57,14 +52,12 @@ test "find doesn't join a new line to a row that once wrapped" with scenarios {
 // The output is bash's, as a typo just past the right edge is deleted. It draws the line again, and
 // then clears the row that the line runs on to.
 test "find follows a command that was corrected at the right edge" with scenarios {
-  lines: List<Text> = [
-    `{"version": 2, "width": 20, "height": 6}`,
-    `[1, "o", "\u001b[?2004hr1#: link Gi0/1 is d \rx"]`,
-    `[2, "o", "\b \b\u001b[Ar1#: link Gi0/1 is d \r\u001b[K"]`,
-    `[3, "o", "own"]`,
-  ]
-  with_tool(() => {
-    expect run_command("import - -o made", input: lines.join("\n")) == CommandResult {}
+  cast = cast_of(20, 6, [
+    output_at(1, "\x1b[?2004hr1#: link Gi0/1 is d \rx"),
+    output_at(2, "\x08 \x08\x1b[Ar1#: link Gi0/1 is d \r\x1b[K"),
+    output_at(3, "own"),
+  ])
+  with_made(cast, () => {
     expect run_command("show made 3") == printed("r1#: link Gi0/1 is d\nown\n\n\n\n\n")
     expect run_command("find made 'is down'") == printed("0:00:03.000 until the end\n")
   })

@@ -1,6 +1,7 @@
 // Recordings that earlier builds wrote, in the order of their formats. Never regenerate them.
 import server/scenarios { CommandResult, run_command, write_file }
 import ../main { contents, failed, printed, with_tool }
+import ./casts { run_import }
 
 // Calls `check` with the name of an old recording, of its mended copy and of its excerpt, after
 // seeing that each has these screens at times 1, 2 and so on.
@@ -116,8 +117,7 @@ const format_4_narrowing: [u8] = embed "../golden/format_4_narrowing.rec"
 
 test "an import still writes format 4, byte for byte" with scenarios {
   with_tool(() => {
-    expect run_command("import - -o made --snapshot-every 0", input: narrowing_cast)
-      == CommandResult {}
+    expect run_import(narrowing_cast, spacing: 0) == CommandResult {}
     expect contents("made") == format_4_narrowing
   })
 }

@@ -2,7 +2,8 @@
 import server/scenarios {
   CommandResult, check_all_or_nothing, read_file_bytes, run_command, write_file,
 }
-import ../main { contents, failed, lose_index, night_cast, printed, with_tool }
+import ../main { contents, failed, lose_index, printed, with_tool }
+import ./casts { night_and, output_at, run_import }
 
 test "reindex restores a missing index" with scenarios {
   with_tool(() => {
@@ -56,12 +57,11 @@ test "reindex doesn't drop a second recording that was appended" with scenarios 
 }
 
 test "reindex doesn't write a lost index over a shorter recording that follows" with scenarios {
-  var long_cast: Text = night_cast
-  for time in 8..100 { long_cast.add("\n[{time}, \"o\", \"!\"]") }
+  long_cast = night_and(List.filled_by(92, at => output_at(F64(8 + at), "!")))
   with_tool(() => {
-    expect run_command("import - -o long --snapshot-every 0", input: long_cast) == CommandResult {}
+    expect run_import(long_cast, spacing: 0) == CommandResult {}
     expect run_command("cut night 2 2 -o part") == CommandResult {}
-    long = contents("long")
+    long = contents("made")
     both = concat([long[..long.size - 500], contents("part")])
     write_file("both", both)
     expect run_command("reindex both")

@@ -3,6 +3,7 @@ import server/scenarios { CommandResult, run_command, write_file }
 import ../main { contents, failed, printed, warned, with_tool }
 import ../sessions { Session }
 import ../times
+import ./casts { run_import }
 
 test "show prints the screen at a time, after all that arrived by then" with scenarios {
   with_tool(() => {
@@ -30,9 +31,8 @@ test "jumping and replaying both show what the model does" (session: Session, pi
   screens = session.expected_screens()
   at = pick % screens.size
   with_tool(() => {
-    import_command = "import - -o made --snapshot-every {session.spacing}"
     outcome = session.first_skip().map(time => warned(times.format(time))) else CommandResult {}
-    expect run_command(import_command, input: session.cast()) == outcome
+    expect run_import(session.cast(), session.spacing) == outcome
     expect run_command("show made {times.format(at)}") == printed(screens[at])
     expect run_command("show made {times.format(at)} --replay") == printed(screens[at])
   })
