@@ -68,6 +68,24 @@ test "an excerpt of a pager holds the screen behind it only if that comes back" 
   })
 }
 
+// Sees that the excerpt from `from` to 5 has the same bytes whichever secret its session has, and
+// whether it's cut from the original or from a wider excerpt.
+fn check_secret_is_left_out(from: Int, events_with: fn(Str) -> List<Text>) {
+  spacing = each(0, 9999)
+  with_tool(() => {
+    for number, secret in ["hunter2", "swordfish99"] {
+      expect run_import(cast_of(20, 3, events_with(secret)), spacing) == CommandResult {}
+      expect run_command("cut made {from} 5 -o part{number}") == CommandResult {}
+      expect run_command("show part{number} 5") == run_command("show made 5")
+      expect run_command("cut made 1 end -o wider") == CommandResult {}
+      expect run_command("cut wider {from} 5 -o again") == CommandResult {}
+      expect contents("again") == contents("part{number}")
+    }
+
+    expect contents("part0") == contents("part1")
+  })
+}
+
 // The output around a secret, for each way that it can leave the screen or never reach it.
 table Exit  | before: Str | after: Str {
   scrolled  | ""          | "\r\n\n\n"
@@ -86,25 +104,13 @@ table Exit  | before: Str | after: Str {
 
 test "an excerpt is the same, byte for byte, whatever was outside it" with scenarios {
   exit = each(Exit.all)
-  spacing = each(0, 9999)
   from = each(2, 3)  // The secret leaves at exactly 2.
-  with_tool(() => {
-    for number, secret in ["hunter2", "swordfish99"] {
-      cast = cast_of(20, 3, [
-        output_at(1, exit.before + secret),
-        output_at(2, exit.after),
-        output_at(4, "\x07r1#"),
-        output_at(5.000001, secret),
-      ])
-      expect run_import(cast, spacing) == CommandResult {}
-      expect run_command("cut made {from} 5 -o part{number}") == CommandResult {}
-      expect run_command("cut made 1 end -o wider") == CommandResult {}
-      expect run_command("cut wider {from} 5 -o again") == CommandResult {}
-      expect contents("again") == contents("part{number}")
-    }
-
-    expect contents("part0") == contents("part1")
-  })
+  check_secret_is_left_out(from, secret => [
+    output_at(1, exit.before + secret),
+    output_at(2, exit.after),
+    output_at(4, "\x07r1#"),
+    output_at(5.000001, secret),
+  ])
 }
 
 // The output around a secret that's behind the alternate screen as an excerpt begins, and what
@@ -119,22 +125,12 @@ table Loss | before: Str | after: Str  | later: Str {
 
 test "an excerpt is the same, whatever never comes back from the main screen" with scenarios {
   loss = each(Loss.all)
-  spacing = each(0, 9999)
-  with_tool(() => {
-    for number, secret in ["hunter2", "swordfish99"] {
-      cast = cast_of(20, 3, [
-        output_at(1, loss.before + secret + loss.after),
-        output_at(2, "\x1b[?47h\x1b[H"),
-        output_at(3, "pager"),
-        output_at(4, loss.later),
-        output_at(5, "!"),
-        output_at(5.000001, "\x1b[?47l"),
-      ])
-      expect run_import(cast, spacing) == CommandResult {}
-      expect run_command("cut made 2 5 -o part{number}") == CommandResult {}
-      expect run_command("show part{number} 5") == run_command("show made 5")
-    }
-
-    expect contents("part0") == contents("part1")
-  })
+  check_secret_is_left_out(2, secret => [
+    output_at(1, loss.before + secret + loss.after),
+    output_at(2, "\x1b[?47h\x1b[H"),
+    output_at(3, "pager"),
+    output_at(4, loss.later),
+    output_at(5, "!"),
+    output_at(5.000001, "\x1b[?47l"),
+  ])
 }
