@@ -77,6 +77,11 @@ test "a resize applies to each screen by its own cursor" {
   expect shown(shrunk + "\x1b[8;2;20t\x1b[?1049l") == "c\n\n"
 }
 
+test "text that carries on after narrowing scrolls off a row that once wrapped" {
+  expect shown("deny ip to 10.0.0.15 eq 22\r\nr1#ping 10.20.30.4\x1b[8;4;13t0\r\nr1#")
+    == " eq 22\nr1#ping 10.20\n0\nr1#\n"
+}
+
 test "a sequence that only looks like a switch is skipped" {
   sequence = each("47h", "0?47h", ";?47h", "??47h", ">47h", "?470h", "?65583h", "?47$h", "?47s")
   expect shown("abc\x1b[{sequence}d") == "abcd\n\n\n"

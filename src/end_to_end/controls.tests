@@ -121,27 +121,11 @@ test "narrowing the window in mid-line doesn't make up a command" with scenarios
   })
 }
 
-test "a night in tmux, with a title, a colored match and a narrowed window" with scenarios {
-  cast = cast_of(20, 4, [
-    output_at(1, "\x1bkgr"),
-    output_at(2, "ep\x1b\\deny ip to \x1b[01;31m\x1b[K10.0.0.15\x1b[m"),
-    output_at(3, "\x1b[K eq 22\r\n"),
-    output_at(4, "r1#ping 10.20.30.4"),
-    resize_at(5, 13, 4),
-    output_at(6, "0\r\nr1#"),
-    `[7, "z", {"a": 1}]`,
-  ])
+test "a title for tmux is hidden, even if it arrives in two pieces" with scenarios {
+  cast = cast_of(20, 1, [output_at(1, "\x1bkgr"), output_at(2, "ep\x1b\\deny ip")])
   with_made(cast, () => {
-    expect run_command("show made 4")
-      == printed("deny ip to 10.0.0.15\n eq 22\nr1#ping 10.20.30.4\n\n")
-    expect run_command("show made 7") == printed(" eq 22\nr1#ping 10.20\n0\nr1#\n")
+    expect run_command("show made 2") == printed("deny ip\n")
     expect run_command("find made grep") == CommandResult { exit_code: 1 }
-    expect run_command("log made") == printed("""
-      0:00:03.000 deny ip to 10.0.0.15 eq 22
-      0:00:04.000 r1#ping 10.20.30.4
-      0:00:06.000 0
-      0:00:06.000 r1#
-
-      """)
+    expect run_command("log made") == printed("0:00:02.000 deny ip\n")
   })
 }

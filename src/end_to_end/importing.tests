@@ -8,6 +8,12 @@ test "keystrokes aren't stored" with scenarios {
   with_tool(() => { expect not contents("night").contains("typed unseen") })
 }
 
+test "an event of an unknown kind shows nothing, but the session lasts until it" with scenarios {
+  with_made(night_and([`[8, "z", {"a": 1}]`]), () => {
+    expect run_command("show made 8") == printed("Gi0/2 is d\nr1#\n")
+  })
+}
+
 test "a session with no events and no clock, from standard input" with scenarios {
   with_made(`{"version": 2, "width": 5, "height": 1}`, () => {
     expect run_command("show made end") == printed("\n")
