@@ -1,6 +1,6 @@
 import ./sessions { Session, Visit }
 
-fn output(time: Time, text: Str) -> Event { Event { time, change: :output(text) } }
+pub fn output(time: Time, text: Str) -> Event { Event { time, change: :output(text) } }
 
 test "a snapshot can fall inside a control sequence" {
   var recorder = Recorder.new(Terminal.new(9, 2), 1)

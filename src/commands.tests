@@ -1,5 +1,6 @@
 // These tests compare the files that commands write, on generated sessions.
 import system { FakeDisk }
+import ./blocks { output }
 import ./log_model { expected_log }
 import ./model { Model }
 import ./sessions { Session, Visit }
@@ -22,8 +23,6 @@ fn excerpt_of(recorded: [Block], from: Time, to: Time) -> List<u8> {
 }
 
 fn pick(number: u16, low: Int, high: Int) -> Time { low + number % (high - low + 1) }
-
-fn output(time: Time, text: Str) -> Event { Event { time, change: :output(text) } }
 
 // An event that takes as much room as this one, and does nothing.
 fn padding_for(event: Event) -> Event {
