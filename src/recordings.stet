@@ -11,17 +11,17 @@ import io
 import system { Disk }
 import tasks
 import ./blocks { Block }
+import ./formats { Controls }
 import ./frames
 import ./times { Time }
 import ./transcripts { Transcript }
 
-// Formats 1 to 4 end their signatures with 1, 2, 4 and 8. No checksum covers that byte, so a
-// flipped bit mustn't turn one into another.
-const signature = "CONREC\x00\x08"
+// Every file is written in the newest format, even an excerpt that keeps older controls.
+const signature = formats.newest.signature
 
 // The older formats have the same layout. Each snapshot says which controls its recording
 // understands.
-const readable_signatures = ["CONREC\x00\x01", "CONREC\x00\x02", "CONREC\x00\x04", signature]
+const readable_signatures = Controls.all.map(controls => controls.signature)
 
 const footer_size = 8
 

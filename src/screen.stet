@@ -379,21 +379,21 @@ fn Screen.set_height(edit self, rows: Extent) {
   @cursor.row -= scrolled
 }
 
-fn Screen.set_width(edit self, columns: Extent, cuts_off: Bool) {
+fn Screen.set_width(edit self, columns: Extent) {
   if columns == @columns { return }
   for edit row in @rows { row.erase_from(columns) }
   @columns = columns
-  if cuts_off and @cursor.column > columns { @is_cut_off = true }
   @cursor.column = min(@cursor.column, columns)
 }
 
-// Drops whatever no longer fits, without reflowing it. `cuts_off` is false for an old recording.
-pub fn Screen.resize(edit self, columns: Extent, rows: Extent, cuts_off: Bool) {
-  claim @is_cut_off == (old @is_cut_off or (cuts_off and columns < old @cursor.column))
-
+// Drops whatever no longer fits, without reflowing it.
+pub fn Screen.resize(edit self, columns: Extent, rows: Extent) {
   @set_height(rows)
-  @set_width(columns, cuts_off)
+  @set_width(columns)
 }
+
+// Has the next character begin a new line, unless the cursor is moved first.
+pub fn Screen.cut_off(edit self) { @is_cut_off = true }
 
 // What's about to happen to a screen's text, for a reader that has to see it before it goes.
 pub type Forecast =

@@ -64,14 +64,14 @@ test "text that's overwritten with blanks leaves no trace" {
 test "what a smaller screen dropped doesn't come back" {
   var screen = filled("abcdefghi")
   screen.move_to(1, 0)
-  screen.resize(2, 1, cuts_off: true)
-  screen.resize(3, 3, cuts_off: true)
+  screen.resize(2, 1)
+  screen.resize(3, 3)
   expect screen.text() == "de\n\n\n"
 }
 
 test "a wider screen cancels a pending wrap" {
   var screen = filled("abc")
-  screen.resize(4, 1, cuts_off: true)
+  screen.resize(4, 1)
   _ = screen.put('d')
   expect screen.text() == "abcd\n"
 }

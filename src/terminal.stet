@@ -1,6 +1,7 @@
 // Interprets a console's output, one character at a time. A Terminal holds everything that later
 // output depends on, including a half-read control sequence, so a copy of it is a full snapshot.
 import bytes { Bytes }
+import ./formats { Controls }
 import ./screen { Cell, Extent, Forecast, Part, Position, Screen }
 
 part proofs/settling
@@ -26,16 +27,6 @@ pub type Parser =
   | in_modes(Modes)
   | in_other_csi  // another private sequence or a malformed one, as in ESC [ > c
   | in_string     // an OSC, DCS, SOS, PM or APC string, or a title for screen or tmux
-
-// Which controls are understood. A recording keeps those of the build that imported it, since its
-// snapshots would otherwise differ from a replay. Format 1 can't delete or insert characters, or
-// switch screens, and neither it nor format 2 has ESC M. Before format 4, ESC [ K and ESC [ J erase
-// the last column while a wrap is pending, narrowing never cuts the cursor off, and ESC k doesn't
-// begin a title.
-pub type Controls = format_1 | format_2 | format_3 | format_4
-
-fn Controls.has_reverse_line_feed(self) -> Bool { self is not :format_1 | :format_2 }
-fn Controls.is_from_format_4(self) -> Bool { self is not :format_1 | :format_2 | :format_3 }
 
 // The main screen, while the alternate one is showing. An excerpt stores it `is_settled`, just as
 // it'll come back, so the resizes until then have already been applied.
@@ -73,14 +64,24 @@ pub spec fn Effect.accounts_for(self, before: Screen, view: Screen) -> Bool {
 }
 
 pub fn Terminal.new(columns: Extent, rows: Extent) -> Terminal {
-  Terminal { screen: Screen.new(columns, rows), controls: :format_4 }
+  claim result.controls == formats.newest
+
+  Terminal { screen: Screen.new(columns, rows), controls: formats.newest }
+}
+
+fn resize_screen(edit view: Screen, columns: Extent, rows: Extent, controls: Controls) {
+  claim view.is_cut_off
+    == (old view.is_cut_off or (controls.has(:cutting_off) and columns < old view.cursor.column))
+
+  loses_a_column = columns < view.cursor.column
+  view.resize(columns, rows)
+  if loses_a_column and controls.has(:cutting_off) { view.cut_off() }
 }
 
 pub fn Terminal.resize(edit self, columns: Extent, rows: Extent) {
-  cuts_off = @controls.is_from_format_4()
-  @screen.resize(columns, rows, cuts_off)
+  resize_screen(edit @screen, columns, rows, @controls)
   if edit @aside is some(aside) and not aside.is_settled {
-    aside.screen.resize(columns, rows, cuts_off)
+    resize_screen(edit aside.screen, columns, rows, @controls)
   }
 }
 
@@ -111,15 +112,15 @@ pub fn Terminal.fed(take self, char: Char) -> Terminal {
   self
 }
 
-// Once narrowing has dropped a column before the cursor, the next character begins a line of its
-// own, whatever size the screen has been given since.
+// In a new import, once narrowing has dropped a column before the cursor, the next character begins
+// a line of its own, whatever size the screen has been given since.
 pub proof fn narrowing_joins_nothing(
   state: Terminal,
   narrow: (Extent, Extent),
   since: (Extent, Extent),
   cell: Cell,
 ) {
-  require state.controls == Terminal(1, 1).controls, state.parser is :ground
+  require state.controls == formats.newest, state.parser is :ground
   require narrow.0 < state.screen.cursor.column
 
   spec resized = state.resized(narrow.0, narrow.1).resized(since.0, since.1)
@@ -235,13 +236,14 @@ fn Terminal.run_control(edit self, char: Char) {
 fn Terminal.run_escape(edit self, char: Char) -> Effect {
   @parser = :ground
   match char {
-    '[' => @parser = if @controls == :format_1 { :in_csi(Parameters {}) } else { :after_bracket }
+    '[' if @controls.has(:alternate_screen) => @parser = :after_bracket
+    '[' => @parser = :in_csi(Parameters {})
     ']' | 'P' | 'X' | '^' | '_' => @parser = :in_string
-    'k' if @controls.is_from_format_4() => @parser = :in_string
+    'k' if @controls.has(:tmux_titles) => @parser = :in_string
     ' '..='/' => @parser = :in_other_escape
     '7' => @saved_cursor = @screen.cursor
     '8' => @restore_cursor()
-    'M' if @controls.has_reverse_line_feed() => {
+    'M' if @controls.has(:reverse_line_feed) => {
       is_at_top = @screen.cursor.row == 0
       @screen.reverse_line_feed()
       if is_at_top { return :moved_down }
@@ -263,7 +265,8 @@ fn Terminal.run_escape(edit self, char: Char) -> Effect {
 }
 
 // ESC M never changes the text within a row, or the order of the rows that stay on the screen. It
-// leaves a hidden main screen alone, and an older recording's terminal skips it.
+// leaves a hidden main screen alone, and an older recording's terminal skips it. The formats are
+// named here, so that a slip in the table of features can't change the claim too.
 pub proof fn what_esc_m_does(state: Terminal, next: Terminal) {
   require state.parser is :after_escape, next == state.fed('M')
   claim next == Terminal { ..state, screen: next.screen, parser: :ground }
@@ -341,7 +344,7 @@ fn Terminal.continue_csi(edit self, take parameters: Parameters, char: Char) -> 
 
 fn Terminal.erased_part(self, parameter: u16) -> Part? {
   match parameter {
-    0 if @screen.is_wrap_pending() and @controls.is_from_format_4() => :below
+    0 if @screen.is_wrap_pending() and @controls.has(:sparing_the_edge) => :below
     0 => :to_end
     1 => :from_start
     2 => :whole
@@ -368,8 +371,8 @@ fn Terminal.run_csi(edit self, values: [u16; 3], final: Char) -> Effect {
     'J' => if @erased_part(values[0]) is some(part) { @screen.erase(part) }
     'K' => if @erased_part(values[0]) is some(part) { @screen.erase_in_row(part) }
     'X' => @screen.erase_cells(count)
-    'P' => if @controls != :format_1 { @screen.shift_cells(:left, count) }
-    '@' => if @controls != :format_1 { @screen.shift_cells(:right, count) }
+    'P' => if @controls.has(:shifting_cells) { @screen.shift_cells(:left, count) }
+    '@' => if @controls.has(:shifting_cells) { @screen.shift_cells(:right, count) }
     't' => if @requested_size(values) is some((columns, rows)) { @resize(columns, rows) }
     else => {}
   }
@@ -383,12 +386,12 @@ fn Terminal.run_csi(edit self, values: [u16; 3], final: Char) -> Effect {
   }
 }
 
-// ESC [ K and ESC [ J never take text from before the cursor, or change where the next character
-// goes. While a wrap is pending, that's the whole row.
+// In a new import, ESC [ K and ESC [ J never take text from before the cursor, or change where the
+// next character goes. While a wrap is pending, that's the whole row.
 pub proof fn erasing_ahead_loses_nothing(state: Terminal, char: Char, next: Screen) {
   require state.parser is :after_bracket
     or (state.parser is :in_csi(parameters) and parameters.values[0] == 0)
-  require state.controls == Terminal(1, 1).controls
+  require state.controls == formats.newest
   require char is 'K' | 'J', next == state.fed(char).screen
 
   spec before = state.screen
@@ -414,7 +417,7 @@ pub fn Terminal.forecast(self, char: Char) -> Forecast {
     _ if char is '\n' | '\x0b' | '\x0c' => @screen.forecast_line_feed()
     :ground if Cell.of(char) is some(cell) => @screen.forecast_put(cell)
     :after_escape if char == 'c' => :ends
-    :after_escape if char == 'M' and @controls.has_reverse_line_feed() =>
+    :after_escape if char == 'M' and @controls.has(:reverse_line_feed) =>
       @screen.forecast_reverse_line_feed()
     :after_bracket => @forecast_csi([0; 3], char)
     :in_csi(parameters) => @forecast_csi(parameters.values, char)

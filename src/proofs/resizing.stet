@@ -6,24 +6,24 @@ fn Screen.with_height(take self, rows: Extent) -> Screen {
   self
 }
 
-fn Screen.with_width(take self, columns: Extent, cuts_off: Bool) -> Screen {
-  @set_width(columns, cuts_off)
+fn Screen.with_width(take self, columns: Extent) -> Screen {
+  @set_width(columns)
   self
 }
 
-pub fn Screen.resized(take self, columns: Extent, rows: Extent, cuts_off: Bool) -> Screen {
-  @resize(columns, rows, cuts_off)
+pub fn Screen.resized(take self, columns: Extent, rows: Extent) -> Screen {
+  @resize(columns, rows)
   self
 }
 
-proof fn halves_return(view: Screen, extent: Extent, cuts_off: Bool) {
+proof fn halves_return(view: Screen, extent: Extent) {
   claim view.with_height(extent) returns _
-  claim view.with_width(extent, cuts_off) returns _
+  claim view.with_width(extent) returns _
 }
 
-pub proof fn resizing_returns(view: Screen, columns: Extent, rows: Extent, cuts_off: Bool) {
-  claim view.resized(columns, rows, cuts_off) returns _
+pub proof fn resizing_returns(view: Screen, columns: Extent, rows: Extent) {
+  claim view.resized(columns, rows) returns _
 
-  halves_return(view, rows, cuts_off)
-  halves_return(view.with_height(rows), columns, cuts_off)  // The width is set second.
+  halves_return(view, rows)
+  halves_return(view.with_height(rows), columns)  // The width is set second.
 }

@@ -5,11 +5,8 @@ part of terminal
 proof fn resizing_returns(state: Terminal, columns: Extent, rows: Extent) {
   claim state.resized(columns, rows) returns _
 
-  cuts_off = state.controls.is_from_format_4()
-  screen.resizing_returns(state.screen, columns, rows, cuts_off)
-  if state.aside is some(aside) {
-    screen.resizing_returns(aside.screen, columns, rows, cuts_off)
-  }
+  screen.resizing_returns(state.screen, columns, rows)
+  if state.aside is some(aside) { screen.resizing_returns(aside.screen, columns, rows) }
 }
 
 pub proof fn feeding_returns(state: Terminal, char: Char) {
