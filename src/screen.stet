@@ -125,8 +125,11 @@ pub fn Screen.blank(self) -> Screen {
 // The column that the cursor is drawn in, which is the last one while a wrap is pending.
 pub fn Screen.column(self) -> Int { min(@cursor.column, @columns - 1) }
 
-// Whether the next character goes at the start of the next row.
-pub fn Screen.is_wrap_pending(self) -> Bool { @cursor.column == @columns or @is_cut_off }
+// Whether the cursor is past the right edge.
+fn Screen.is_wrap_pending(self) -> Bool { @cursor.column == @columns }
+
+// Whether the next character goes at the start of the next row, by a wrap or as a new line.
+pub fn Screen.is_row_finished(self) -> Bool { @is_wrap_pending() or @is_cut_off }
 
 // Whether a row carries on the text of the one above it.
 pub spec fn Screen.is_continuation(self, row: Int) -> Bool {
@@ -176,7 +179,7 @@ pub fn Screen.move_to(edit self, row: Int, column: Int) {
 
 // Brings a cursor that's past the right edge back to the last column.
 fn Screen.cancel_wrap(edit self) {
-  if @cursor.column == @columns { @move_to(@cursor.row, @column()) }
+  if @is_wrap_pending() { @move_to(@cursor.row, @column()) }
 }
 
 // Moves the cursor down. In the last row, the screen scrolls, and its first row is gone for good.
@@ -227,7 +230,7 @@ pub fn Screen.put(edit self, cell: Cell) -> Position {
   claim (old self).forecast_put(cell).comes_true(old self, self)
   claim if old @is_cut_off { @cursor.column == 1 and not @is_continuation(@cursor.row) }
 
-  if @is_wrap_pending() {
+  if @is_row_finished() {
     continues = not @is_cut_off
     @line_feed()
     @set_continuation(continues)
@@ -436,7 +439,7 @@ pub fn Screen.forecast_reverse_line_feed(self) -> Forecast {
 }
 
 pub fn Screen.forecast_put(self, cell: Cell) -> Forecast {
-  (row, column) = if @is_wrap_pending() {
+  (row, column) = if @is_row_finished() {
     (@cursor.row + 1, 0)
   } else {
     (@cursor.row, @cursor.column)

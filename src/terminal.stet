@@ -224,7 +224,7 @@ fn Terminal.run_control(edit self, char: Char) {
     '\x18' | '\x1a' => @parser = :ground  // CAN and SUB abandon a sequence.
     _ if @parser is :in_string => if char == '\x07' { @parser = :ground }  // BEL ends a string.
     '\x08' => @screen.move_to(row, column - 1)  // backspace
-    '\t' => if not @screen.is_wrap_pending() {
+    '\t' => if not @screen.is_row_finished() {
       @screen.move_to(row, (column + 1).round_up(tab_width))
     }
     '\n' | '\x0b' | '\x0c' => @screen.line_feed()
@@ -344,7 +344,7 @@ fn Terminal.continue_csi(edit self, take parameters: Parameters, char: Char) -> 
 
 fn Terminal.erased_part(self, parameter: u16) -> Part? {
   match parameter {
-    0 if @screen.is_wrap_pending() and @controls.has(:sparing_the_edge) => :below
+    0 if @screen.is_row_finished() and @controls.has(:sparing_the_edge) => :below
     0 => :to_end
     1 => :from_start
     2 => :whole
