@@ -2,7 +2,7 @@
 // a snapshot of it can't give away text that has left the screen.
 import bytes { Bytes }
 
-part proofs/resizing
+part proofs/erasing, proofs/resizing
 
 pub const max_extent = 1000
 
@@ -18,9 +18,9 @@ pub data Position { row: Int, column: Int } where 0 <= row < max_extent, 0 <= co
 
 pub const home = Position { row: 0, column: 0 }
 
-// Which part of the row or the screen to erase. Each includes the cell under the cursor, apart from
-// `below`, which has none of the cursor's row.
-pub type Part = to_end | from_start | whole | below
+// Which part of the row or the screen to erase. `from_start` includes the cell under the cursor.
+// `to_end` begins at a column of the cursor's row, and has none of that row if it's past the edge.
+pub type Part = to_end(column: Size) | from_start | whole
 
 // `wraps` is true if text ran over the right edge, so that the next row continues this one. That
 // ends if either row's text is wiped, the edge is erased, or a line feed comes between them.
@@ -243,16 +243,62 @@ pub fn Screen.put(edit self, cell: Cell) -> Position {
   place
 }
 
-// An erase that finds no text in the cursor's row mustn't cut that row off from the one above. A
-// line editor clears the row that it has just wrapped on to, and then carries on with the line.
-spec fn Screen.keeps_empty_continuation(self, before: Screen) -> Bool {
-  row = before.cursor.row
-  if before.rows[row].cells.is_empty() and before.is_continuation(row) { @is_continuation(row) }
+// The cells from `first` to `last` in reading order, where each is a row and a column.
+spec data Region { first: (Int, Int), last: (Int, Int) }
+
+// Whether it has any of the columns `from..=to` in a row.
+spec fn Region.meets(self, row: Int, from: Int, to: Int) -> Bool {
+  (@first.0 < row or (@first.0 == row and @first.1 <= to))
+    and (row < @last.0 or (row == @last.0 and from <= @last.1))
 }
 
-// Erases a range of the cursor's row, and cancels a pending wrap.
+spec fn Region.has(self, row: Int, column: Int) -> Bool { @meets(row, column, column) }
+
+// A part of the rows `top..=bottom`.
+spec fn Screen.region(self, part: Part, top: Int, bottom: Int) -> Region {
+  (start, end) = ((top, 0), (bottom, @columns - 1))
+  match part {
+    :to_end(column) => Region { first: (@cursor.row, column), last: end }
+    :from_start => Region { first: start, last: (@cursor.row, @column()) }
+    :whole => Region { first: start, last: end }
+  }
+}
+
+// The rule of every erase: whether this is the screen `before` with a region erased.
+spec fn Screen.is_erased_from(self, before: Screen, region: Region) -> Bool {
+  edge = before.columns - 1
+  cancels_wrap = before.is_wrap_pending() and region.meets(before.cursor.row, 0, edge)
+  @columns == before.columns
+    and @rows.size == before.rows.size
+    and @cursor
+      == (if cancels_wrap { Position { ..before.cursor, column: edge } } else { before.cursor })
+    and @is_cut_off == (before.is_cut_off and not cancels_wrap)
+    and every at, row in @rows {
+      row.wraps == (before.rows[at].wraps and not @has_ended_wrap(at, before, region))
+        and every column in 0..=edge {
+          row.cell(column)
+            == if region.has(at, column) { ' ' } else { before.rows[at].cell(column) }
+        }
+    }
+}
+
+// An erase ends the wrap out of a row if it takes that row's edge or leaves the row blank, or if it
+// takes all of the next row's text from its start. A next row that was already blank keeps the
+// wrap, since a line editor clears the row that it has just wrapped on to, and then carries on.
+spec fn Screen.has_ended_wrap(self, row: Int, before: Screen, region: Region) -> Bool {
+  edge = before.columns - 1
+  region.has(row, edge)
+    or (region.meets(row, 0, edge) and not @has_text_in(row))
+    or (region.has(row + 1, 0) and before.has_text_in(row + 1) and not @has_text_in(row + 1))
+}
+
+spec fn Screen.has_text_in(self, row: Int) -> Bool {
+  @rows.get(row) is some(found) and not found.cells.is_empty()
+}
+
+// Erases some cells of the cursor's row, and cancels a pending wrap.
 fn Screen.erase_columns(edit self, from: Size, to: Size) {
-  require from <= to
+  require from < to and from < @columns
   claim @is_scrolled_from(old self, 0, whole_row(old @cursor.row))
   claim @rows[@cursor.row].cells.is_empty()
     == every at, cell in (old @rows)[@cursor.row].cells { cell == ' ' or from <= at < to }
@@ -264,15 +310,44 @@ fn Screen.erase_columns(edit self, from: Size, to: Size) {
   @cancel_wrap()
 }
 
+// Erases whole rows, and leaves the cursor alone.
+fn Screen.erase_rows(edit self, from: Size, to: Size) {
+  if 0 < from < to and not @rows[from].cells.is_empty() { @rows[from - 1].wraps = false }
+  for at in from..to { @rows[at] = Row {} }
+}
+
 pub fn Screen.erase_cells(edit self, count: u16) {
-  claim @keeps_empty_continuation(old self)
+  require count > 0
+
+  spec first = (old @cursor.row, (old self).column())
+  claim @is_erased_from(old self, Region { first, last: (first.0, first.1 + count - 1) })
 
   @erase_columns(@column(), @column() + count)
 }
 
-// Whether a row is blank, and joined to neither of its neighbors.
-spec fn Screen.is_wiped(self, row: Int) -> Bool {
-  @rows.get(row) == Row {} and not @is_continuation(row)
+pub fn Screen.erase_in_row(edit self, part: Part) {
+  claim @is_erased_from(old self, (old self).region(part, @cursor.row, @cursor.row))
+
+  match part {
+    :to_end(column) => if column < @columns { @erase_columns(column, @columns) }
+    :from_start => @erase_columns(0, @column() + 1)
+    :whole => @erase_columns(0, @columns)
+  }
+}
+
+pub fn Screen.erase(edit self, part: Part) {
+  claim @is_erased_from(old self, (old self).region(part, 0, @rows.size - 1))
+
+  // The log is told of it rightly.
+  claim (old self).forecast_erase(part).comes_true(old self, self)
+  claim ((old self).forecast_erase(part) is :ends) == @is_blank()
+
+  @erase_in_row(part)
+  match part {
+    :to_end(_) => @erase_rows(@cursor.row + 1, @rows.size)
+    :from_start => @erase_rows(0, @cursor.row)
+    :whole => @erase_rows(0, @rows.size)
+  }
 }
 
 // Whether the cursor is as it was, and so is all that's before it in its row.
@@ -282,65 +357,6 @@ pub spec fn Screen.keeps_up_to_cursor(self, before: Screen) -> Bool {
     and every column in 0..@cursor.column {
       @rows[@cursor.row].cell(column) == before.rows[@cursor.row].cell(column)
     }
-}
-
-pub fn Screen.erase_in_row(edit self, part: Part) {
-  // An erased row leaves no trace, and if it had text, nor does the wrap that led to that.
-  claim if part == :whole or (part == :to_end and @cursor.column == 0) {
-    @rows[@cursor.row] == Row {}
-      and (old @rows[@cursor.row].cells.is_empty() or @is_wiped(@cursor.row))
-  }
-
-  claim @keeps_empty_continuation(old self)
-  claim if part == :to_end and old @cursor.column < @columns { @keeps_up_to_cursor(old self) }
-
-  match part {
-    :to_end => @erase_columns(@column(), @columns)
-    :from_start => @erase_columns(0, @column() + 1)
-    :whole => @erase_columns(0, @columns)
-    :below => {}
-  }
-}
-
-pub fn Screen.erase(edit self, part: Part) {
-  claim if part is :from_start | :whole {
-    every row in 0..@cursor.row { @is_wiped(row) }
-  }
-
-  claim if part is :to_end | :whole {
-    every row in @cursor.row + 1..@rows.size { @is_wiped(row) }
-  }
-
-  // The cursor's row still runs on to the next only if that was already blank.
-  claim if part == :below {
-    every row in @cursor.row + 1..@rows.size {
-      keeps_wrap = row == @cursor.row + 1 and (old @rows)[row].cells.is_empty()
-      @rows[row] == Row {}
-        and @is_continuation(row) == (keeps_wrap and (old self).is_continuation(row))
-    }
-  }
-
-  claim if part == :whole { @is_wiped(@cursor.row) }
-  claim if part == :to_end { @keeps_empty_continuation(old self) }
-  claim if part == :below or (part == :to_end and old @cursor.column < @columns) {
-    @keeps_up_to_cursor(old self)
-  }
-
-  claim (old self).forecast_erase(part).comes_true(old self, self)
-  claim ((old self).forecast_erase(part) is :ends) == @is_blank()
-
-  @erase_in_row(part)
-  (from, to) = match part {
-    :to_end | :below => (@cursor.row + 1, @rows.size)
-    :from_start => (0, @cursor.row)
-    :whole => (0, @rows.size)
-  }
-
-  if part == :below and @rows.get(from) is some(next) and not next.cells.is_empty() {
-    @rows[@cursor.row].wraps = false
-  }
-
-  for at in from..to { @rows[at] = Row {} }
 }
 
 // Which way the rest of a row moves: left as cells are deleted, or right as blanks are inserted.
@@ -459,16 +475,16 @@ pub fn Screen.forecast_erase(self, part: Part) -> Forecast {
   row = @cursor.row
   cells = @rows[row].cells
   match part {
-    :to_end => {
-      clears = are_blank(@rows[..row]) and cells.first_items(@column()).all(cell => cell == ' ')
-      if clears { :ends } else { :may_change(row, @rows.size) }
+    :to_end(column) => {
+      clears = are_blank(@rows[..row]) and cells.first_items(column).all(cell => cell == ' ')
+      first = if column < @columns { row } else { row + 1 }
+      if clears { :ends } else { :may_change(first, @rows.size) }
     }
     :from_start => {
       clears = are_blank(@rows[row + 1..]) and cells.size <= @column() + 1
       if clears { :ends } else { :may_change(0, row + 1) }
     }
     :whole => :ends
-    :below => if are_blank(@rows[..row + 1]) { :ends } else { :may_change(row + 1, @rows.size) }
   }
 }
 

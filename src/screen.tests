@@ -42,7 +42,7 @@ test "a reverse line feed leaves a screen of one row blank" {
 
 test "erasing includes the cell under the cursor" {
   (part, in_row, in_screen) = each(
-    (Part.to_end, "abc\nd\nghi\n", "abc\nd\n\n"),
+    (Part.to_end(1), "abc\nd\nghi\n", "abc\nd\n\n"),
     (Part.from_start, "abc\n  f\nghi\n", "\n  f\nghi\n"),
     (Part.whole, "abc\n\nghi\n", "\n\n\n"),
   )
@@ -52,6 +52,17 @@ test "erasing includes the cell under the cursor" {
   expect screen.text() == in_row
   screen.erase(part)
   expect screen.text() == in_screen
+}
+
+test "erasing from past the edge leaves the cursor's row, and its pending wrap" {
+  var screen = filled("abcdefghi")
+  screen.move_to(1, 2)
+  _ = screen.put('x')
+  before = copy screen
+  screen.erase_in_row(:to_end(3))
+  expect screen == before
+  screen.erase(:to_end(3))
+  expect screen == filled("abcdex")
 }
 
 test "text that's overwritten with blanks leaves no trace" {

@@ -344,8 +344,8 @@ fn Terminal.continue_csi(edit self, take parameters: Parameters, char: Char) -> 
 
 fn Terminal.erased_part(self, parameter: u16) -> Part? {
   match parameter {
-    0 if @screen.is_row_finished() and @controls.has(:sparing_the_edge) => :below
-    0 => :to_end
+    0 if @controls.has(:sparing_the_edge) => :to_end(@screen.cursor.column)
+    0 => :to_end(@screen.column())
     1 => :from_start
     2 => :whole
     else => none
