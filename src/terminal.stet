@@ -4,7 +4,7 @@ import bytes { Bytes }
 import ./formats { Controls }
 import ./screen { Cell, Extent, Forecast, Part, Position, Screen }
 
-part proofs/settling
+part proofs/controls, proofs/forecasts, proofs/settling, proofs/splitting
 
 const tab_width = 8
 
@@ -112,25 +112,6 @@ pub fn Terminal.fed(take self, char: Char) -> Terminal {
   self
 }
 
-// In a new import, once narrowing has dropped a column before the cursor, the next character begins
-// a line of its own, whatever size the screen has been given since.
-pub proof fn narrowing_joins_nothing(
-  state: Terminal,
-  narrow: (Extent, Extent),
-  since: (Extent, Extent),
-  cell: Cell,
-) {
-  require state.controls == formats.newest, state.parser is :ground
-  require narrow.0 < state.screen.cursor.column
-
-  spec resized = state.resized(narrow.0, narrow.1).resized(since.0, since.1)
-  spec next = resized.fed(cell).screen
-  claim next.cursor.column == 1 and not next.is_continuation(next.cursor.row)
-
-  // A screen of one row stores no wrap, so the log has only the forecast to go by.
-  claim if resized.screen.rows.size == 1 { resized.forecast(cell) == :scrolls(false) }
-}
-
 // The terminal after these characters have arrived, one at a time.
 pub spec fn Terminal.after(self, chars: [Char]) -> Terminal {
   last = chars.last() else return self
@@ -176,20 +157,6 @@ pub fn Terminal.write_while_alternate(edit self, text: Str) {
     if @is_alternate() { _ = @feed(char) }
     spec done = done + [char]
   }
-}
-
-// Output that's split in two, at any character, leaves the same terminal as it does in one piece.
-pub proof fn splitting_changes_nothing(state: Terminal, whole: Str, head: Str, tail: Str) {
-  require whole.bytes == head.bytes + tail.bytes
-  claim state.after(head.char_list()).after(tail.char_list()) == state.after(whole.char_list())
-
-  carries_on(state, head.char_list(), tail.char_list())
-}
-
-proof fn carries_on(state: Terminal, head: [Char], tail: [Char]) {
-  claim state.after(head).after(tail) == state.after(head + tail)
-
-  if not tail.is_empty() { carries_on(state, head, tail[..tail.size - 1]) }
 }
 
 pub fn Terminal.feed(edit self, char: Char) -> Effect {
@@ -262,21 +229,6 @@ fn Terminal.run_escape(edit self, char: Char) -> Effect {
   }
 
   :nothing
-}
-
-// ESC M never changes the text within a row, or the order of the rows that stay on the screen. It
-// leaves a hidden main screen alone, and an older recording's terminal skips it. The formats are
-// named here, so that a slip in the table of features can't change the claim too.
-pub proof fn what_esc_m_does(state: Terminal, next: Terminal) {
-  require state.parser is :after_escape, next == state.fed('M')
-  claim next == Terminal { ..state, screen: next.screen, parser: :ground }
-  claim if state.controls is :format_1 | :format_2 {
-    next.screen == state.screen
-  } else if state.screen.cursor.row > 0 {
-    next.screen.rows == state.screen.rows
-  } else {
-    next.screen.is_moved_down_from(state.screen)
-  }
 }
 
 fn Terminal.restore_cursor(edit self) { @screen.move_to(@saved_cursor.row, @saved_cursor.column) }
@@ -386,22 +338,6 @@ fn Terminal.run_csi(edit self, values: [u16; 3], final: Char) -> Effect {
   }
 }
 
-// In a new import, ESC [ K and ESC [ J never take text from before the cursor, or change where the
-// next character goes. While a wrap is pending, that's the whole row.
-pub proof fn erasing_ahead_loses_nothing(state: Terminal, char: Char, next: Screen) {
-  require state.parser is :after_bracket
-    or (state.parser is :in_csi(parameters) and parameters.values[0] == 0)
-  require state.controls == formats.newest
-  require char is 'K' | 'J', next == state.fed(char).screen
-
-  spec before = state.screen
-  claim next.keeps_up_to_cursor(before)
-  claim if char == 'K' and before.cursor.column == before.columns { next == before }
-  claim if char == 'J' {
-    every below in next.rows[before.cursor.row + 1..] { below.cells.is_empty() }
-  }
-}
-
 // A 0 keeps the current size. A terminal may refuse the request, and this one does if it's too big.
 fn Terminal.requested_size(self, values: [u16; 3]) -> (Extent, Extent)? {
   [8, rows, columns] = values else return none
@@ -427,39 +363,6 @@ pub fn Terminal.forecast(self, char: Char) -> Forecast {
     }
     else => :stays
   }
-}
-
-// No text changes or leaves the screen unforeseen.
-pub proof fn a_forecast_comes_true(state: Terminal, char: Char) {
-  claim state.forecast(char).comes_true(state.screen, state.fed(char).screen)
-}
-
-// The log is told of each ESC M that scrolls, and not of one that only moves the cursor.
-pub proof fn when_a_screen_scrolls_down(state: Terminal, char: Char) {
-  claim (state.forecast(char) is :scrolls_down)
-    == (state.parser is :after_escape
-      and char == 'M'
-      and state.screen.cursor.row == 0
-      and state.controls is not :format_1 | :format_2)
-}
-
-spec fn Terminal.completes_a_clearing(self, char: Char) -> Bool {
-  match @parser {
-    :after_escape => char == 'c'
-    :after_bracket => char == 'J'
-    :in_csi(parameters) => char == 'J' and parameters.values[0] <= 2
-    else => false
-  }
-}
-
-// A screen ends exactly when it's cleared, switched or given another size.
-pub proof fn when_a_screen_ends(state: Terminal, char: Char, next: Terminal) {
-  require next == state.fed(char)
-  claim (state.forecast(char) is :ends)
-    == ((state.completes_a_clearing(char) and next.screen.is_blank())
-      or next.is_alternate() != state.is_alternate()
-      or next.screen.columns != state.screen.columns
-      or next.screen.rows.size != state.screen.rows.size)
 }
 
 fn Terminal.forecast_csi(self, values: [u16; 3], final: Char) -> Forecast {
