@@ -1,7 +1,8 @@
 // What a session's log should hold, with all of it in one value. The claims on the log compare what
 // it gives out, a line at a time, with this.
 import ./blocks { Event }
-import ./screen { Forecast, Row, Screen }
+import ./effects { Forecast }
+import ./screen { Row, Screen }
 import ./terminal { Terminal }
 import ./times { Time }
 import ./transcripts { Transcript }

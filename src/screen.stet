@@ -1,6 +1,7 @@
 // A grid of characters with a cursor. It has no scrollback, and keeps nothing outside its edges, so
 // a snapshot of it can't give away text that has left the screen.
 import bytes { Bytes }
+import ./effects { Forecast }
 
 part proofs/erasing, proofs/resizing
 
@@ -413,34 +414,6 @@ pub fn Screen.resize(edit self, columns: Extent, rows: Extent) {
 
 // Has the next character begin a new line, unless the cursor is moved first.
 pub fn Screen.cut_off(edit self) { @is_cut_off = true }
-
-// What's about to happen to a screen's text, for a reader that has to see it before it goes.
-pub type Forecast =
-  | stays
-  | changes(row: Size)
-  | may_change(from: Size, to: Size)  // the rows in `from..to`
-  | scrolls(wraps: Bool)              // whether the row that leaves runs on to the next
-  | scrolls_down
-  | ends  // The screen is cleared, reset, switched or given another size.
-
-// Whether a forecast tells the truth about the change from `before` to `view`.
-pub spec fn Forecast.comes_true(self, before: Screen, view: Screen) -> Bool {
-  size = before.rows.size
-  if view.columns != before.columns or view.rows.size != size { return self is :ends }
-  match self {
-    :stays => every at in 0..size { view.rows[at].cells == before.rows[at].cells }
-    :changes(row) => row < size and every at in 0..size {
-      (view.rows[at].cells != before.rows[at].cells) == (at == row)
-    }
-    :may_change(from, to) => from <= to <= size and every at in 0..size {
-      from <= at < to or view.rows[at].cells == before.rows[at].cells
-    }
-    :scrolls(wraps) => (size == 1 or wraps == before.rows[0].wraps)
-      and every at in 1..size { view.rows[at - 1].cells == before.rows[at].cells }
-    :scrolls_down => view.is_moved_down_from(before)
-    :ends => true
-  }
-}
 
 pub spec fn Screen.is_blank(self) -> Bool {
   every row in @rows { row.cells.is_empty() }

@@ -1,9 +1,10 @@
 // Finds when a phrase was on the screen. It looks at the screen and not at the output, so it
 // doesn't matter how the phrase was split, colored, corrected or wrapped on its way there.
 import ./blocks { Change, Event, replayed }
+import ./effects { Effect }
 import ./screen { Cell, Position, Screen }
 import ./sightings { Sighting, Timeline, cover }
-import ./terminal { Effect, Terminal }
+import ./terminal { Terminal }
 import ./times { Time }
 
 part proofs/places, proofs/changes, proofs/reports
@@ -139,7 +140,7 @@ fn Phrase.appeared(self, view: Screen, effect: Effect, before: ProofOnly<Screen>
 
   proof effect_is_enough(self, before, view, effect)
   match effect {
-    :nothing | :skipped | :moved_down => false
+    :nothing | :skipped | :scrolled_down => false
     :reshaped => @is_on(view)
     :edited_in(row) => {
       reach = @cells.size.ceil_div(view.columns)

@@ -1,8 +1,9 @@
 // Interprets a console's output, one character at a time. A Terminal holds everything that later
 // output depends on, including a half-read control sequence, so a copy of it is a full snapshot.
 import bytes { Bytes }
+import ./effects { Effect, Forecast }
 import ./formats { Controls }
-import ./screen { Cell, Extent, Forecast, Part, Position, Screen }
+import ./screen { Cell, Extent, Part, Position, Screen }
 
 part proofs/controls, proofs/forecasts, proofs/settling, proofs/splitting
 
@@ -44,24 +45,6 @@ pub type Terminal {
 }
 
 pub Terminal is Bytes
-
-// What a character did that could bring a phrase onto the screen. Moving the cursor and scrolling
-// up can't, so they count as `nothing`, and nor can `moved_down`. `skipped` ends a control that
-// would have changed a console's screen, and so may have left this one wrong.
-pub type Effect = nothing | skipped | moved_down | wrote(Position) | edited_in(row: Size) | reshaped
-
-// Whether an effect points to everything that's new on the screen.
-pub spec fn Effect.accounts_for(self, before: Screen, view: Screen) -> Bool {
-  match self {
-    :nothing | :skipped => view.is_new_only_in(screen.no_cells(), before)
-    :moved_down => view.is_scrolled_from(before, -1, screen.no_cells())
-    :wrote(place) => place.row < view.rows.size
-      and place.column < view.columns
-      and view.is_new_only_in(screen.one_cell(place), before)
-    :edited_in(row) => view.is_new_only_in(screen.whole_row(row), before)
-    :reshaped => true
-  }
-}
 
 pub fn Terminal.new(columns: Extent, rows: Extent) -> Terminal {
   claim result.controls == formats.newest
@@ -213,7 +196,7 @@ fn Terminal.run_escape(edit self, char: Char) -> Effect {
     'M' if @controls.has(:reverse_line_feed) => {
       is_at_top = @screen.cursor.row == 0
       @screen.reverse_line_feed()
-      if is_at_top { return :moved_down }
+      if is_at_top { return :scrolled_down }
     }
     'D' | 'E' | 'M' => return :skipped
     'c' => {

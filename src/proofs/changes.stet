@@ -122,7 +122,7 @@ proof fn anchor_is_near(phrase: Phrase, view: Screen, row: Int, column: Int, rea
 
 proof fn effect_is_enough(phrase: Phrase, before: Screen, view: Screen, effect: Effect) {
   require effect.accounts_for(before, view), not phrase.is_shown(before)
-  claim if effect is :nothing | :skipped | :moved_down { not phrase.is_shown(view) }
+  claim if effect is :nothing | :skipped | :scrolled_down { not phrase.is_shown(view) }
   claim if effect is :wrote(place) {
     phrase.is_shown(view) == phrase.covers(view, place.row, place.column)
   }
@@ -135,7 +135,7 @@ proof fn effect_is_enough(phrase: Phrase, before: Screen, view: Screen, effect: 
   }
 
   match effect {
-    :nothing | :skipped | :moved_down => if phrase.is_shown(view) {
+    :nothing | :skipped | :scrolled_down => if phrase.is_shown(view) {
       covers_a_change(phrase, before, view, screen.no_cells())
     }
     :wrote(place) => {
