@@ -10,6 +10,9 @@ pub const max_extent = 1000
 // A number of columns or rows.
 pub type Extent = Int where 1 <= it <= max_extent
 
+// A number of cells to erase, delete or insert, which may reach past the edge.
+pub type Count = u16 where it > 0
+
 // A character that can be printed without controlling the reader's terminal.
 pub type Cell = Char where not it.is_unsafe_to_print() and it >= ' '
 
@@ -317,9 +320,7 @@ fn Screen.erase_rows(edit self, from: Size, to: Size) {
   for at in from..to { @rows[at] = Row {} }
 }
 
-pub fn Screen.erase_cells(edit self, count: u16) {
-  require count > 0
-
+pub fn Screen.erase_cells(edit self, count: Count) {
   spec first = (old @cursor.row, (old self).column())
   claim @is_erased_from(old self, Region { first, last: (first.0, first.1 + count - 1) })
 
@@ -364,7 +365,7 @@ pub spec fn Screen.keeps_up_to_cursor(self, before: Screen) -> Bool {
 pub type Shift = left | right
 
 // Deletes cells or inserts blanks at the cursor, and cancels a pending wrap.
-pub fn Screen.shift_cells(edit self, shift: Shift, count: u16) {
+pub fn Screen.shift_cells(edit self, shift: Shift, count: Count) {
   claim @is_scrolled_from(old self, 0, whole_row(old @cursor.row))
   claim @cursor == Position { row: old @cursor.row, column: (old self).column() }
 
