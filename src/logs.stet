@@ -72,35 +72,40 @@ fn Draft.extend(edit self, row: Row, columns: Extent) {
   @blanks += columns - row.cells.size
 }
 
-// Ends the line with these rows. Returns none if it's blank, or has been logged as it is.
-fn Draft.finish(take self, rows: [Row], columns: Extent) -> Line? {
+// Ends the line with these rows, and begins the next. Returns none if it's blank, or has been
+// logged as it is.
+fn Draft.finish(edit self, rows: [Row], columns: Extent) -> Line? {
   spec chars = (old self).run().chars + logbooks.side_by_side(rows, columns)
   claim Run { chars, changed: old @mark }.entries()
     == entries_of(if result is some(line) { [line] } else { [] })
+  claim self == Draft {}
 
-  time = try @mark
+  var whole = replace(edit self, Draft {})
+  time = try whole.mark
   for at, row in rows {
-    invariant @run().chars == (old self).run().chars + logbooks.side_by_side(rows[..at], columns)
+    invariant whole.run().chars
+      == (old self).run().chars + logbooks.side_by_side(rows[..at], columns)
 
-    @extend(row, columns)
+    whole.extend(row, columns)
   }
 
-  proof trims(@text.char_list(), @blanks)
-  if @text.is_empty() { none } else { Line { time, text: @text } }
+  proof trims(whole.text.char_list(), whole.blanks)
+  if whole.text.is_empty() { none } else { Line { time, text: whole.text } }
 }
 
-// Returns the line that this row ends, unless that's blank or has been logged as it is.
-fn Draft.add(edit self, row: Row, columns: Extent, mark: Mark, wraps: Bool) -> Line? {
-  spec joined = (old self).run().joined(row, columns, mark)
+// Takes in a screen's top row as it scrolls off, and returns any line that's then to be logged.
+fn Draft.add_top_row(edit self, view: Screen, mark: Mark, wraps: Bool) -> Line? {
+  spec joined = (old self).run().joined(view.rows[0], view.columns, mark)
   claim @run() == if wraps { joined } else { Run {} }
   claim match result {
     some(line) => not wraps and joined.entries() == entries_of([line])
     none => wraps or joined.entries().is_empty()
   }
 
-  @extend(row, columns)
   @mark = later(@mark, mark)
-  if wraps { none } else { replace(edit self, Draft {}).finish([], columns) }
+  if not wraps { return @finish(view.rows[..1], view.columns) }
+  @extend(view.rows[0], view.columns)
+  none
 }
 
 // The lines to log for a whole screen, whose top row carries on from `head`. This is called for
@@ -122,8 +127,7 @@ fn lines_of(take head: Draft, view: Screen, marks: [Mark]) -> List<Line> {
 
     head.mark = later(head.mark, marks[at])
     if row.wraps { continue }
-    ended = replace(edit head, Draft {}).finish(view.rows[first..at + 1], view.columns)
-    if ended is some(line) { lines.push(line) }
+    if head.finish(view.rows[first..at + 1], view.columns) is some(line) { lines.push(line) }
     first = at + 1
   }
 
@@ -184,7 +188,7 @@ fn Logger.feed(edit self, char: Char, now: Time) -> List<Line> {
       }
     }
     :scrolls(wraps) => {
-      ended = @head.add(@state.screen.rows[0], @state.screen.columns, @marks.remove(0), wraps)
+      ended = @head.add_top_row(@state.screen, @marks.remove(0), wraps)
       if ended is some(line) { lines.push(line) }
       _ = @state.feed(char)
       @marks.push(if @state.screen.rows[@marks.size].cells.is_empty() { none } else { now })
