@@ -4,6 +4,7 @@ import io
 import ./blocks { Event }
 import ./logbooks { Entry, Logbook, Progress, Run }
 import ./screen { Cell, Extent, Row, Screen }
+import ./sequences { Instruction }
 import ./terminal { Terminal }
 import ./times { Time }
 
@@ -167,22 +168,24 @@ fn fresh_marks(state: Terminal, edit hidden_mark: Mark) -> List<Mark> {
   List.filled(state.screen.rows.size, if state.is_alternate() { none } else { hidden_mark.take() })
 }
 
-fn Logger.feed(edit self, char: Char, now: Time) -> List<Line> {
-  claim (old @state).fed(char) returns _
-  claim @state == (old @state).fed(char) and @logged == old @logged + result
-  claim @book() == (old self).book().fed(old @state, char, now)
+// Runs an instruction, and returns the lines that it logs.
+inline fn Logger.run(edit self, instruction: Instruction, now: Time) -> List<Line> {
+  claim (old @state).ran(instruction) returns _
+  claim @state == (old @state).ran(instruction) and @logged == old @logged + result
+  claim @book() == (old self).book()
+    .stepped((old @state).forecast_run(instruction), old @state.screen, @state, now)
 
-  proof terminal.a_forecast_comes_true(@state, char)
+  proof terminal.a_forecast_of_a_run_comes_true(@state, instruction)
   var lines = List<Line>()
-  match @state.forecast(char) {
-    :stays => _ = @state.feed(char)
+  match @state.forecast_run(instruction) {
+    :stays => _ = @state.run(instruction)
     :changes(row) => {
-      _ = @state.feed(char)
+      _ = @state.run(instruction)
       @marks[row] = now
     }
     :may_change(from, to) => {
       before = copy @state.screen.rows[from..to]
-      _ = @state.feed(char)
+      _ = @state.run(instruction)
       for row in from..to {
         if @state.screen.rows[row].cells != before[row - from].cells { @marks[row] = now }
       }
@@ -190,12 +193,12 @@ fn Logger.feed(edit self, char: Char, now: Time) -> List<Line> {
     :scrolls(wraps) => {
       ended = @head.add_top_row(@state.screen, @marks.remove(0), wraps)
       if ended is some(line) { lines.push(line) }
-      _ = @state.feed(char)
+      _ = @state.run(instruction)
       @marks.push(if @state.screen.rows[@marks.size].cells.is_empty() { none } else { now })
     }
     :ends | :scrolls_down => {
       lines = lines_of(replace(edit @head, Draft {}), @state.screen, @marks)
-      _ = @state.feed(char)
+      _ = @state.run(instruction)
       @marks = fresh_marks(@state, edit @hidden_mark)
     }
   }
@@ -204,23 +207,23 @@ fn Logger.feed(edit self, char: Char, now: Time) -> List<Line> {
   lines
 }
 
-fn Logger.resize(edit self, columns: Extent, rows: Extent) -> List<Line> {
+fn Logger.feed(edit self, char: Char, now: Time) -> List<Line> {
+  claim (old @state).fed(char) returns _
+  claim @state == (old @state).fed(char) and @logged == old @logged + result
+  claim @book() == (old self).book().fed(old @state, char, now)
+
+  instruction = @state.read(char)
+  @run(instruction, now)
+}
+
+fn Logger.resize(edit self, columns: Extent, rows: Extent, now: Time) -> List<Line> {
   claim @state == (old @state).resized(columns, rows) and @logged == old @logged + result
   claim every time: Time {
     @book()
       == (old self).book().with_event(old @state, Event { time, change: :resize(columns, rows) })
   }
 
-  if @state.screen.forecast_resize(columns, rows) is :stays {
-    @state.resize(columns, rows)
-    return []
-  }
-
-  lines = lines_of(replace(edit @head, Draft {}), @state.screen, @marks)
-  @state.resize(columns, rows)
-  @marks = fresh_marks(@state, edit @hidden_mark)
-  @logged = proof_only(@logged + lines)
-  lines
+  @run(:control(:resize(columns, rows)), now)
 }
 
 // Each line that's logged goes through this, which returns it so that claims can list them.
@@ -272,7 +275,7 @@ pub fn Logger.add(edit self, event: Event, emit: fn(Line) fails io.Error) {
 
   match event.change {
     :output(text) => @write(text, event.time, emit)
-    :resize(columns, rows) => give_all(@resize(columns, rows), emit)
+    :resize(columns, rows) => give_all(@resize(columns, rows, event.time), emit)
   }
 }
 

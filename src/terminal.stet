@@ -65,7 +65,7 @@ pub fn Terminal.settled(take self, main: Screen) -> Terminal {
   self
 }
 
-// `resize` and `feed`, in a form that a claim can call.
+// `resize`, `feed` and `run`, in a form that a claim can call.
 pub fn Terminal.resized(take self, columns: Extent, rows: Extent) -> Terminal {
   @resize(columns, rows)
   self
@@ -73,6 +73,11 @@ pub fn Terminal.resized(take self, columns: Extent, rows: Extent) -> Terminal {
 
 pub fn Terminal.fed(take self, char: Char) -> Terminal {
   _ = @feed(char)
+  self
+}
+
+pub fn Terminal.ran(take self, instruction: Instruction) -> Terminal {
+  _ = @run(instruction)
   self
 }
 

@@ -6,6 +6,11 @@ pub proof fn a_forecast_comes_true(state: Terminal, char: Char) {
   claim state.forecast(char).comes_true(state.screen, state.fed(char).screen)
 }
 
+// Nor does it for any instruction, such as the one that stands for a resize of the window.
+pub proof fn a_forecast_of_a_run_comes_true(state: Terminal, instruction: Instruction) {
+  claim state.forecast_run(instruction).comes_true(state.screen, state.ran(instruction).screen)
+}
+
 // The log is told of each ESC M that scrolls, and not of one that only moves the cursor.
 pub proof fn when_a_screen_scrolls_down(state: Terminal, char: Char) {
   claim (state.forecast(char) is :scrolls_down)
