@@ -294,23 +294,25 @@ pub fn find(recording: Recording, text: Str, uses_clock: Bool) -> Text {
   lines
 }
 
-// Logs those of the events that are later than `after`, up to and including `to`.
+// Logs the events up to and including `to`. If there's a `from`, they also have to be later than
+// it.
 fn log_events(
   recording: Recording,
   edit logger: Logger,
   events: [Event],
-  after: Int,
+  from: Time?,
   to: Time,
   emit: fn(Line) fails io.Error,
 ) {
   claim if succeeds { logger.logged == old logger.logged + logs.lines_given() }
   claim if succeeds {
-    logger.progress() == (old logger).progress().after(blocks.between(events, after, to))
+    logger.progress() == (old logger).progress().after(transcripts.logged_events(events, from, to))
   }
 
   for event in events {
     recording.check_canceled()
-    if after < event.time <= to { logger.add(event, emit) }
+    has_begun = from is not some(start) or start < event.time
+    if has_begun and event.time <= to { logger.add(event, emit) }
   }
 }
 
@@ -344,7 +346,7 @@ fn add_log(recording: Recording, from: Time?, to: Time, emit: fn(Line) fails io.
       }
     }
 
-    log_events(recording, edit logger, block.events, from else -1, to, emit)
+    log_events(recording, edit logger, block.events, from, to, emit)
     proof logbooks.carries_on(block, from, to)
     proof logbooks.a_log_only_grows(from, to, block.end)
   }

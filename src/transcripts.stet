@@ -35,6 +35,14 @@ pub spec fn Transcript.logged_span(self, from: Time?, to: Time) -> Transcript {
   Transcript { ..self, end: to, events: @events_until(to) }
 }
 
+// Times count from 0.
+const before_any_time = -1
+
+// Those of some events that such a log covers.
+pub spec fn logged_events(events: [Event], from: Time?, to: Time) -> [Event] {
+  between(events, from else before_any_time, to)
+}
+
 // The main screen as it first came into view, if it had by this time.
 pub spec fn Transcript.main_screen_by(self, time: Int) -> Screen? {
   blocks.first_main_screen(@initial, @events, time)
@@ -171,7 +179,7 @@ pub proof fn logs_on(block: Block, from: Time?, to: Time) {
   claim every session: Transcript {
     if session.has_part(block) {
       span = session.logged_span(from, to)
-      span.events_until(max(block.start, span.start) - 1) + between(block.events, from else -1, to)
+      span.events_until(max(block.start, span.start) - 1) + logged_events(block.events, from, to)
         == span.events_until(block.end)
     }
   } by {
@@ -180,6 +188,6 @@ pub proof fn logs_on(block: Block, from: Time?, to: Time) {
     blocks.a_span_is_in_order(session.events, after, to)
     blocks.spans_join(span.events, span.start - 1, max(block.start, span.start) - 1, block.end)
     blocks.spans_overlap(session.events, after, to, max(block.start, span.start) - 1, block.end)
-    blocks.spans_overlap(session.events, block.start - 1, block.end, from else -1, to)
+    blocks.spans_overlap(session.events, block.start - 1, block.end, from else before_any_time, to)
   }
 }

@@ -22,7 +22,7 @@ pub proof fn carries_on(block: blocks.Block, from: Time?, to: Time) {
     if session.has_part(block) {
       span = session.logged_span(from, to)
       progress_by(span, max(block.start, span.start) - 1)
-          .after(blocks.between(block.events, from else -1, to))
+          .after(transcripts.logged_events(block.events, from, to))
         == progress_by(span, block.end)
     }
   } by {
@@ -31,7 +31,7 @@ pub proof fn carries_on(block: blocks.Block, from: Time?, to: Time) {
     resumes(
       outset(span),
       span.events_until(max(block.start, span.start) - 1),
-      blocks.between(block.events, from else -1, to),
+      transcripts.logged_events(block.events, from, to),
     )
   }
 }
