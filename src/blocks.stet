@@ -106,7 +106,7 @@ pub proof fn a_part_agrees(block: Block, initial: Terminal, session: [Event]) {
       replayed(block.snapshot, block.events, time) == replayed(initial, session, time)
     }
   } by {
-    resumes(initial, session, block.start - 1, block.end, time)
+    a_replay_resumes(initial, session, block.start - 1, block.end, time)
   }
 }
 
@@ -129,7 +129,7 @@ pub proof fn an_excerpt_stands_alone(
   spans_overlap(session, block.start - 1, block.end, from, to)
   if from < block.start {
     not_begun(block.snapshot, block.events, from)
-    resumes(initial, session, from, to, block.start - 1)
+    a_replay_resumes(initial, session, from, to, block.start - 1)
   }
 }
 
@@ -152,7 +152,7 @@ pub fn Block.clipped(self, from: Time, to: Time) -> Block {
         == replayed(@snapshot, @events, time)
     }
   } by {
-    if from <= time <= to { resumes(@snapshot, @events, from, to, time) }
+    if from <= time <= to { a_replay_resumes(@snapshot, @events, from, to, time) }
   }
 
   Block {

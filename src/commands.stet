@@ -133,7 +133,7 @@ fn replay_from_start(recording: Recording, at: Time) -> Terminal {
       if recording.holds(session) { state == session.state_at(min(reader.unread - 1, at)) }
     }
 
-    proof transcripts.carries_on(block, at)
+    proof transcripts.a_block_continues_a_replay(block, at)
     state = blocks.replay(state, block.events, at)
   }
 
@@ -146,7 +146,7 @@ fn jump(recording: Recording, at: Time) -> Terminal {
   }
 
   block = recording.block_at(at)
-  proof transcripts.carries_on(block, at)
+  proof transcripts.a_block_continues_a_replay(block, at)
   block.state_at(at)
 }
 
@@ -263,7 +263,7 @@ fn sightings_of(recording: Recording, phrase: Phrase) -> List<Sighting> {
       }
     }
 
-    proof transcripts.carries_on(block, block.end)
+    proof transcripts.a_block_continues_a_replay(block, block.end)
     searcher.add_all(block.events)
   }
 
@@ -347,7 +347,7 @@ fn add_log(recording: Recording, from: Time?, to: Time, emit: fn(Line) fails io.
     }
 
     log_events(recording, edit logger, block.events, from, to, emit)
-    proof logbooks.carries_on(block, from, to)
+    proof logbooks.a_block_continues_a_log(block, from, to)
     proof logbooks.a_log_only_grows(from, to, block.end)
   }
 

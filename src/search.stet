@@ -275,7 +275,7 @@ fn Search.advance_to(edit self, next: Time) {
     @timeline.record(@now, @was_seen)
   }
 
-  proof settles(old self, @timeline)
+  proof reports_every_time(old self, @timeline)
   proof stays_quiet(@phrase, @initial, @session, @now, next)
   @now = next
 }
@@ -309,6 +309,6 @@ pub fn Search.finish(take self) -> List<Sighting> {
 
   var timeline = take @timeline
   if @was_seen { timeline.record(@now, @phrase.is_on(@state.screen)) }
-  proof settles(old self, timeline)
+  proof reports_every_time(old self, timeline)
   timeline.finish()
 }

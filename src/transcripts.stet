@@ -74,9 +74,9 @@ pub proof fn an_excerpt_agrees(session: Transcript, from: Time, to: Time, time: 
     }
 
   span = session.span(from, to)
-  blocks.resumes(session.initial, session.events, from, to, time)
+  blocks.a_replay_resumes(session.initial, session.events, from, to, time)
   blocks.a_span_is_in_order(session.events, from, to)
-  blocks.search_resumes(span.initial, span.events, time, to)
+  blocks.first_main_screen_resumes(span.initial, span.events, time, to)
   blocks.replaying_settled(span.initial, span.returning_screen(), span.events, time)
 }
 
@@ -89,10 +89,10 @@ pub proof fn cutting_twice(session: Transcript, start: Time, end: Time, from: Ti
   an_excerpt_agrees(session, start, end, from)
   blocks.spans_overlap(session.events, start, end, from, to)
   if wide.main_screen_by(from) is none {
-    blocks.resumes(session.initial, session.events, start, end, from)
+    blocks.a_replay_resumes(session.initial, session.events, start, end, from)
     blocks.a_span_is_in_order(session.events, start, end)
-    blocks.search_resumes(wide.initial, wide.events, from, to)
-    blocks.search_resumes(wide.initial, wide.events, to, end)
+    blocks.first_main_screen_resumes(wide.initial, wide.events, from, to)
+    blocks.first_main_screen_resumes(wide.initial, wide.events, to, end)
     blocks.replaying_settled(narrow.initial, wide.returning_screen(), narrow.events, to)
   }
 }
@@ -118,8 +118,8 @@ pub proof fn looks_on(block: Block) {
         and (block.start > session.start or earlier == block.snapshot.main_screen())
     }
   } by {
-    blocks.search_resumes(session.initial, session.events, block.start - 1, block.end)
-    blocks.search_resumes(session.initial, session.events, block.end, session.end)
+    blocks.first_main_screen_resumes(session.initial, session.events, block.start - 1, block.end)
+    blocks.first_main_screen_resumes(session.initial, session.events, block.end, session.end)
   }
 }
 
@@ -132,7 +132,7 @@ pub proof fn settling_gives_a_part(block: Block) {
         .has_part(if is_hidden { block.settled(session.returning_screen()) } else { block })
     }
   } by {
-    blocks.search_resumes(session.initial, session.events, block.start - 1, session.end)
+    blocks.first_main_screen_resumes(session.initial, session.events, block.start - 1, session.end)
     blocks.replaying_settled(
       session.initial,
       session.returning_screen(),
@@ -153,7 +153,7 @@ pub proof fn first_and_last(session: Transcript) {
 }
 
 // A block carries a replay on from where the one before it ended.
-pub proof fn carries_on(block: Block, time: Time) {
+pub proof fn a_block_continues_a_replay(block: Block, time: Time) {
   require block.start <= time
   claim every session: Transcript {
     if session.has_part(block) {
@@ -161,7 +161,7 @@ pub proof fn carries_on(block: Block, time: Time) {
         and session.events_until(block.start - 1) + block.events == session.events_until(block.end)
     }
   } by {
-    blocks.resumes(
+    blocks.a_replay_resumes(
       session.initial,
       session.events,
       block.start - 1,

@@ -164,7 +164,7 @@ proof fn reads_nothing(book: Logbook, view: Screen, count: Int) {
 }
 
 // Output that's split in two within one timestamp, at any character, is logged as in one piece.
-pub proof fn splitting_changes_nothing(
+pub proof fn splitting_keeps_the_log(
   book: Logbook,
   state: Terminal,
   head: [Char],
@@ -176,6 +176,6 @@ pub proof fn splitting_changes_nothing(
     == book.written(state, head + tail, now)
 
   if not tail.is_empty() {
-    splitting_changes_nothing(book, state, head, tail[..tail.size - 1], now)
+    splitting_keeps_the_log(book, state, head, tail[..tail.size - 1], now)
   }
 }

@@ -9,14 +9,14 @@ proof fn writing_keeps_entries(book: Logbook, state: Terminal, chars: [Char], no
   }
 }
 
-proof fn resumes(first: Progress, done: [Event], rest: [Event]) {
+proof fn a_log_resumes(first: Progress, done: [Event], rest: [Event]) {
   claim first.after(done).after(rest) == first.after(done + rest)
 
-  if not rest.is_empty() { resumes(first, done, rest[..rest.size - 1]) }
+  if not rest.is_empty() { a_log_resumes(first, done, rest[..rest.size - 1]) }
 }
 
 // A block carries a log on from where the one before it ended.
-pub proof fn carries_on(block: blocks.Block, from: Time?, to: Time) {
+pub proof fn a_block_continues_a_log(block: blocks.Block, from: Time?, to: Time) {
   require (from else 0) <= min(block.end, to), block.start <= to
   claim every session: Transcript {
     if session.has_part(block) {
@@ -28,7 +28,7 @@ pub proof fn carries_on(block: blocks.Block, from: Time?, to: Time) {
   } by {
     span = session.logged_span(from, to)
     transcripts.logs_on(block, from, to)
-    resumes(
+    a_log_resumes(
       outset(span),
       span.events_until(max(block.start, span.start) - 1),
       transcripts.logged_events(block.events, from, to),
@@ -62,7 +62,7 @@ pub proof fn a_log_only_grows(from: Time?, to: Time, time: Time) {
       transcripts.first_and_last(span)
       blocks.spans_join(span.events, span.start - 1, time, max(time, to))
       rest = blocks.between(span.events, time, max(time, to))
-      resumes(outset(span), span.events_until(time), rest)
+      a_log_resumes(outset(span), span.events_until(time), rest)
       events_keep_entries(progress_by(span, time), rest)
     }
   }
@@ -73,7 +73,7 @@ spec fn looks_like(twin: Terminal, state: Terminal, main: Screen) -> Bool {
   twin == state or twin == state.settled(main)
 }
 
-proof fn feeding_settled(
+proof fn logging_a_char_settled(
   book: Logbook,
   twin: Terminal,
   state: Terminal,
@@ -87,23 +87,36 @@ proof fn feeding_settled(
   terminal.forecasting_settled(state, main, char)
 }
 
-proof fn writing_settled(book: Logbook, state: Terminal, main: Screen, chars: [Char], now: Time) {
+proof fn logging_output_settled(
+  book: Logbook,
+  state: Terminal,
+  main: Screen,
+  chars: [Char],
+  now: Time,
+) {
   require (state.first_main_screen(chars) else main) == main
   claim book.written(state.settled(main), chars, now) == book.written(state, chars, now)
 
   if chars.last() is some(last) {
     earlier = chars[..chars.size - 1]
-    writing_settled(book, state, main, earlier, now)
+    logging_output_settled(book, state, main, earlier, now)
     terminal.writing_settled(state, main, earlier)
     terminal.writing_settled(state, main, chars)
     twin = state.settled(main).after(earlier)
     terminal.feeding_returns(twin, last)
     terminal.feeding_returns(state.after(earlier), last)
-    feeding_settled(book.written(state, earlier, now), twin, state.after(earlier), main, last, now)
+    logging_a_char_settled(
+      book.written(state, earlier, now),
+      twin,
+      state.after(earlier),
+      main,
+      last,
+      now,
+    )
   }
 }
 
-proof fn logging_settled(first: Progress, main: Screen, events: [Event], end: Time) {
+proof fn logging_events_settled(first: Progress, main: Screen, events: [Event], end: Time) {
   require every event in events { event.time <= end }
   require (blocks.first_main_screen(first.state, events, end) else main) == main
 
@@ -114,12 +127,12 @@ proof fn logging_settled(first: Progress, main: Screen, events: [Event], end: Ti
 
   if events.last() is some(last) {
     earlier = events[..events.size - 1]
-    logging_settled(first, main, earlier, end)
+    logging_events_settled(first, main, earlier, end)
     blocks.replaying_settled(first.state, main, earlier, end)
     Progress { state, book } = first.after(earlier)
     if blocks.first_main_screen(first.state, earlier, end) is none {
       match last.change {
-        :output(text) => writing_settled(book, state, main, text.char_list(), last.time)
+        :output(text) => logging_output_settled(book, state, main, text.char_list(), last.time)
         :resize(columns, rows) => terminal.resizing_settled(state, main, columns, rows)
       }
     }
@@ -134,7 +147,7 @@ pub proof fn an_excerpt_has_the_same_log(session: Transcript, from: Time, to: Ti
 
   span = session.span(from, to)
   blocks.spans_overlap(session.events, from, to, from - 1, to)
-  logging_settled(outset(span), span.returning_screen(), span.events, to)
+  logging_events_settled(outset(span), span.returning_screen(), span.events, to)
   blocks.replaying_settled(span.initial, span.returning_screen(), span.events, to)
   prove outset(span.settled()).book == outset(span).book
 }

@@ -2,7 +2,7 @@
 part of blocks
 
 // Stopping a replay at `from` and carrying on with the later events changes nothing.
-pub proof fn resumes(initial: Terminal, events: [Event], from: Int, to: Int, time: Int) {
+pub proof fn a_replay_resumes(initial: Terminal, events: [Event], from: Int, to: Int, time: Int) {
   require from <= time <= to
   require is_in_order(events)
   claim replayed(replayed(initial, events, from), between(events, from, to), time)
@@ -11,7 +11,9 @@ pub proof fn resumes(initial: Terminal, events: [Event], from: Int, to: Int, tim
     between(events, from, to).is_empty()
   }
 
-  if not events.is_empty() { resumes(initial, events[..events.size - 1], from, to, time) }
+  if not events.is_empty() {
+    a_replay_resumes(initial, events[..events.size - 1], from, to, time)
+  }
 }
 
 // The events of two spans that meet are those of the whole span.

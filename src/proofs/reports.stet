@@ -30,16 +30,16 @@ proof fn keeps_the_past(search: Search, event: Event) {
 }
 
 // Once the outcome of the latest events is recorded, a timeline is right about every time.
-proof fn settles(search: Search, settled: Timeline) {
+proof fn reports_every_time(search: Search, timeline: Timeline) {
   require if search.was_seen {
-    settled.extends(search.timeline, search.now, search.phrase.is_shown(search.state.screen))
+    timeline.extends(search.timeline, search.now, search.phrase.is_shown(search.state.screen))
   } else {
-    settled == search.timeline
+    timeline == search.timeline
   }
 
   claim every time: Time {
     search.phrase.is_reported_rightly(
-      settled.so_far(),
+      timeline.so_far(),
       search.initial,
       search.session,
       search.start,

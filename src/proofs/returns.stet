@@ -27,8 +27,8 @@ pub proof fn replaying_settled(initial: Terminal, main: Screen, events: [Event],
   }
 }
 
-// A search for the main screen can stop at `from`, and carry on with the later events.
-pub proof fn search_resumes(initial: Terminal, events: [Event], from: Int, to: Int) {
+// Looking for the main screen can stop at `from`, and carry on with the later events.
+pub proof fn first_main_screen_resumes(initial: Terminal, events: [Event], from: Int, to: Int) {
   require from <= to, is_in_order(events)
   claim first_main_screen(initial, events, to)
     == (first_main_screen(initial, events, from)
@@ -36,7 +36,7 @@ pub proof fn search_resumes(initial: Terminal, events: [Event], from: Int, to: I
 
   if not events.is_empty() {
     earlier = events[..events.size - 1]
-    search_resumes(initial, earlier, from, to)
-    resumes(initial, earlier, from, to, to)
+    first_main_screen_resumes(initial, earlier, from, to)
+    a_replay_resumes(initial, earlier, from, to, to)
   }
 }

@@ -2,7 +2,7 @@
 part of terminal
 
 // To compare two replays, a proof has to know that each step of both returns.
-proof fn resizing_returns(state: Terminal, columns: Extent, rows: Extent) {
+proof fn resizing_both_screens_returns(state: Terminal, columns: Extent, rows: Extent) {
   claim state.resized(columns, rows) returns _
 
   screen.resizing_returns(state.screen, columns, rows)
@@ -17,7 +17,7 @@ pub proof fn feeding_returns(state: Terminal, char: Char) {
     new_columns = if columns == 0 { state.screen.columns } else { Int(columns) }
     new_rows = if rows == 0 { state.screen.rows.size } else { Int(rows) }
     if new_columns <= screen.max_extent and new_rows <= screen.max_extent {
-      resizing_returns(Terminal { ..state, parser: :ground }, new_columns, new_rows)
+      resizing_both_screens_returns(Terminal { ..state, parser: :ground }, new_columns, new_rows)
     }
   }
 }
@@ -27,7 +27,7 @@ pub proof fn resizing_settled(state: Terminal, main: Screen, columns: Extent, ro
   claim state.settled(main).resized(columns, rows) returns _
   claim state.settled(main).resized(columns, rows) == state.resized(columns, rows).settled(main)
 
-  resizing_returns(state, columns, rows)
+  resizing_both_screens_returns(state, columns, rows)
 }
 
 proof fn feeding_settled(state: Terminal, main: Screen, char: Char) {

@@ -6,11 +6,11 @@ pub proof fn splitting_changes_nothing(state: Terminal, whole: Str, head: Str, t
   require whole.bytes == head.bytes + tail.bytes
   claim state.after(head.char_list()).after(tail.char_list()) == state.after(whole.char_list())
 
-  carries_on(state, head.char_list(), tail.char_list())
+  feeding_resumes(state, head.char_list(), tail.char_list())
 }
 
-proof fn carries_on(state: Terminal, head: [Char], tail: [Char]) {
+proof fn feeding_resumes(state: Terminal, head: [Char], tail: [Char]) {
   claim state.after(head).after(tail) == state.after(head + tail)
 
-  if not tail.is_empty() { carries_on(state, head, tail[..tail.size - 1]) }
+  if not tail.is_empty() { feeding_resumes(state, head, tail[..tail.size - 1]) }
 }
