@@ -73,15 +73,6 @@ pub fn Block.state_at(self, time: Time) -> Terminal {
   replay(@snapshot, @events, time)
 }
 
-// Whether jumping to any time in this block gives the same terminal as replaying the whole session.
-pub spec fn Block.agrees_with(self, initial: Terminal, session: [Event]) -> Bool {
-  every time: Time {
-    if @start <= time <= @end {
-      replayed(@snapshot, @events, time) == replayed(initial, session, time)
-    }
-  }
-}
-
 pub spec fn is_in_order(events: [Event]) -> Bool {
   every i in 1..events.size { events[i - 1].time <= events[i].time }
 }
@@ -91,23 +82,11 @@ pub spec fn between(events: [Event], from: Int, to: Int) -> [Event] {
   events.filter(event => from < event.time <= to)
 }
 
-// Whether this block holds exactly its own span of a session.
+// Whether this block holds exactly its own span of a session. Jumping into it then gives the same
+// terminal as replaying the whole session, by `transcripts.a_block_continues_a_replay`.
 pub spec fn Block.is_part_of(self, initial: Terminal, session: [Event]) -> Bool {
   @snapshot == replayed(initial, session, @start - 1)
     and @events == between(session, @start - 1, @end)
-}
-
-pub proof fn a_part_agrees(block: Block, initial: Terminal, session: [Event]) {
-  require is_in_order(session), block.is_part_of(initial, session)
-  claim block.agrees_with(initial, session)
-
-  prove every time: Time {
-    if block.start <= time <= block.end {
-      replayed(block.snapshot, block.events, time) == replayed(initial, session, time)
-    }
-  } by {
-    a_replay_resumes(initial, session, block.start - 1, block.end, time)
-  }
 }
 
 // An excerpt is the recording of a session of its own, which has only the terminal at `from` and
@@ -123,9 +102,7 @@ pub proof fn an_excerpt_stands_alone(
   require from <= to, from <= block.end, block.start <= to
   claim block.clipped(from, to)
     .is_part_of(replayed(initial, session, from), between(session, from, to))
-  claim block.clipped(from, to).agrees_with(initial, session)
 
-  a_part_agrees(block, initial, session)
   spans_overlap(session, block.start - 1, block.end, from, to)
   if from < block.start {
     not_begun(block.snapshot, block.events, from)
@@ -139,21 +116,11 @@ pub proof fn an_excerpt_stands_alone(
 pub fn Block.clipped(self, from: Time, to: Time) -> Block {
   require from <= to, from <= @end, @start <= to
   claim result.start == max(@start, from) and result.end == min(@end, to)
-  claim result.agrees_with(@snapshot, @events)
 
   // It holds no output from outside the excerpt, and no terminal from before it.
   claim every event in result.events { from < event.time <= to }
   claim result.snapshot == replayed(@snapshot, @events, from)
   claim result.events == between(@events, from, to)
-
-  prove every time: Time {
-    if from <= time <= to {
-      replayed(replayed(@snapshot, @events, from), between(@events, from, to), time)
-        == replayed(@snapshot, @events, time)
-    }
-  } by {
-    if from <= time <= to { a_replay_resumes(@snapshot, @events, from, to, time) }
-  }
 
   Block {
     start: max(@start, from),
@@ -260,7 +227,6 @@ pub spec fn Recorder.has_closed(self, block: Block) -> Bool {
 pub fn Recorder.add(edit self, event: Event) -> Block? {
   require event.time >= @now()
   claim @initial == old @initial and @session == old @session + [event] and @now() == event.time
-  claim if result is some(block) { block.agrees_with(@initial, @session) }
   claim if result is some(block) { @has_closed(block) }
   claim every block: Block {
     if (old self).has_closed(block) { @has_closed(block) }
@@ -292,7 +258,6 @@ pub fn Recorder.add(edit self, event: Event) -> Block? {
 // Returns the last block, for a session that lasted until `end`.
 pub fn Recorder.finish(take self, end: Time) -> Block {
   require end >= @now()
-  claim result.agrees_with(old @initial, old @session)
   claim result.is_part_of(old @initial, old @session)
   claim result.start == old @block.start and result.end == end
 

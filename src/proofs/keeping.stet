@@ -171,11 +171,11 @@ pub proof fn splitting_keeps_the_log(
   tail: [Char],
   now: Time,
 ) {
-  claim state.after(head).after(tail) == state.after(head + tail)
   claim book.written(state, head, now).written(state.after(head), tail, now)
     == book.written(state, head + tail, now)
 
   if not tail.is_empty() {
+    terminal.feeding_resumes(state, head, tail[..tail.size - 1])
     splitting_keeps_the_log(book, state, head, tail[..tail.size - 1], now)
   }
 }

@@ -9,7 +9,7 @@ pub proof fn splitting_changes_nothing(state: Terminal, whole: Str, head: Str, t
   feeding_resumes(state, head.char_list(), tail.char_list())
 }
 
-proof fn feeding_resumes(state: Terminal, head: [Char], tail: [Char]) {
+pub proof fn feeding_resumes(state: Terminal, head: [Char], tail: [Char]) {
   claim state.after(head).after(tail) == state.after(head + tail)
 
   if not tail.is_empty() { feeding_resumes(state, head, tail[..tail.size - 1]) }
