@@ -107,6 +107,8 @@ pub proof fn an_excerpt_stands_alone(
   if from < block.start {
     not_begun(block.snapshot, block.events, from)
     a_replay_resumes(initial, session, from, to, block.start - 1)
+  } else {
+    a_replay_resumes(initial, session, block.start - 1, block.end, from)
   }
 }
 

@@ -316,6 +316,8 @@ fn Screen.erase_columns(edit self, from: Size, to: Size) {
 
 // Erases whole rows, and leaves the cursor alone.
 fn Screen.erase_rows(edit self, from: Size, to: Size) {
+  require from <= to <= @rows.size
+
   if 0 < from < to and not @rows[from].cells.is_empty() { @rows[from - 1].wraps = false }
   for at in from..to { @rows[at] = Row {} }
 }

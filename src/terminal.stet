@@ -140,6 +140,8 @@ pub inline fn Terminal.feed(edit self, char: Char) -> Effect {
 pub inline fn Terminal.read(edit self, char: Char) -> Instruction { @parser.read(char, @controls) }
 
 pub inline fn Terminal.run(edit self, instruction: Instruction) -> Effect {
+  claim result.accounts_for(old @screen, @screen)
+
   match instruction {
     :print(cell) => :wrote(@screen.put(cell))
     :control(control) => @run_control(control)

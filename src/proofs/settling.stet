@@ -9,17 +9,29 @@ proof fn resizing_both_screens_returns(state: Terminal, columns: Extent, rows: E
   if state.aside is some(aside) { screen.resizing_returns(aside.screen, columns, rows) }
 }
 
+proof fn running_returns(state: Terminal, instruction: Instruction) {
+  claim state.ran(instruction) returns _
+
+  if instruction is :control(:resize(columns, rows)) {
+    resizing_both_screens_returns(
+      state,
+      columns else state.screen.columns,
+      rows else state.screen.rows.size,
+    )
+  }
+}
+
+// `read`, in a form that a proof can call.
+fn Terminal.after_reading(take self, char: Char) -> (Terminal, Instruction) {
+  instruction = @read(char)
+  (self, instruction)
+}
+
 pub proof fn feeding_returns(state: Terminal, char: Char) {
   claim state.fed(char) returns _
 
-  if state.parser is :in_csi(parameters) and char == 't' {
-    [_, rows, columns] = parameters.values
-    new_columns = if columns == 0 { state.screen.columns } else { Int(columns) }
-    new_rows = if rows == 0 { state.screen.rows.size } else { Int(rows) }
-    if new_columns <= screen.max_extent and new_rows <= screen.max_extent {
-      resizing_both_screens_returns(Terminal { ..state, parser: :ground }, new_columns, new_rows)
-    }
-  }
+  (reader, instruction) = state.after_reading(char)
+  running_returns(reader, instruction)
 }
 
 pub proof fn resizing_settled(state: Terminal, main: Screen, columns: Extent, rows: Extent) {
