@@ -309,7 +309,12 @@ fn log_events(
     logger.progress() == (old logger).progress().after(transcripts.logged_events(events, from, to))
   }
 
-  for event in events {
+  for at, event in events {
+    // The prover finds these by itself, but slowly.
+    invariant logger.logged == old logger.logged + logs.lines_given()
+    invariant logger.progress()
+      == (old logger).progress().after(transcripts.logged_events(events[..at], from, to))
+
     recording.check_canceled()
     has_begun = from is not some(start) or start < event.time
     if has_begun and event.time <= to { logger.add(event, emit) }

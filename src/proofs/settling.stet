@@ -42,11 +42,24 @@ pub proof fn resizing_settled(state: Terminal, main: Screen, columns: Extent, ro
   resizing_both_screens_returns(state, columns, rows)
 }
 
+proof fn running_settled(state: Terminal, main: Screen, instruction: Instruction) {
+  require state.is_alternate()
+  claim if state.ran(instruction).is_alternate() or state.ran(instruction).screen == main {
+    state.settled(main).ran(instruction) == state.ran(instruction).settled(main)
+  }
+}
+
 proof fn feeding_settled(state: Terminal, main: Screen, char: Char) {
   require state.is_alternate()
   claim if state.fed(char).is_alternate() or state.fed(char).screen == main {
     state.settled(main).fed(char) == state.fed(char).settled(main)
   }
+
+  // These split the work, which keeps the proof quick.
+  (reader, instruction) = state.after_reading(char)
+  running_returns(reader, instruction)
+  running_returns(reader.settled(main), instruction)
+  running_settled(reader, main, instruction)
 }
 
 pub proof fn writing_settled(state: Terminal, main: Screen, chars: [Char]) {
