@@ -56,6 +56,7 @@ fn add_session(
   initial = Terminal(parser.columns, parser.rows)
   var recorder = Recorder(initial, spacing), line_number = 1
   while input.read_line() is some(line) {
+    // The recorder has been given every event that was read.
     invariant recorder.initial == initial and recorder.session == events_read()
     invariant is_kept_until(0, recorder.block.start)
     invariant every keep(block, _) returned _ { recorder.has_closed(block) }

@@ -212,7 +212,6 @@ fn Logger.feed(edit self, char: Char, now: Time) -> List<Line> {
   claim @state == (old @state).fed(char) and @logged == old @logged + result
   claim @book() == (old self).book().fed(old @state, char, now)
 
-  proof terminal.feeding_returns(@state, char)
   instruction = @state.read(char)
   @run(instruction, now)
 }

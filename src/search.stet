@@ -180,7 +180,7 @@ fn Phrase.watch(self, edit state: Terminal, change: Change, edit was_seen: Bool)
         invariant done + _rest.char_list() == text.char_list()
         invariant state == (old state).after(done)
         invariant was_seen == (old was_seen or @is_shown_by(old state, done))
-        invariant was_seen or not @is_shown(state.screen)
+        invariant was_seen or not @is_shown(state.screen)  // `appeared` relies on this.
 
         spec before = state.screen
         effect = state.feed(char)

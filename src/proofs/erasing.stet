@@ -9,8 +9,6 @@ pub proof fn an_erased_row_leaves_no_trace(before: Screen, view: Screen, region:
   claim if before.has_text_in(row) or region.has(row - 1, view.columns - 1) {
     not view.is_continuation(row)
   }
-
-  rows_hide_nothing(view.rows[row], Row {}, view.columns)
 }
 
 // An erase that begins in a blank row mustn't cut that row off from the one above.

@@ -101,7 +101,6 @@ proof fn logging_output_settled(
     earlier = chars[..chars.size - 1]
     logging_output_settled(book, state, main, earlier, now)
     terminal.writing_settled(state, main, earlier)
-    terminal.writing_settled(state, main, chars)
     twin = state.settled(main).after(earlier)
     terminal.feeding_returns(twin, last)
     terminal.feeding_returns(state.after(earlier), last)

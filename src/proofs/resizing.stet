@@ -24,6 +24,6 @@ proof fn halves_return(view: Screen, extent: Extent) {
 pub proof fn resizing_returns(view: Screen, columns: Extent, rows: Extent) {
   claim view.resized(columns, rows) returns _
 
-  halves_return(view, rows)
+  halves_return(view, rows)                       // The height is set first.
   halves_return(view.with_height(rows), columns)  // The width is set second.
 }
