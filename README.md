@@ -100,7 +100,8 @@ The rest are skipped in silence, even those that can leave a wrong screen, such 
 `show` and `find` tell you what was on an excerpt's screens, but **an excerpt also holds window
 titles, which they don't reveal,** and nor does `log`. It keeps all the output within its span as it
 arrived, so a title such as `mysql -phunter2` is passed on with it. That output isn't compressed, so
-you can look through the file itself, as with `strings outage.rec`.
+you can look through the file itself, as with `strings outage.rec`, though text that arrived in
+pieces is stored in pieces.
 
 **Import again** any session that an earlier version recorded, in format 1, 2 or 3. Such a recording
 still opens, but it keeps the screens that it had, and so do its excerpts and mended copies. So it
