@@ -1,5 +1,6 @@
 // Turns a session into the lines of a log, as they leave the screen. It looks at the screen around
 // each character, so it doesn't matter how the output was split.
+import hint
 import io
 import ./blocks { Event }
 import ./logbooks { Entry, Logbook, Progress, Run }
@@ -168,6 +169,15 @@ fn fresh_marks(state: Terminal, edit hidden_mark: Mark) -> List<Mark> {
   List.filled(state.screen.rows.size, if state.is_alternate() { none } else { hidden_mark.take() })
 }
 
+fn mark_changes(edit marks: [Mark], before: [Row], rows: [Row], now: Time) {
+  require marks.size == rows.size and before.size == rows.size
+
+  hint.no_inline()  // Inside `Logger.run`, this loop is much slower.
+  for at, row in rows {
+    if row.cells != before[at].cells { marks[at] = now }
+  }
+}
+
 // Runs an instruction, and returns the lines that it logs.
 inline fn Logger.run(edit self, instruction: Instruction, now: Time) -> List<Line> {
   claim (old @state).ran(instruction) returns _
@@ -186,9 +196,7 @@ inline fn Logger.run(edit self, instruction: Instruction, now: Time) -> List<Lin
     :may_change(from, to) => {
       before = copy @state.screen.rows[from..to]
       _ = @state.run(instruction)
-      for row in from..to {
-        if @state.screen.rows[row].cells != before[row - from].cells { @marks[row] = now }
-      }
+      mark_changes(edit @marks[from..to], before, @state.screen.rows[from..to], now)
     }
     :scrolls(wraps) => {
       ended = @head.add_top_row(@state.screen, @marks.remove(0), wraps)

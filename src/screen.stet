@@ -73,8 +73,12 @@ fn Row.put(edit self, column: Size, cell: Cell) {
   claim (@cells == old @cells) == ((old self).cell(column) == cell)
 
   if cell == ' ' { return @blank_out(column, column + 1) }
-  @cells.grow_to(column + 1, ' ')
-  @cells[column] = cell
+  if column < @cells.size {
+    @cells[column] = cell
+  } else {
+    @cells.grow_to(column, ' ')
+    @cells.push(cell)
+  }
 }
 
 fn Row.blank_out(edit self, from: Size, to: Size) {
