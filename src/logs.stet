@@ -1,6 +1,5 @@
 // Turns a session into the lines of a log, as they leave the screen. It looks at the screen around
 // each character, so it doesn't matter how the output was split.
-import hint
 import io
 import ./blocks { Event }
 import ./logbooks { Entry, Logbook, Progress, Run }
@@ -172,14 +171,13 @@ fn fresh_marks(state: Terminal, edit hidden_mark: Mark) -> List<Mark> {
 fn mark_changes(edit marks: [Mark], before: [Row], rows: [Row], now: Time) {
   require marks.size == rows.size and before.size == rows.size
 
-  hint.no_inline()  // Inside `Logger.run`, this loop is much slower.
   for at, row in rows {
     if row.cells != before[at].cells { marks[at] = now }
   }
 }
 
 // Runs an instruction, and returns the lines that it logs.
-inline fn Logger.run(edit self, instruction: Instruction, now: Time) -> List<Line> {
+fn Logger.run(edit self, instruction: Instruction, now: Time) -> List<Line> {
   claim (old @state).ran(instruction) returns _
   claim @state == (old @state).ran(instruction) and @logged == old @logged + result
   claim @book() == (old self).book()
